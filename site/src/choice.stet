@@ -1,0 +1,65 @@
+// How a household chooses among the policies that it's offered.
+import ./household { Deductible, Household }
+import ./money { Usd }
+
+pub type Insurer = you | rival
+
+pub data Offer { insurer: Insurer, premium: Usd, deductible: Deductible = :standard }
+
+spec fn is_acceptable(household: Household, offer: Offer) -> Bool {
+  offer.premium <= household.worth(offer.deductible)
+    and (if household.budget is some(budget) { offer.premium <= budget } else { true })
+}
+
+// Whether `a` leaves the household at least as well off as `b` does.
+spec fn is_as_good(household: Household, a: Offer, b: Offer) -> Bool {
+  household.worth(a.deductible) - a.premium >= household.worth(b.deductible) - b.premium
+}
+
+pub spec fn is_best(household: Household, offers: [Offer], policy: Offer?) -> Bool {
+  if policy is some(held) {
+    offers.has(held) and is_acceptable(household, held) and every other in offers {
+      if is_acceptable(household, other) { is_as_good(household, held, other) }
+    }
+  } else {
+    every offer in offers { not is_acceptable(household, offer) }
+  }
+}
+
+// A household, what it was offered, and the one policy that it holds, if any.
+pub type Choice {
+  pub readonly household: Household,
+  pub readonly offers: List<Offer>,
+  pub readonly policy: Offer?,
+}
+  // It holds its best acceptable offer, and goes without only if none is acceptable.
+  claim is_best(@household, @offers, @policy)
+
+// Of two offers that are equally good, the household takes the earlier.
+pub fn choose(household: Household, offers: [Offer]) -> Choice {
+  claim result.household == household and result.offers == offers
+
+  // Nobody is ever signed up for more than they have.
+  claim if result.policy is some(held) and household.budget is some(budget) {
+    held.premium <= budget
+  }
+
+  var policy: Offer? = none
+  for at, offer in offers {
+    invariant is_best(household, offers[..at], policy)
+
+    if offer.premium > household.limit(offer.deductible) { continue }
+    if policy is some(held) and gain(household, held) >= gain(household, offer) { continue }
+    policy = offer
+  }
+
+  Choice { household, offers, policy }
+}
+
+fn gain(household: Household, offer: Offer) -> Usd {
+  household.worth(offer.deductible) - offer.premium
+}
+
+pub fn Choice.is_with(self, insurer: Insurer) -> Bool {
+  @policy is some(held) and held.insurer == insurer
+}

@@ -1,0 +1,57 @@
+// What a household risks, and what a policy is worth to it.
+import ./money { Usd }
+
+// The town has one peril, a flood, and it does this many dollars of damage to any house.
+pub const flood_damage = 12_000
+
+// The chance of a flood in one year, in hundredths of a percent.
+pub type Chance = Int where 0 <= it <= 10_000
+
+// `comfort` is the percentage of a household's peace of mind that a policy delivers. The worry
+// that's left grows with the square of the deductible, so a small one hardly hurts.
+pub table Deductible | amount: Int | comfort: Int {
+  standard           | 500         | 100
+  raised             | 2_000       | 97
+  high               | 4_000       | 89
+  steep              | 6_000       | 75
+}
+
+pub data Household {
+  key id: Int,
+  name: Text,
+  chance: Chance,
+  // The dollars that it would pay for a standard policy, on top of its expected claims.
+  peace_of_mind: u16,
+  // The most that it can find in a year, if money is tight.
+  budget: Usd? = none,
+}
+
+// What an insurer can expect to pay this household in a year.
+pub fn Household.expected_claims(self, deductible: Deductible = :standard) -> Usd {
+  // It's the chance of a flood times the payout, and nothing is lost to rounding.
+  claim result.units * 10_000 == @chance * (flood_damage - deductible.amount) * 100
+
+  Usd.units(@chance * ((flood_damage - deductible.amount) / 100))
+}
+
+// What a policy is worth to this household, whether or not it has the money.
+pub fn Household.worth(self, deductible: Deductible) -> Usd {
+  @expected_claims(deductible) + Usd.units(Int(@peace_of_mind) * deductible.comfort)
+}
+
+// The most that this household will pay for a policy.
+pub fn Household.limit(self, deductible: Deductible = :standard) -> Usd {
+  min(@worth(deductible), @budget else @worth(deductible))
+}
+
+test "a household's figures, worked by hand" {
+  ames = Household { id: 1, name: "Ames", chance: 347, peace_of_mind: 500 }
+  expect ames.expected_claims() == 399.05  // 3.47% of $11,500
+  expect ames.limit() == 899.05
+  expect ames.expected_claims(:high) == 277.60  // 3.47% of $8,000
+  expect ames.limit(:high) == 722.60            // That, and 89% of $500.
+
+  short_of_money = Household { ..ames, budget: 800 }
+  expect short_of_money.limit() == 800
+  expect short_of_money.limit(:high) == 722.60
+}
