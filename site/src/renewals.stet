@@ -1,0 +1,50 @@
+// One price for everyone, and what it does to the pool from one renewal to the next.
+import ./book { Book }
+import ./choice { Choice, Offer, choose }
+import ./household { Household }
+import ./money { Usd }
+
+pub data Renewal {
+  // The first renewal is number 1.
+  key number: Int,
+  premium: Usd,
+  choices: List<Choice>,
+  book: Book,
+  // The ids of the households that left at this renewal, and not at an earlier one.
+  leavers: List<Int>,
+}
+
+pub fn at_one_price(households: [Household], premium: Usd) -> List<Choice> {
+  claim result.size == households.size
+  claim every i, choice in result {
+    choice.household == households[i] and choice.offers == [Offer { insurer: :you, premium }]
+  }
+
+  households.map(household => choose(household, [Offer { insurer: :you, premium }]))
+}
+
+pub fn book_at(households: [Household], premium: Usd) -> Book {
+  Book.of(at_one_price(households, premium), :you)
+}
+
+// The break-even price if nobody left. Nobody turns down a policy that's free.
+pub fn break_even_for_all(households: [Household]) -> Usd? { book_at(households, 0).break_even() }
+
+// Everyone is covered to begin with. After a loss, the next premium is the break-even price of the
+// households that stayed, and the story ends with the first renewal that doesn't lose money.
+pub fn play_out(households: [Household], first_premium: Usd) -> List<Renewal> {
+  var renewals = List<Renewal>()
+  var premium = first_premium
+  var pool = households.map(household => household.id)
+  loop {
+    choices = at_one_price(households, premium)
+    book = Book.of(choices, :you)
+    stayers = choices.filter(choice => choice.is_with(:you)).map(choice => choice.household.id)
+    leavers = pool.filter(id => not stayers.has(id))
+    renewals.push(Renewal { number: renewals.size + 1, premium, choices, book, leavers })
+    if book.profit >= 0 { return renewals }
+
+    premium = book.break_even() else panic("an empty book can't lose money")
+    pool = stayers
+  }
+}
