@@ -1,0 +1,65 @@
+// The test that has to be passed before the page says "spiral".
+import ./household { Household }
+import ./money { Usd }
+import ./renewals { Renewal }
+
+// `departures` counts those who left in that year alone, so a running total that merely grows
+// isn't a rise. There's no break-even price once the pool is empty.
+pub data Reading { departures: Int, break_even: Usd? }
+
+// Reading 0 is from before the first renewal, so each of the others has its renewal's number.
+pub fn readings(households: [Household], history: [Renewal]) -> List<Reading> {
+  claim result.size == history.size + 1 and result[0].departures == 0
+  claim every i, renewal in history {
+    result[i + 1].departures == renewal.leavers.size
+      and result[i + 1].break_even == renewal.book.break_even()
+  }
+
+  start = Reading { departures: 0, break_even: renewals.break_even_for_all(households) }
+  [start]
+    + history.map(it => Reading { departures: it.leavers.size, break_even: it.book.break_even() })
+}
+
+pub fn departures_rose(before: Reading, after: Reading) -> Bool {
+  after.departures > before.departures
+}
+
+pub fn break_even_rose(before: Reading, after: Reading) -> Bool {
+  before.break_even is some(was) and after.break_even is some(now) and now > was
+}
+
+spec fn is_spiral_at(readings: [Reading], at: Int) -> Bool {
+  2 <= at < readings.size
+    and readings[at - 2].departures < readings[at - 1].departures < readings[at].departures
+    and readings[at - 2].break_even is some(first)
+    and readings[at - 1].break_even is some(second)
+    and readings[at].break_even is some(third)
+    and first < second < third
+}
+
+// The first renewal at which departures and the break-even price have both risen twice running.
+pub fn declared_at(readings: [Reading]) -> Int? {
+  claim if result is some(at) { is_spiral_at(readings, at) }
+  claim every earlier in 0..(result else readings.size) { not is_spiral_at(readings, earlier) }
+
+  for at in 2..readings.size {
+    if both_rose(readings[at - 2], readings[at - 1]) and both_rose(readings[at - 1], readings[at]) {
+      return at
+    }
+  }
+
+  none
+}
+
+fn both_rose(before: Reading, after: Reading) -> Bool {
+  departures_rose(before, after) and break_even_rose(before, after)
+}
+
+// One bad year is never called a spiral, however many walk out in it.
+pub proof fn one_exodus_is_no_spiral(readings: [Reading], bad_year: Int) {
+  require every year, reading in readings {
+    reading.departures >= 0 and (year == bad_year or reading.departures == 0)
+  }
+
+  claim declared_at(readings) is none
+}
