@@ -1,0 +1,77 @@
+// The households in a line: a bar for expected claims, a dot for the most that each will pay, and
+// below them a house on the street where it has ended up.
+import ../rules/money { Usd, dollars }
+import ./scale
+import ./scene { Figure, Scene }
+
+pub view Grid() {
+  for amount in 0..=scale.ceiling by 500 {
+    <div
+      class="gridline"
+      class.minor={amount % 1000 != 0}
+      style.bottom="{scale.height(Usd(amount))}%"
+    >
+      <span>{dollars(Usd(amount))}</span>
+    </div>
+  }
+}
+
+pub view Columns(scene: Scene) {
+  <div
+    class="columns-of-town"
+    class.with-limits={scene.shows_limits}
+    role="img"
+    aria-label={scene.title}
+  >
+    for figure in scene.figures {
+      <Column figure={figure} shows_limit={scene.shows_limits}/>
+    }
+  </div>
+}
+
+view Column(figure: Figure, shows_limit: Bool) {
+  // A hidden limit rests on its bar, and rises from there when it's revealed.
+  live limit = if shows_limit { figure.limit } else { figure.claims }
+
+  <div
+    class="column on-{figure.street.name}"
+    data-house={figure.id}
+    data-tip={figure.description}
+    style.left="{scale.width(figure.place)}%"
+  >
+    <i class="stem" style.height="{scale.height(@limit)}%"></i>
+    <i class="bar" style.height="{scale.height(figure.claims)}%"></i>
+    <i class="dot" style.bottom="{scale.height(@limit)}%"></i>
+  </div>
+}
+
+pub view Streets(scene: Scene) {
+  <div class="streets">
+    for street in scene.streets key street.name {
+      <p class="street on-{street.name}">
+        "{street.label} " <b>{scene.figures.count(figure => figure.street == street)}</b>
+      </p>
+    }
+    for figure in scene.figures {
+      row = scene.streets.find(figure.street) else panic("a scene lists its streets")
+      <div
+        class="lot on-{figure.street.name}"
+        data-house={figure.id}
+        data-tip={figure.description}
+        style.left="{scale.width(figure.place)}%"
+        style.--row={row}
+        style.--place={figure.place}
+      >
+        <House/>
+      </div>
+    }
+  </div>
+  <p class="ends"><span>"← {scene.ends.0}"</span> <span>"{scene.ends.1} →"</span></p>
+}
+
+pub view House() {
+  <svg class="house" viewBox="0 0 14 17" aria-hidden="true">
+    <path d="M1 16.5V7l6-6 6 6v9.5z"/>
+    <rect x="4.75" y="8" width="4.5" height="4.5"/>
+  </svg>
+}

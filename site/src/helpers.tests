@@ -1,0 +1,34 @@
+// Ways for the page tests to move through the essay and read the chart.
+import test_tabs { BrowserTab, css, wait }
+
+// Scrolls until a passage is in the middle of the window.
+pub fn read(tab: BrowserTab, step: Str) {
+  passage = tab.bounding_box(css("#step-{step} > .passage"))
+  tab.scroll_by(css("html"), 0.0, passage.y + passage.height / 2.0 - 400.0)
+  wait(100ms)
+}
+
+// The number in one of an element's inline styles, such as 25.0 for "height: 25%".
+pub fn style_number(tab: BrowserTab, selector: Str, property: Str) -> F64 {
+  style = tab.attribute(css(selector), "style") else panic("it has no style")
+  for declaration in style.split(';') {
+    (name, value) = declaration.cut(':')
+    if name.trim() == property and value is some(text) {
+      return text.trim().replace("%", "").to_float() else panic("that isn't a number")
+    }
+  }
+
+  panic("it has no such style")
+}
+
+// Reads a height in the chart back as dollars, on an axis that runs to $3,500.
+pub fn drawn_dollars(tab: BrowserTab, selector: Str, property: Str) -> Text {
+  (style_number(tab, selector, property) * 35.0).to_fixed(2)
+}
+
+// Which of the 48 places in the line an element starts at.
+pub fn drawn_place(tab: BrowserTab, selector: Str) -> Int {
+  (style_number(tab, selector, "left") * 0.48).round().to_int() else panic("it's on the chart")
+}
+
+pub fn column(house: Int) -> Text { ".column[data-house='{house}']" }

@@ -1,0 +1,26 @@
+// Which passage the reader has reached. The chart beside the text follows it.
+import page
+
+pub type Step = claims | limits | by_limit
+
+pub var step = Step.claims
+
+live steps = Step.all
+
+pub fn Step.id(self) -> HtmlName { "step-{@name}" }
+
+pub fn show(next: Step) { @step = next }
+
+// The stylesheet puts the chart above the text at this width.
+const stacked = "(max-width: 56rem)"
+
+task follow_scrolling {
+  loop {
+    await Window.wait_for(["scroll", "resize"])
+    share_of_window = if Window.matches_media(stacked) { 0.85 } else { 0.6 }
+    eye_level = F64(Window.size().1) * share_of_window
+    @step = @steps.last_where(it => top_of(it) is some(top) and top < eye_level) else :claims
+  }
+}
+
+fn top_of(passage: Step) -> F64? { page.rect("#{passage.id()} > .passage")?.y }

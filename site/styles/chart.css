@@ -1,0 +1,98 @@
+:root { --stacked-stage: max(52svh, 15rem) }
+
+.stage {
+  --axis: 3.25rem;
+  --street: 2.9rem;
+  --lot: calc(100% / 48);
+  grid-area: stage;
+  position: sticky;
+  top: 0;
+  display: flex;
+  flex-direction: column;
+  height: 100vh;
+  margin: 0;
+  padding: 1.75rem 0 1.25rem;
+  font-size: 0.8125rem;
+  font-variant-numeric: tabular-nums;
+  user-select: none;
+}
+
+.stage figcaption { font-size: 1.125rem; font-weight: 600; color: var(--ink) }
+
+/* Each street has a color, which its houses and their bars share. */
+.on-town { --tone: var(--ink) }
+
+/* The same swatches mark the legend and the words in the text. */
+.legend { display: flex; flex-wrap: wrap; gap: 0 1.1em; margin: 0.4em 0 0; padding: 0; list-style: none; color: var(--faint-ink) }
+[class^="key-"] { white-space: nowrap }
+[class^="key-"]::before { content: ""; display: inline-block; width: 0.6em; height: 0.75em; margin-right: 0.35em }
+.key-claims::before { background: var(--claims) }
+.key-limit::before { height: 0.6em; border-radius: 50%; background: var(--ink) }
+
+.plot { position: relative; flex: 1; min-height: 0; margin: 1.25em 0 0 var(--axis) }
+
+.gridline { position: absolute; inset-inline: 0; border-top: 1px solid var(--rule) }
+.gridline span { position: absolute; right: calc(100% + 0.6em); translate: 0 -50%; color: var(--faint-ink); font-size: 0.92em }
+
+.columns-of-town { position: absolute; inset: 0 }
+.column { position: absolute; inset-block: 0; width: var(--lot); transition: left 1s ease-in-out }
+.column:hover { background: color-mix(in srgb, var(--ink) 6%, transparent) }
+.column i { position: absolute; bottom: 0; left: 12%; width: 76%; transition: all var(--glide) }
+.column .bar { background: var(--claims) }
+.column .stem { left: calc(50% - 0.5px); width: 1px; background: var(--tone); opacity: 0 }
+
+.column .dot {
+  left: 50%;
+  width: min(62%, 10px);
+  aspect-ratio: 1;
+  translate: -50% 50%;
+  border: 1.5px solid var(--tone);
+  border-radius: 50%;
+  background: var(--tone);
+  opacity: 0;
+}
+
+.with-limits .stem { opacity: 0.3 }
+.with-limits .dot { opacity: 1 }
+
+.streets { position: relative; margin-left: var(--axis) }
+
+.street {
+  height: var(--street);
+  margin: 0;
+  padding-top: 0.35em;
+  border-bottom: 1px solid color-mix(in srgb, var(--tone) 45%, transparent);
+  color: var(--tone);
+}
+
+.lot {
+  position: absolute;
+  top: calc((var(--row) + 1) * var(--street));
+  width: var(--lot);
+  translate: 0 -100%;
+  transition: left 1s ease-in-out, top var(--glide) calc(var(--place) * 8ms);
+}
+
+.house { display: block; width: min(94%, 1.1rem); height: auto; margin: 0 auto }
+.house path { fill: var(--tone); stroke: var(--tone); stroke-linejoin: round; transition: all var(--glide) }
+.house rect { fill: var(--lamp); transition: fill var(--glide) }
+
+.ends { display: flex; justify-content: space-between; margin: 0.5em 0 0 var(--axis); color: var(--faint-ink) }
+
+@media (max-width: 56rem) {
+  .stage {
+    --axis: 2.5rem;
+    --street: 1.7rem;
+    z-index: 2;
+    height: var(--stacked-stage);
+    padding: 0.6rem 0.75rem 0.4rem;
+    font-size: 0.6875rem;
+    background: var(--background);
+    box-shadow: 0 1px var(--rule), 0 6px 12px -6px #0003;
+  }
+
+  .stage figcaption { font-size: 0.8125rem }
+  .gridline.minor span { display: none }
+  .street { padding-top: 0.1em }
+  .column .dot { width: 76%; border-width: 1px }
+}

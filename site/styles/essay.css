@@ -1,0 +1,35 @@
+/* The text scrolls on the left while the chart stays put on the right. */
+.story {
+  display: grid;
+  grid-template: "text stage" / minmax(20rem, 26rem) minmax(0, 1fr);
+  gap: clamp(1.5rem, 4vw, 4rem);
+  max-width: 92rem;
+  margin: 0 auto;
+  padding: 0 clamp(1rem, 3vw, 3rem);
+}
+
+.text { grid-area: text; padding-bottom: 12vh }
+.step { display: grid; align-content: center; min-height: 88vh; padding: 3rem 0 }
+
+.passage { display: grid; gap: 0.9rem; min-width: 0; opacity: 0.35; transition: opacity 0.4s }
+.current .passage { opacity: 1 }
+.passage > p { margin: 0; font: 1.125rem/1.5 var(--serif) }
+.passage h2 { margin: 0; font: 600 1.9rem/1.12 var(--serif); letter-spacing: -0.01em; text-wrap: balance }
+
+.passage > .hint { font: 0.875rem/1.45 var(--font-sans); color: var(--faint-ink) }
+
+p.chapter, .passage > .chapter {
+  font: 600 0.75rem var(--font-sans);
+  letter-spacing: 0.12em;
+  text-transform: uppercase;
+  color: var(--loss-ink);
+}
+
+/* On a narrow screen the chart takes the top half, and the text slides under it. */
+@media (max-width: 56rem) {
+  .story { display: block; padding: 0 }
+  .text { max-width: 36rem; margin: 0 auto; padding: 0 1rem }
+  .step { align-content: start; min-height: 52svh; padding: 1rem 0 5rem; scroll-margin-top: var(--stacked-stage) }
+  .passage > p { font-size: 1.0625rem }
+  .passage h2 { font-size: 1.45rem }
+}
