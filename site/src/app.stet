@@ -1,6 +1,7 @@
 import widgets/tooltips { Tooltips }
 import ./chart/stage { Stage }
 import ./essay/the_town { TheTown }
+import ./essay/your_price { PickPremium }
 
 view Page() {
   <header class="cover">
@@ -11,6 +12,7 @@ view Page() {
       <Stage/>
       <div class="text">
         <TheTown/>
+        <PickPremium/>
       </div>
     </div>
   </main>

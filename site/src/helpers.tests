@@ -32,3 +32,17 @@ pub fn drawn_place(tab: BrowserTab, selector: Str) -> Int {
 }
 
 pub fn column(house: Int) -> Text { ".column[data-house='{house}']" }
+
+// Premiums, expected claims and expected profit, as they're shown above the chart.
+pub fn sums(tab: BrowserTab) -> List<Text> { tab.texts(css(".sums dd")) }
+
+// The pixels in the plot of a point that's this many households across and dollars up.
+pub fn plot_point(tab: BrowserTab, across: F64, dollars: F64) -> (F64, F64) {
+  plot = tab.bounding_box(css(".plot"))
+  (plot.width * across / 48.0, plot.height * (1.0 - dollars / 3500.0))
+}
+
+pub fn point_in_plot(tab: BrowserTab, across: F64, dollars: F64) {
+  (x, y) = plot_point(tab, across, dollars)
+  tab.point_at(css(".plot"), x, y)
+}

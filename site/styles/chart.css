@@ -21,6 +21,7 @@
 
 /* Each street has a color, which its houses and their bars share. */
 .on-town { --tone: var(--ink) }
+.on-supposed { --tone: var(--you) }
 
 /* The same swatches mark the legend and the words in the text. */
 .legend { display: flex; flex-wrap: wrap; gap: 0 1.1em; margin: 0.4em 0 0; padding: 0; list-style: none; color: var(--faint-ink) }
@@ -28,6 +29,21 @@
 [class^="key-"]::before { content: ""; display: inline-block; width: 0.6em; height: 0.75em; margin-right: 0.35em }
 .key-claims::before { background: var(--claims) }
 .key-limit::before { height: 0.6em; border-radius: 50%; background: var(--ink) }
+.key-gain::before { background: var(--gain) }
+.key-loss::before { background: var(--loss) }
+
+.sums { display: flex; gap: 2.6em; margin: 0.6em 0 0.3em }
+.sums div { position: relative; display: block }
+.sums dt { font-size: 1em; font-weight: 400; color: var(--faint-ink) }
+.sums dd { margin: 0; font-size: 1.7em; line-height: 1.2 }
+.sums .equals dd { font-weight: 700 }
+.sums .minus::before, .sums .equals::before { position: absolute; bottom: 0; left: -1.05em; font-size: 1.5em; line-height: 1.35; color: var(--faint-ink) }
+.sums .minus::before { content: "−" }
+.sums .equals::before { content: "=" }
+.gain { color: var(--gain-ink) }
+.loss { color: var(--loss-ink) }
+
+.surface { display: flex; flex: 1; flex-direction: column; min-height: 0; touch-action: pan-y pinch-zoom }
 
 .plot { position: relative; flex: 1; min-height: 0; margin: 1.25em 0 0 var(--axis) }
 
@@ -39,6 +55,8 @@
 .column:hover { background: color-mix(in srgb, var(--ink) 6%, transparent) }
 .column i { position: absolute; bottom: 0; left: 12%; width: 76%; transition: all var(--glide) }
 .column .bar { background: var(--claims) }
+.column .margin { background: var(--gain) }
+.column .margin.loss { background: var(--loss) }
 .column .stem { left: calc(50% - 0.5px); width: 1px; background: var(--tone); opacity: 0 }
 
 .column .dot {
@@ -54,6 +72,24 @@
 
 .with-limits .stem { opacity: 0.3 }
 .with-limits .dot { opacity: 1 }
+
+.price { position: absolute; border-top: 2px solid var(--you); translate: 0 50%; pointer-events: none; transition: bottom var(--glide) }
+
+.price span {
+  position: absolute;
+  right: calc(100% - 1px);
+  padding: 0.15em 0.45em;
+  translate: 0 calc(-50% - 1px);
+  border-radius: 4px;
+  background: var(--you);
+  color: var(--background);
+  font-weight: 700;
+}
+
+/* The line keeps up with the hand that's moving it, and a finger can hold it without scrolling. */
+.at-premium { --glide: 0.12s ease-out }
+.at-premium .plot { cursor: ns-resize }
+.at-premium .price::after { content: ""; position: absolute; inset: -1rem 0 -1rem -3rem; pointer-events: auto; touch-action: none }
 
 .streets { position: relative; margin-left: var(--axis) }
 
@@ -94,5 +130,7 @@
   .stage figcaption { font-size: 0.8125rem }
   .gridline.minor span { display: none }
   .street { padding-top: 0.1em }
+  .sums { margin: 0.2em 0 0 }
+  .sums dd { font-size: 1.35em }
   .column .dot { width: 76%; border-width: 1px }
 }

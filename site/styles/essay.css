@@ -18,6 +18,11 @@
 
 .passage > .hint { font: 0.875rem/1.45 var(--font-sans); color: var(--faint-ink) }
 
+.controls { display: grid; gap: 0.9rem; padding: 1rem; border: 1px solid var(--rule); border-radius: 10px; background: var(--paper) }
+.slider { grid-template-columns: 1fr auto; align-items: baseline; gap: 0.3rem }
+.slider b { font-size: 1.25rem; color: var(--you); font-variant-numeric: tabular-nums }
+.slider input { grid-column: 1 / -1; width: 100%; max-width: none }
+
 p.chapter, .passage > .chapter {
   font: 600 0.75rem var(--font-sans);
   letter-spacing: 0.12em;

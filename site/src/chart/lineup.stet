@@ -33,6 +33,9 @@ view Column(figure: Figure, shows_limit: Bool) {
   // A hidden limit rests on its bar, and rises from there when it's revealed.
   live limit = if shows_limit { figure.limit } else { figure.claims }
 
+  // The margin fills the gap between what the household costs you and what it pays.
+  live pays = figure.pays else figure.claims
+
   <div
     class="column on-{figure.street.name}"
     data-house={figure.id}
@@ -41,8 +44,27 @@ view Column(figure: Figure, shows_limit: Bool) {
   >
     <i class="stem" style.height="{scale.height(@limit)}%"></i>
     <i class="bar" style.height="{scale.height(figure.claims)}%"></i>
+    <i
+      class="margin"
+      class.loss={@pays < figure.claims}
+      style.bottom="{scale.height(min(@pays, figure.claims))}%"
+      style.height="{scale.height((@pays - figure.claims).abs())}%"
+    ></i>
     <i class="dot" style.bottom="{scale.height(@limit)}%"></i>
   </div>
+}
+
+pub view Prices(scene: Scene) {
+  for i, line in scene.prices key i {
+    <div
+      class="price"
+      style.left="{scale.width(line.from)}%"
+      style.width="{scale.width(line.to - line.from)}%"
+      style.bottom="{scale.height(line.premium)}%"
+    >
+      <span>{dollars(line.premium)}</span>
+    </div>
+  }
 }
 
 pub view Streets(scene: Scene) {

@@ -1,5 +1,6 @@
 // What the chart should show, as plain data. Every step of the essay is drawn from one of these,
 // so the same houses glide from each picture to the next.
+import ../rules/book { Book }
 import ../rules/household { Household }
 import ../rules/money { Usd, dollars }
 import ../rules/town
@@ -7,6 +8,7 @@ import ../rules/town
 // The rows of houses under the chart. A household is on exactly one of them.
 pub table Street | label: Str {
   town           | "Alder Bank"
+  supposed       | "If everyone stayed"
 }
 
 pub data Figure {
@@ -16,8 +18,13 @@ pub data Figure {
   street: Street,
   claims: Usd,
   limit: Usd,
+  // What it pays you, if it's your customer.
+  pays: Usd? = none,
   description: Text,
 }
+
+// A premium that's offered to the households in places `from..to`.
+pub data PriceLine { from: Int = 0, to: Int = town.size, premium: Usd }
 
 pub data Scene {
   title: Text,
@@ -26,37 +33,11 @@ pub data Scene {
   shows_limits: Bool = true,
   // What the left and right ends of the line stand for.
   ends: (Text, Text) = ("Good risks, up the hill", "Bad risks, by the river"),
+  prices: List<PriceLine> = [],
+  book: Book? = none,
 }
 
-pub fn by_claims() -> Scene {
-  Scene {
-    title: "What each household is expected to claim in a year",
-    figures: town.households.map(household => figure(household, :town, shows_limit: false)),
-    streets: [:town],
-    shows_limits: false,
-  }
-}
-
-pub fn with_limits() -> Scene {
-  Scene {
-    title: "The most that each will pay for coverage",
-    figures: town.households.map(household => figure(household, :town)),
-    streets: [:town],
-  }
-}
-
-pub fn by_limit() -> Scene {
-  var scene = with_limits()
-  scene.title = "The same households, in the order that they'd walk away"
-  scene.ends = ("First to leave", "Last to leave")
-  for place, household in town.households.sorted_by(it => it.limit()) {
-    scene.figures[household.id - 1].place = place
-  }
-
-  scene
-}
-
-fn figure(household: Household, street: Street, shows_limit: Bool = true) -> Figure {
+pub fn Figure.of(household: Household, street: Street, shows_limit: Bool = true) -> Figure {
   claims = household.expected_claims()
   limit = household.limit()
   var description = "No. {household.id}, {household.name}. Expected claims {dollars(claims)}."

@@ -1,25 +1,43 @@
 // The chart that stays in view while the text scrolls past.
+import ../state/one_price
 import ../state/reading
-import ./lineup { Columns, Grid, Streets }
-import ./scene
+import ./lineup { Columns, Grid, Prices, Streets }
+import ./price_scenes
+import ./scene { Scene }
+import ./sums { Sums }
+import ./surface { Surface }
+import ./town_scenes
 
 live shown = match reading.step {
-  :claims => scene.by_claims()
-  :limits => scene.with_limits()
-  :by_limit => scene.by_limit()
+  :claims => town_scenes.by_claims()
+  :limits => town_scenes.with_limits()
+  :by_limit => town_scenes.by_limit()
+  :premium => price_scenes.on_paper(one_price.premium)
 }
 
 pub view Stage() {
-  <figure class="stage">
+  <figure class="stage at-{reading.step.name}">
     <figcaption>{@shown.title}</figcaption>
-    <ul class="legend">
-      <li class="key-claims">"Expected claims"</li>
-      if @shown.shows_limits { <li class="key-limit">"Most it will pay"</li> }
-    </ul>
-    <div class="plot">
-      <Grid/>
-      <Columns scene={@shown}/>
-    </div>
-    <Streets scene={@shown}/>
+    if @shown.book is some(book) { <Sums book={book}/> }
+    <Legend scene={@shown}/>
+    <Surface>
+      <div class="plot">
+        <Grid/>
+        <Columns scene={@shown}/>
+        <Prices scene={@shown}/>
+      </div>
+      <Streets scene={@shown}/>
+    </Surface>
   </figure>
+}
+
+view Legend(scene: Scene) {
+  <ul class="legend">
+    <li class="key-claims">"Expected claims"</li>
+    if scene.shows_limits { <li class="key-limit">"Most it will pay"</li> }
+    if scene.book is not none {
+      <li class="key-gain">"Your gain"</li>
+      <li class="key-loss">"Your loss"</li>
+    }
+  </ul>
 }

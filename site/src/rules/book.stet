@@ -1,5 +1,6 @@
 // An insurer's book: how many policies it holds, and what it can expect to make on them.
 import ./choice { Choice, Insurer }
+import ./household { Household }
 import ./money { Usd }
 
 pub type Book {
@@ -37,6 +38,16 @@ pub fn Book.of(choices: [Choice], insurer: Insurer) -> Book {
   }
 
   Book { policies, premiums, claims, profit: premiums - claims }
+}
+
+// The book on paper, if every one of these households paid this premium, willing or not.
+pub fn Book.supposing(households: [Household], premium: Usd) -> Book {
+  claim result.policies == households.size and result.premiums == premium * households.size
+  claim result.claims == households.sum(household => household.expected_claims())
+
+  premiums = premium * households.size
+  claims = households.sum(household => household.expected_claims())
+  Book { policies: households.size, premiums, claims, profit: premiums - claims }
 }
 
 // The lowest single premium, in whole cents, that would cover this book's expected claims.

@@ -27,8 +27,10 @@ pub fn book_at(households: [Household], premium: Usd) -> Book {
   Book.of(at_one_price(households, premium), :you)
 }
 
-// The break-even price if nobody left. Nobody turns down a policy that's free.
-pub fn break_even_for_all(households: [Household]) -> Usd? { book_at(households, 0).break_even() }
+// The break-even price if nobody left.
+pub fn break_even_for_all(households: [Household]) -> Usd? {
+  Book.supposing(households, 0).break_even()
+}
 
 // Everyone is covered to begin with. After a loss, the next premium is the break-even price of the
 // households that stayed, and the story ends with the first renewal that doesn't lose money.

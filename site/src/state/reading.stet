@@ -1,7 +1,7 @@
 // Which passage the reader has reached. The chart beside the text follows it.
 import page
 
-pub type Step = claims | limits | by_limit
+pub type Step = claims | limits | by_limit | premium
 
 pub var step = Step.claims
 

@@ -1,0 +1,32 @@
+// The part of the chart that can be pressed and dragged.
+import page
+import ../rules/town
+import ../state/gestures { Point }
+import ./scale
+
+pub view Surface(children: view()) {
+  <div
+    class="surface"
+    on.pointerdown={press(event)}
+    on.pointermove={if gestures.is_dragging { gestures.move(event.id, point_of(event)) }}
+    on.pointerup={gestures.finish(event.id, point_of(event))}
+    on.pointercancel={gestures.cancel(event.id)}
+  >
+    children()
+  </div>
+}
+
+fn press(event: PointerEvent) {
+  if event.button != 0 { return }
+  gestures.begin(event.id, point_of(event))
+
+  // A finger may only be about to scroll, so it changes nothing until it moves or lifts.
+  if not event.touch { gestures.move(event.id, point_of(event)) }
+}
+
+fn point_of(event: PointerEvent) -> Point {
+  plot = page.rect(".plot") else panic("the surface holds the plot")
+  across = (event.client_x - plot.x) / plot.width * F64(town.size)
+  dollars = (1.0 - (event.client_y - plot.y) / plot.height) * F64(scale.ceiling)
+  Point { across, dollars: dollars.round().to_int_clamped(-1, scale.ceiling) }
+}

@@ -1,0 +1,55 @@
+// Pressing and dragging on the chart. What a drag does depends on the passage that it began in.
+import ../rules/money { Usd }
+import ./one_price
+import ./reading
+
+// A point on the chart, as a number of households from the left and a number of dollars up.
+pub data Point { across: F64, dollars: Int }
+
+// Each case keeps what there was before the drag, to put back if it's interrupted.
+type Purpose = pricing(before: Usd)
+
+data Drag { pointer: Int, purpose: Purpose }
+
+var drag: Drag? = none
+
+pub live is_dragging = @drag is not none
+
+pub fn begin(pointer: Int, start: Point) {
+  if @is_dragging { return }
+  purpose = purpose_at(start) else return
+  @drag = Drag { pointer, purpose }
+}
+
+fn purpose_at(start: Point) -> Purpose? {
+  match reading.step {
+    :premium if start.dollars >= 0 => :pricing(one_price.premium)
+    else => none
+  }
+}
+
+pub fn move(pointer: Int, to: Point) {
+  purpose = held_by(pointer) else return
+  match purpose {
+    :pricing(_) => one_price.pick(to.dollars)
+  }
+}
+
+pub fn finish(pointer: Int, at: Point) {
+  move(pointer, at)
+  if held_by(pointer) is not none { @drag = none }
+}
+
+// The browser cancels a drag when a finger turns out to be scrolling the page.
+pub fn cancel(pointer: Int) {
+  purpose = held_by(pointer) else return
+  match purpose {
+    :pricing(before) => one_price.pick(before.to_int(:down))
+  }
+
+  @drag = none
+}
+
+fn held_by(pointer: Int) -> Purpose? {
+  if @drag is some(drag) and drag.pointer == pointer { drag.purpose } else { none }
+}
