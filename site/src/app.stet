@@ -1,5 +1,6 @@
 import widgets/tooltips { Tooltips }
 import ./chart/stage { Stage }
+import ./essay/the_renewals { TheRenewals }
 import ./essay/the_town { TheTown }
 import ./essay/your_price { PickPremium }
 
@@ -13,6 +14,7 @@ view Page() {
       <div class="text">
         <TheTown/>
         <PickPremium/>
+        <TheRenewals/>
       </div>
     </div>
   </main>

@@ -46,3 +46,13 @@ pub fn point_in_plot(tab: BrowserTab, across: F64, dollars: F64) {
   (x, y) = plot_point(tab, across, dollars)
   tab.point_at(css(".plot"), x, y)
 }
+
+// The numbers of the houses that are drawn on a street.
+pub fn houses_on(tab: BrowserTab, street: Str) -> List<Int> {
+  var houses = List<Int>()
+  for house in 1..=48 {
+    if tab.count(css(".lot.on-{street}[data-house='{house}']")) == 1 { houses.push(house) }
+  }
+
+  houses
+}

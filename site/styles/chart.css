@@ -21,7 +21,8 @@
 
 /* Each street has a color, which its houses and their bars share. */
 .on-town { --tone: var(--ink) }
-.on-supposed { --tone: var(--you) }
+.on-supposed, .on-insured { --tone: var(--you) }
+.on-uninsured { --tone: var(--faint-ink) }
 
 /* The same swatches mark the legend and the words in the text. */
 .legend { display: flex; flex-wrap: wrap; gap: 0 1.1em; margin: 0.4em 0 0; padding: 0; list-style: none; color: var(--faint-ink) }
@@ -73,6 +74,12 @@
 .with-limits .stem { opacity: 0.3 }
 .with-limits .dot { opacity: 1 }
 
+.column.on-uninsured .bar { opacity: 0.35 }
+.column.on-uninsured .stem { opacity: 0 }
+.column.on-uninsured .dot { background: var(--background) }
+
+.earlier-price { position: absolute; inset-inline: 0; border-top: 1px dashed var(--you); opacity: 0.35; pointer-events: none }
+
 .price { position: absolute; border-top: 2px solid var(--you); translate: 0 50%; pointer-events: none; transition: bottom var(--glide) }
 
 .price span {
@@ -112,6 +119,8 @@
 .house { display: block; width: min(94%, 1.1rem); height: auto; margin: 0 auto }
 .house path { fill: var(--tone); stroke: var(--tone); stroke-linejoin: round; transition: all var(--glide) }
 .house rect { fill: var(--lamp); transition: fill var(--glide) }
+.on-uninsured .house path { fill: transparent }
+.on-uninsured .house rect { fill: var(--rule) }
 
 .ends { display: flex; justify-content: space-between; margin: 0.5em 0 0 var(--axis); color: var(--faint-ink) }
 

@@ -55,6 +55,9 @@ view Column(figure: Figure, shows_limit: Bool) {
 }
 
 pub view Prices(scene: Scene) {
+  for i, premium in scene.earlier_prices key i {
+    <div class="earlier-price" style.bottom="{scale.height(premium)}%"></div>
+  }
   for i, line in scene.prices key i {
     <div
       class="price"

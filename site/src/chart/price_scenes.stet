@@ -1,6 +1,7 @@
 // The pictures of one price for everyone.
 import ../rules/book { Book }
 import ../rules/money { Usd }
+import ../rules/renewals { Renewal }
 import ../rules/town
 import ./scene { Figure, PriceLine, Scene }
 
@@ -14,5 +15,16 @@ pub fn on_paper(premium: Usd) -> Scene {
     shows_limits: false,
     prices: [PriceLine { premium }],
     book: Book.supposing(town.households, premium),
+  }
+}
+
+pub fn at_renewal(renewal: Renewal, history: [Renewal]) -> Scene {
+  Scene {
+    title: "Your book at renewal {renewal.number}",
+    figures: renewal.choices.map(Figure.after),
+    streets: [:insured, :uninsured],
+    prices: [PriceLine { premium: renewal.premium }],
+    earlier_prices: history[..renewal.number - 1].map(it => it.premium),
+    book: renewal.book,
   }
 }

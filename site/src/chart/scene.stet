@@ -1,6 +1,7 @@
 // What the chart should show, as plain data. Every step of the essay is drawn from one of these,
 // so the same houses glide from each picture to the next.
 import ../rules/book { Book }
+import ../rules/choice { Choice }
 import ../rules/household { Household }
 import ../rules/money { Usd, dollars }
 import ../rules/town
@@ -9,6 +10,8 @@ import ../rules/town
 pub table Street | label: Str {
   town           | "Alder Bank"
   supposed       | "If everyone stayed"
+  insured        | "Insured with you"
+  uninsured      | "Uninsured"
 }
 
 pub data Figure {
@@ -34,6 +37,7 @@ pub data Scene {
   // What the left and right ends of the line stand for.
   ends: (Text, Text) = ("Good risks, up the hill", "Bad risks, by the river"),
   prices: List<PriceLine> = [],
+  earlier_prices: List<Usd> = [],
   book: Book? = none,
 }
 
@@ -43,4 +47,17 @@ pub fn Figure.of(household: Household, street: Street, shows_limit: Bool = true)
   var description = "No. {household.id}, {household.name}. Expected claims {dollars(claims)}."
   if shows_limit { description.add(" Will pay up to {dollars(limit)}.") }
   Figure { id: household.id, place: household.id - 1, street, claims, limit, description }
+}
+
+pub fn Figure.after(choice: Choice) -> Figure {
+  var figure = Figure.of(choice.household, :uninsured)
+  if choice.policy is some(held) {
+    figure.street = :insured
+    figure.pays = held.premium
+    figure.description.add(" Pays you {dollars(held.premium)}.")
+  } else {
+    figure.description.add(" Uninsured.")
+  }
+
+  figure
 }

@@ -13,6 +13,7 @@ live shown = match reading.step {
   :limits => town_scenes.with_limits()
   :by_limit => town_scenes.by_limit()
   :premium => price_scenes.on_paper(one_price.premium)
+  :renewal(number) => price_scenes.at_renewal(one_price.renewal(number), one_price.history)
 }
 
 pub view Stage() {

@@ -10,8 +10,8 @@ pub data Renewal {
   premium: Usd,
   choices: List<Choice>,
   book: Book,
-  // The ids of the households that left at this renewal, and not at an earlier one.
-  leavers: List<Int>,
+  // The households that left at this renewal, and not at an earlier one.
+  leavers: List<Household>,
 }
 
 pub fn at_one_price(households: [Household], premium: Usd) -> List<Choice> {
@@ -37,12 +37,12 @@ pub fn break_even_for_all(households: [Household]) -> Usd? {
 pub fn play_out(households: [Household], first_premium: Usd) -> List<Renewal> {
   var renewals = List<Renewal>()
   var premium = first_premium
-  var pool = households.map(household => household.id)
+  var pool: List<Household> = households
   loop {
     choices = at_one_price(households, premium)
     book = Book.of(choices, :you)
-    stayers = choices.filter(choice => choice.is_with(:you)).map(choice => choice.household.id)
-    leavers = pool.filter(id => not stayers.has(id))
+    stayers = choices.filter(choice => choice.is_with(:you)).map(choice => choice.household)
+    leavers = pool.filter(household => not stayers.has(household))
     renewals.push(Renewal { number: renewals.size + 1, premium, choices, book, leavers })
     if book.profit >= 0 { return renewals }
 

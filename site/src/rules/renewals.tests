@@ -13,7 +13,7 @@ test "three households, worked by hand" {
 
   expect break_even_for_all(households) == 613.72
   renewals = play_out(households, 500)
-  expect renewals.map(renewal => renewal.leavers) == [[], [1], [2], []]
+  expect renewals.map(renewal => renewal.leavers.map(it => it.id)) == [[], [1], [2], []]
   expect renewals.map(summary) == [
     (500, 0, 3, -341.15),
     (613.72, 1, 2, -383.71),

@@ -1,5 +1,6 @@
 // What the reader has chosen while there's one price for everyone.
 import ../rules/money { Usd }
+import ../rules/renewals { Renewal }
 import ../rules/town
 
 // The premiums that she can pick from, in dollars.
@@ -8,6 +9,11 @@ pub const highest = 1_400
 pub const notch = 10
 
 pub var premium: Usd = town.old_premium
+
+pub live history = renewals.play_out(town.households, @premium)
+
+// A new premium can end the story before the renewal that's being read, and then this is the last.
+pub fn renewal(number: Int) -> Renewal { @history[min(number, @history.size) - 1] }
 
 // Picks the allowed premium that's nearest to this many dollars.
 pub fn pick(wanted: Int) {

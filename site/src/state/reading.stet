@@ -1,13 +1,18 @@
 // Which passage the reader has reached. The chart beside the text follows it.
 import page
+import ./one_price
 
-pub type Step = claims | limits | by_limit | premium
+pub type Step = claims | limits | by_limit | premium | renewal(Int)
 
 pub var step = Step.claims
 
-live steps = Step.all
+const before_renewals: List<Step> = [:claims, :limits, :by_limit, :premium]
 
-pub fn Step.id(self) -> HtmlName { "step-{@name}" }
+live steps = before_renewals + one_price.history.map(it => Step.renewal(it.number))
+
+pub fn Step.id(self) -> HtmlName {
+  if self is :renewal(number) { "step-renewal-{number}" } else { "step-{@name}" }
+}
 
 pub fn show(next: Step) { @step = next }
 

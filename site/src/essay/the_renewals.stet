@@ -1,0 +1,34 @@
+// The third chapter, which has a passage for each renewal.
+import ../rules/book { Book }
+import ../rules/renewals { Renewal }
+import ../rules/town
+import ../state/one_price
+import ./passage { Passage }
+import ./renewal_text
+
+pub view TheRenewals() {
+  for i, renewal in one_price.history key i {
+    before = if i == 0 {
+      Book.supposing(town.households, renewal.premium)
+    } else {
+      one_price.history[i - 1].book
+    }
+    <RenewalPassage renewal={renewal} before={before}/>
+  }
+}
+
+view RenewalPassage(renewal: Renewal, before: Book) {
+  <Passage
+    step={:renewal(renewal.number)}
+    chapter="3 · Renewal {renewal.number}"
+    title={renewal_text.title(renewal)}
+  >
+    <p class="account">
+      "{renewal_text.cause(renewal, before)} "
+      <strong>{renewal_text.effect(renewal, before.profit)}</strong>
+    </p>
+    if renewal_text.farewell(renewal.leavers) is some(farewell) {
+      <p class="hint farewell">{farewell}</p>
+    }
+  </Passage>
+}
