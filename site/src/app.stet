@@ -2,6 +2,7 @@ import widgets/tooltips { Tooltips }
 import ./chart/stage { Stage }
 import ./essay/the_renewals { TheRenewals }
 import ./essay/the_town { TheTown }
+import ./essay/verdict { Verdict }
 import ./essay/your_price { PickPremium }
 
 view Page() {
@@ -15,6 +16,7 @@ view Page() {
         <TheTown/>
         <PickPremium/>
         <TheRenewals/>
+        <Verdict/>
       </div>
     </div>
   </main>

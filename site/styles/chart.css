@@ -98,6 +98,34 @@
 .at-premium .plot { cursor: ns-resize }
 .at-premium .price::after { content: ""; position: absolute; inset: -1rem 0 -1rem -3rem; pointer-events: auto; touch-action: none }
 
+.trends {
+  position: absolute;
+  top: 2%;
+  left: 2%;
+  display: flex;
+  gap: 2em;
+  width: 72%;
+  height: 31%;
+  padding: 0.8em 1.1em 0.5em;
+  border: 1px solid var(--rule);
+  border-radius: 10px;
+  background: var(--paper);
+  pointer-events: none;
+}
+
+.trend { display: flex; flex: 1; flex-direction: column }
+.trend p { margin: 0; color: var(--faint-ink); line-height: 1.25 }
+.trend b { display: block; font-size: 1.25em; color: var(--ink) }
+.trend ol { display: flex; flex: 1; gap: 3px; margin: 0.3em 0 1.4em; padding: 0; list-style: none; counter-reset: renewal }
+.trend li { position: relative; flex: 1; margin: 0; border-bottom: 1px solid var(--claims) }
+.trend li::after { counter-increment: renewal; content: counter(renewal); position: absolute; top: 100%; inset-inline: 0; text-align: center; font-size: 0.85em; color: var(--faint-ink) }
+.trend i { position: absolute; inset: auto 0 0; background: var(--ink); opacity: 0.25; transition: all var(--glide) }
+.trend .now i { opacity: 1 }
+
+@media (max-width: 66rem), (max-height: 40rem) {
+  .trends { display: none }
+}
+
 .streets { position: relative; margin-left: var(--axis) }
 
 .street {

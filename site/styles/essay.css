@@ -23,6 +23,18 @@
 .slider b { font-size: 1.25rem; color: var(--you); font-variant-numeric: tabular-nums }
 .slider input { grid-column: 1 / -1; width: 100%; max-width: none }
 
+.watch { gap: 0.35rem; font-size: 0.875rem; font-variant-numeric: tabular-nums }
+.watch p { margin: 0 }
+.measure { display: grid; grid-template-columns: 5.5rem 1fr auto; gap: 0.25rem }
+.measure span:not(.loss) { color: var(--faint-ink) }
+.watch .finding { margin-top: 0.3rem; padding-top: 0.6rem; border-top: 1px solid var(--rule) }
+.declared { border-color: var(--loss); box-shadow: 0 0 0 3px color-mix(in srgb, var(--loss) 22%, transparent) }
+.declared .finding { font-weight: 700; color: var(--loss-ink) }
+
+.passage > button { justify-self: start }
+.record { font-size: 0.8125rem }
+.record :is(th, td) { height: auto; padding: 0.3rem 0.45rem }
+
 p.chapter, .passage > .chapter {
   font: 600 0.75rem var(--font-sans);
   letter-spacing: 0.12em;

@@ -7,13 +7,17 @@ import ./scene { Scene }
 import ./sums { Sums }
 import ./surface { Surface }
 import ./town_scenes
+import ./trends { Trends }
+
+live renewal =
+  one_price.renewal(if reading.step is :renewal(number) { number } else { one_price.history.size })
 
 live shown = match reading.step {
   :claims => town_scenes.by_claims()
   :limits => town_scenes.with_limits()
   :by_limit => town_scenes.by_limit()
   :premium => price_scenes.on_paper(one_price.premium)
-  :renewal(number) => price_scenes.at_renewal(one_price.renewal(number), one_price.history)
+  :renewal(_) | :verdict => price_scenes.at_renewal(@renewal, one_price.history)
 }
 
 pub view Stage() {
@@ -26,6 +30,9 @@ pub view Stage() {
         <Grid/>
         <Columns scene={@shown}/>
         <Prices scene={@shown}/>
+        if reading.step is :renewal(_) | :verdict {
+          <Trends history={one_price.history} reached={@renewal}/>
+        }
       </div>
       <Streets scene={@shown}/>
     </Surface>

@@ -5,6 +5,7 @@ import ../rules/town
 import ../state/one_price
 import ./passage { Passage }
 import ./renewal_text
+import ./spiral_watch { SpiralWatch }
 
 pub view TheRenewals() {
   for i, renewal in one_price.history key i {
@@ -30,5 +31,10 @@ view RenewalPassage(renewal: Renewal, before: Book) {
     if renewal_text.farewell(renewal.leavers) is some(farewell) {
       <p class="hint farewell">{farewell}</p>
     }
+    <SpiralWatch
+      number={renewal.number}
+      before={one_price.readings[renewal.number - 1]}
+      after={one_price.readings[renewal.number]}
+    />
   </Passage>
 }

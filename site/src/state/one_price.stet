@@ -1,6 +1,7 @@
 // What the reader has chosen while there's one price for everyone.
 import ../rules/money { Usd }
 import ../rules/renewals { Renewal }
+import ../rules/spiral
 import ../rules/town
 
 // The premiums that she can pick from, in dollars.
@@ -11,6 +12,8 @@ pub const notch = 10
 pub var premium: Usd = town.old_premium
 
 pub live history = renewals.play_out(town.households, @premium)
+pub live readings = spiral.readings(town.households, @history)
+pub live spiral_at = spiral.declared_at(@readings)
 
 // A new premium can end the story before the renewal that's being read, and then this is the last.
 pub fn renewal(number: Int) -> Renewal { @history[min(number, @history.size) - 1] }

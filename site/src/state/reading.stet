@@ -2,19 +2,25 @@
 import page
 import ./one_price
 
-pub type Step = claims | limits | by_limit | premium | renewal(Int)
+pub type Step = claims | limits | by_limit | premium | renewal(Int) | verdict
 
 pub var step = Step.claims
 
 const before_renewals: List<Step> = [:claims, :limits, :by_limit, :premium]
+const after_renewals: List<Step> = [:verdict]
 
-live steps = before_renewals + one_price.history.map(it => Step.renewal(it.number))
+live steps = before_renewals + one_price.history.map(it => Step.renewal(it.number)) + after_renewals
 
 pub fn Step.id(self) -> HtmlName {
   if self is :renewal(number) { "step-renewal-{number}" } else { "step-{@name}" }
 }
 
 pub fn show(next: Step) { @step = next }
+
+pub fn go_to(next: Step) {
+  @step = next
+  Window.scroll_to(next.id())
+}
 
 // The stylesheet puts the chart above the text at this width.
 const stacked = "(max-width: 56rem)"
