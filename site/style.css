@@ -23,6 +23,7 @@
   --loss: light-dark(#dd5638, #e8694c);
   --loss-ink: light-dark(#b5381c, #ff9379);
   --lamp: #ffd166;
+  --surprise: light-dark(#ffc94d, #8a6410);
 
   --glide: 0.6s cubic-bezier(0.3, 0, 0.2, 1);
 }

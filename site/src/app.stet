@@ -1,5 +1,6 @@
 import widgets/tooltips { Tooltips }
 import ./chart/stage { Stage }
+import ./essay/guessing { GuessWhoStays }
 import ./essay/the_renewals { TheRenewals }
 import ./essay/the_town { TheTown }
 import ./essay/verdict { Verdict }
@@ -15,6 +16,7 @@ view Page() {
       <div class="text">
         <TheTown/>
         <PickPremium/>
+        <GuessWhoStays/>
         <TheRenewals/>
         <Verdict/>
       </div>

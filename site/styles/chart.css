@@ -21,8 +21,8 @@
 
 /* Each street has a color, which its houses and their bars share. */
 .on-town { --tone: var(--ink) }
-.on-supposed, .on-insured { --tone: var(--you) }
-.on-uninsured { --tone: var(--faint-ink) }
+.on-supposed, .on-will_stay, .on-insured { --tone: var(--you) }
+.on-will_leave, .on-uninsured { --tone: var(--faint-ink) }
 
 /* The same swatches mark the legend and the words in the text. */
 .legend { display: flex; flex-wrap: wrap; gap: 0 1.1em; margin: 0.4em 0 0; padding: 0; list-style: none; color: var(--faint-ink) }
@@ -32,6 +32,7 @@
 .key-limit::before { height: 0.6em; border-radius: 50%; background: var(--ink) }
 .key-gain::before { background: var(--gain) }
 .key-loss::before { background: var(--loss) }
+.key-surprise::before { background: var(--surprise) }
 
 .sums { display: flex; gap: 2.6em; margin: 0.6em 0 0.3em }
 .sums div { position: relative; display: block }
@@ -74,7 +75,7 @@
 .with-limits .stem { opacity: 0.3 }
 .with-limits .dot { opacity: 1 }
 
-.column.on-uninsured .bar { opacity: 0.35 }
+.column:is(.on-will_leave, .on-uninsured) .bar { opacity: 0.35 }
 .column.on-uninsured .stem { opacity: 0 }
 .column.on-uninsured .dot { background: var(--background) }
 
@@ -94,7 +95,9 @@
 }
 
 /* The line keeps up with the hand that's moving it, and a finger can hold it without scrolling. */
-.at-premium { --glide: 0.12s ease-out }
+.at-premium, .at-guess { --glide: 0.12s ease-out }
+.at-guess .surface { cursor: pointer }
+.at-guess .lot { transition-delay: 0s }
 .at-premium .plot { cursor: ns-resize }
 .at-premium .price::after { content: ""; position: absolute; inset: -1rem 0 -1rem -3rem; pointer-events: auto; touch-action: none }
 
@@ -147,8 +150,9 @@
 .house { display: block; width: min(94%, 1.1rem); height: auto; margin: 0 auto }
 .house path { fill: var(--tone); stroke: var(--tone); stroke-linejoin: round; transition: all var(--glide) }
 .house rect { fill: var(--lamp); transition: fill var(--glide) }
-.on-uninsured .house path { fill: transparent }
-.on-uninsured .house rect { fill: var(--rule) }
+:is(.on-will_leave, .on-uninsured) .house path { fill: transparent }
+:is(.on-will_leave, .on-uninsured) .house rect { fill: var(--rule) }
+.surprise::before { content: ""; position: absolute; inset: -3px 0 0; border-radius: 4px 4px 0 0; background: var(--surprise); z-index: -1 }
 
 .ends { display: flex; justify-content: space-between; margin: 0.5em 0 0 var(--axis); color: var(--faint-ink) }
 

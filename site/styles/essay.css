@@ -23,6 +23,11 @@
 .slider b { font-size: 1.25rem; color: var(--you); font-variant-numeric: tabular-nums }
 .slider input { grid-column: 1 / -1; width: 100%; max-width: none }
 
+.house-picker { display: grid; grid-template-columns: repeat(12, 1fr) }
+.house-picker button { min-width: 0; min-height: 0; padding: 0.35rem 0; border-radius: 4px }
+.house-picker button:hover { background: var(--rule) }
+.house-picker .house { width: 1.25rem }
+
 .watch { gap: 0.35rem; font-size: 0.875rem; font-variant-numeric: tabular-nums }
 .watch p { margin: 0 }
 .measure { display: grid; grid-template-columns: 5.5rem 1fr auto; gap: 0.25rem }

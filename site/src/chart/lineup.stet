@@ -81,6 +81,7 @@ pub view Streets(scene: Scene) {
       row = scene.streets.find(figure.street) else panic("a scene lists its streets")
       <div
         class="lot on-{figure.street.name}"
+        class.surprise={figure.is_surprise}
         data-house={figure.id}
         data-tip={figure.description}
         style.left="{scale.width(figure.place)}%"

@@ -1,5 +1,6 @@
 // The pictures of one price for everyone.
 import ../rules/book { Book }
+import ../rules/guess { Guess }
 import ../rules/money { Usd }
 import ../rules/renewals { Renewal }
 import ../rules/town
@@ -16,6 +17,29 @@ pub fn on_paper(premium: Usd) -> Scene {
     prices: [PriceLine { premium }],
     book: Book.supposing(town.households, premium),
   }
+}
+
+pub fn as_guessed(premium: Usd, guess: Guess) -> Scene {
+  var scene = on_paper(premium)
+  scene.title = "Your book if you've guessed right"
+  scene.streets = [:will_stay, :will_leave]
+  scene.book = Book.supposing(town.households.filter(it => guess.stays(it.id - 1)), premium)
+  for edit figure in scene.figures {
+    figure.street = if guess.stays(figure.place) { :will_stay } else { :will_leave }
+    if figure.street == :will_leave { figure.pays = none }
+  }
+
+  scene
+}
+
+// The first renewal, with a mark on each household that the reader guessed wrong.
+pub fn revealed(history: [Renewal], guess: Guess) -> Scene {
+  var scene = at_renewal(history[0], history)
+  for edit figure in scene.figures {
+    figure.is_surprise = guess.stays(figure.place) != (figure.street == :insured)
+  }
+
+  scene
 }
 
 pub fn at_renewal(renewal: Renewal, history: [Renewal]) -> Scene {

@@ -10,6 +10,8 @@ import ../rules/town
 pub table Street | label: Str {
   town           | "Alder Bank"
   supposed       | "If everyone stayed"
+  will_stay      | "You think they'll stay"
+  will_leave     | "You think they'll leave"
   insured        | "Insured with you"
   uninsured      | "Uninsured"
 }
@@ -23,6 +25,7 @@ pub data Figure {
   limit: Usd,
   // What it pays you, if it's your customer.
   pays: Usd? = none,
+  is_surprise: Bool = false,
   description: Text,
 }
 

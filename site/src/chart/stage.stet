@@ -17,6 +17,8 @@ live shown = match reading.step {
   :limits => town_scenes.with_limits()
   :by_limit => town_scenes.by_limit()
   :premium => price_scenes.on_paper(one_price.premium)
+  :guess => price_scenes.as_guessed(one_price.premium, one_price.guess)
+  :renewal(1) => price_scenes.revealed(one_price.history, one_price.guess)
   :renewal(_) | :verdict => price_scenes.at_renewal(@renewal, one_price.history)
 }
 
@@ -47,5 +49,6 @@ view Legend(scene: Scene) {
       <li class="key-gain">"Your gain"</li>
       <li class="key-loss">"Your loss"</li>
     }
+    if scene.figures.any(it => it.is_surprise) { <li class="key-surprise">"You guessed wrong"</li> }
   </ul>
 }

@@ -3,6 +3,7 @@ import ../rules/book { Book }
 import ../rules/renewals { Renewal }
 import ../rules/town
 import ../state/one_price
+import ./guessing { GuessResult }
 import ./passage { Passage }
 import ./renewal_text
 import ./spiral_watch { SpiralWatch }
@@ -24,6 +25,7 @@ view RenewalPassage(renewal: Renewal, before: Book) {
     chapter="3 · Renewal {renewal.number}"
     title={renewal_text.title(renewal)}
   >
+    if renewal.number == 1 { <GuessResult/> }
     <p class="account">
       "{renewal_text.cause(renewal, before)} "
       <strong>{renewal_text.effect(renewal, before.profit)}</strong>

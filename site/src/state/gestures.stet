@@ -1,13 +1,17 @@
 // Pressing and dragging on the chart. What a drag does depends on the passage that it began in.
+import ../rules/guess { Guess }
 import ../rules/money { Usd }
+import ../rules/town
 import ./one_price
 import ./reading
 
 // A point on the chart, as a number of households from the left and a number of dollars up.
 pub data Point { across: F64, dollars: Int }
 
+fn Point.place(self) -> Int { @across.floor().to_int_clamped(0, town.size - 1) }
+
 // Each case keeps what there was before the drag, to put back if it's interrupted.
-type Purpose = pricing(before: Usd)
+type Purpose = pricing(before: Usd) | guessing(before: Guess, from: Int)
 
 data Drag { pointer: Int, purpose: Purpose }
 
@@ -24,6 +28,7 @@ pub fn begin(pointer: Int, start: Point) {
 fn purpose_at(start: Point) -> Purpose? {
   match reading.step {
     :premium if start.dollars >= 0 => :pricing(one_price.premium)
+    :guess => :guessing(one_price.guess, start.place())
     else => none
   }
 }
@@ -32,6 +37,7 @@ pub fn move(pointer: Int, to: Point) {
   purpose = held_by(pointer) else return
   match purpose {
     :pricing(_) => one_price.pick(to.dollars)
+    :guessing(before, from) => one_price.set_guess(before.swept(from, to.place()))
   }
 }
 
@@ -45,6 +51,7 @@ pub fn cancel(pointer: Int) {
   purpose = held_by(pointer) else return
   match purpose {
     :pricing(before) => one_price.pick(before.to_int(:down))
+    :guessing(before, _) => one_price.set_guess(before)
   }
 
   @drag = none

@@ -1,4 +1,5 @@
 // What the reader has chosen while there's one price for everyone.
+import ../rules/guess { Guess }
 import ../rules/money { Usd }
 import ../rules/renewals { Renewal }
 import ../rules/spiral
@@ -10,6 +11,7 @@ pub const highest = 1_400
 pub const notch = 10
 
 pub var premium: Usd = town.old_premium
+pub var guess = Guess {}
 
 pub live history = renewals.play_out(town.households, @premium)
 pub live readings = spiral.readings(town.households, @history)
@@ -22,3 +24,5 @@ pub fn renewal(number: Int) -> Renewal { @history[min(number, @history.size) - 1
 pub fn pick(wanted: Int) {
   @premium = Usd((wanted.clamp(lowest, highest) + notch / 2) / notch * notch)
 }
+
+pub fn set_guess(next: Guess) { @guess = next }

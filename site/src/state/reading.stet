@@ -2,11 +2,11 @@
 import page
 import ./one_price
 
-pub type Step = claims | limits | by_limit | premium | renewal(Int) | verdict
+pub type Step = claims | limits | by_limit | premium | guess | renewal(Int) | verdict
 
 pub var step = Step.claims
 
-const before_renewals: List<Step> = [:claims, :limits, :by_limit, :premium]
+const before_renewals: List<Step> = [:claims, :limits, :by_limit, :premium, :guess]
 const after_renewals: List<Step> = [:verdict]
 
 live steps = before_renewals + one_price.history.map(it => Step.renewal(it.number)) + after_renewals
