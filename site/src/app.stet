@@ -1,5 +1,6 @@
 import widgets/tooltips { Tooltips }
 import ./chart/stage { Stage }
+import ./essay/any_price { AnyPrice }
 import ./essay/guessing { GuessWhoStays }
 import ./essay/the_renewals { TheRenewals }
 import ./essay/the_town { TheTown }
@@ -19,6 +20,7 @@ view Page() {
         <GuessWhoStays/>
         <TheRenewals/>
         <Verdict/>
+        <AnyPrice/>
       </div>
     </div>
   </main>

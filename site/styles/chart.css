@@ -95,7 +95,7 @@
 }
 
 /* The line keeps up with the hand that's moving it, and a finger can hold it without scrolling. */
-.at-premium, .at-guess { --glide: 0.12s ease-out }
+.at-premium, .at-guess, .at-any_price { --glide: 0.12s ease-out }
 .at-guess .surface { cursor: pointer }
 .at-guess .lot { transition-delay: 0s }
 .at-premium .plot { cursor: ns-resize }

@@ -19,14 +19,24 @@
 .passage > .hint { font: 0.875rem/1.45 var(--font-sans); color: var(--faint-ink) }
 
 .controls { display: grid; gap: 0.9rem; padding: 1rem; border: 1px solid var(--rule); border-radius: 10px; background: var(--paper) }
-.slider { grid-template-columns: 1fr auto; align-items: baseline; gap: 0.3rem }
+.slider { display: flex; flex-wrap: wrap; justify-content: space-between; align-items: baseline; gap: 0.2rem }
 .slider b { font-size: 1.25rem; color: var(--you); font-variant-numeric: tabular-nums }
-.slider input { grid-column: 1 / -1; width: 100%; max-width: none }
+.slider input { width: 100%; max-width: none }
 
 .house-picker { display: grid; grid-template-columns: repeat(12, 1fr) }
 .house-picker button { min-width: 0; min-height: 0; padding: 0.35rem 0; border-radius: 4px }
 .house-picker button:hover { background: var(--rule) }
 .house-picker .house { width: 1.25rem }
+
+/* The margin lines the curve up with the travel of the slider's thumb. */
+.curve { position: relative; height: clamp(6rem, 22vh, 11rem); margin: 0 8px }
+.curve svg { display: block; width: 100%; height: 100% }
+.curve .losing { fill: color-mix(in srgb, var(--loss) 28%, transparent) }
+.curve .gaining { fill: var(--gain) }
+.curve polyline { fill: none; stroke: var(--ink); stroke-width: 1.25; stroke-linejoin: round; vector-effect: non-scaling-stroke }
+.curve .level { position: absolute; inset-inline: 0; border-top: 1px dotted var(--claims); text-align: right; font-size: 0.75rem; color: var(--faint-ink) }
+.curve .tick { position: absolute; bottom: -0.5rem; translate: -50%; font-size: 0.75rem; color: var(--faint-ink) }
+.curve .marker { position: absolute; width: 13px; height: 13px; translate: -50% -50%; border: 2px solid var(--paper); border-radius: 50%; background: var(--you) }
 
 .watch { gap: 0.35rem; font-size: 0.875rem; font-variant-numeric: tabular-nums }
 .watch p { margin: 0 }

@@ -1,7 +1,7 @@
 // The pictures of one price for everyone.
 import ../rules/book { Book }
 import ../rules/guess { Guess }
-import ../rules/money { Usd }
+import ../rules/money { Usd, dollars }
 import ../rules/renewals { Renewal }
 import ../rules/town
 import ./scene { Figure, PriceLine, Scene }
@@ -50,5 +50,16 @@ pub fn at_renewal(renewal: Renewal, history: [Renewal]) -> Scene {
     prices: [PriceLine { premium: renewal.premium }],
     earlier_prices: history[..renewal.number - 1].map(it => it.premium),
     book: renewal.book,
+  }
+}
+
+pub fn at_price(premium: Usd) -> Scene {
+  choices = renewals.at_one_price(town.households, premium)
+  Scene {
+    title: "Your book at {dollars(premium)}",
+    figures: choices.map(Figure.after),
+    streets: [:insured, :uninsured],
+    prices: [PriceLine { premium }],
+    book: Book.of(choices, :you),
   }
 }

@@ -20,6 +20,7 @@ live shown = match reading.step {
   :guess => price_scenes.as_guessed(one_price.premium, one_price.guess)
   :renewal(1) => price_scenes.revealed(one_price.history, one_price.guess)
   :renewal(_) | :verdict => price_scenes.at_renewal(@renewal, one_price.history)
+  :any_price => price_scenes.at_price(one_price.trial_premium)
 }
 
 pub view Stage() {

@@ -13,6 +13,9 @@ pub const notch = 10
 pub var premium: Usd = town.old_premium
 pub var guess = Guess {}
 
+// A price that she tries with hindsight. It's kept apart so that it doesn't rewrite her renewals.
+pub var trial_premium: Usd = 1_000
+
 pub live history = renewals.play_out(town.households, @premium)
 pub live readings = spiral.readings(town.households, @history)
 pub live spiral_at = spiral.declared_at(@readings)
@@ -26,3 +29,5 @@ pub fn pick(wanted: Int) {
 }
 
 pub fn set_guess(next: Guess) { @guess = next }
+
+pub fn try_premium(dollars: Int) { @trial_premium = Usd(dollars) }

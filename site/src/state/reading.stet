@@ -2,12 +2,12 @@
 import page
 import ./one_price
 
-pub type Step = claims | limits | by_limit | premium | guess | renewal(Int) | verdict
+pub type Step = claims | limits | by_limit | premium | guess | renewal(Int) | verdict | any_price
 
 pub var step = Step.claims
 
 const before_renewals: List<Step> = [:claims, :limits, :by_limit, :premium, :guess]
-const after_renewals: List<Step> = [:verdict]
+const after_renewals: List<Step> = [:verdict, :any_price]
 
 live steps = before_renewals + one_price.history.map(it => Step.renewal(it.number)) + after_renewals
 
