@@ -1,0 +1,59 @@
+// Pricing bands, which cut the line of households into runs that each get one price.
+import ./town
+
+pub const most_bands = 6
+
+// The households in places `from..to`.
+pub data Band { from: Int, to: Int }
+
+// A cut at 12 falls between the 12th and 13th houses.
+pub type Bands { pub readonly cuts: List<Int> }
+  claim @cuts.size < most_bands
+  claim every cut in @cuts { 0 < cut < town.size }
+  claim every later in 0..@cuts.size {
+    every earlier in 0..later { @cuts[earlier] < @cuts[later] }
+  }
+
+// Takes the cuts in any order, and drops those that `with_cut` would.
+pub fn Bands.at(cuts: [Int]) -> Bands {
+  var bands = Bands { cuts: [] }
+  for cut in cuts { bands = bands.with_cut(cut) }
+  bands
+}
+
+pub fn Bands.is_full(self) -> Bool { @cuts.size == most_bands - 1 }
+
+// Changes nothing if the cut is off either end, is there already, or would be one too many.
+pub fn Bands.with_cut(self, cut: Int) -> Bands {
+  if cut <= 0 or cut >= town.size or @cuts.has(cut) or @is_full() { return self }
+
+  var cuts = copy @cuts
+  cuts.insert(cuts.find_where(other => other > cut) else cuts.size, cut)
+  Bands { cuts }
+}
+
+pub fn Bands.without_cut(self, cut: Int) -> Bands {
+  var cuts = @cuts
+  cuts.remove(@cuts.find(cut) else return self)
+  Bands { cuts }
+}
+
+// The bands from left to right.
+pub fn Bands.list(self) -> List<Band> {
+  // None is empty, and they cover the town with no gap or overlap.
+  claim result.size > 0 and result[0].from == 0 and result[result.size - 1].to == town.size
+  claim every band in result { 0 <= band.from < band.to <= town.size }
+  claim every i in 1..result.size { result[i].from == result[i - 1].to }
+
+  List.filled_by(@cuts.size + 1, i => Band {
+    from: if i == 0 { 0 } else { @cuts[i - 1] },
+    to: if i == @cuts.size { town.size } else { @cuts[i] },
+  })
+}
+
+test "cuts are kept in order, once each, inside the town and up to the limit" {
+  expect Bands.at([30, 10, 30, 0, 48]).list()
+    == [Band { from: 0, to: 10 }, Band { from: 10, to: 30 }, Band { from: 30, to: 48 }]
+  expect Bands.at([7, 6, 5, 4, 3, 2]).cuts == [3, 4, 5, 6, 7]
+  expect Bands.at([1, 47]).without_cut(1).without_cut(9).cuts == [47]
+}

@@ -1,0 +1,54 @@
+import ./book { Book }
+
+// A letter for each house: with (Y)ou, with your higher (D)eductible, with the (r)ival, or neither.
+fn picture(market: Market) -> Text {
+  market.choices()
+    .map(choice => {
+      held = choice.policy else return "."
+      if held.insurer == :rival { "r" } else if held.deductible == :standard { "Y" } else { "D" }
+    })
+    .join("")
+}
+
+const banded = Market { bands: Bands.at([24, 36, 42]), margin: 10 }
+
+// These answers were worked out by a separate program.
+test "bands make a profit, a rival takes it away, and a deductible wins some back" {
+  expect banded.bands.list().map(band => banded.price(band)) == [362, 777, 1512, 2429]
+  expect picture(banded) == "YYYYYYYYYYYYYYYYYYYYYYYYYYYYYYYYYYYY...Y.Y...YYY"
+  expect Book.of(banded.choices(), :you).profit == 1448.65
+
+  contested = Market { ..banded, rival_margin: 15 }
+  expect picture(contested) == "rrrrrrrrrrrYYYYYYYYYYYYYrrrrrrYYYYYY.r.Y.Yrr.YYY"
+  expect Book.of(contested.choices(), :you).profit == -837
+  expect Book.of(contested.choices(), :rival).profit == 1694.53
+
+  lean = Market { ..contested, lean_policy: LeanPolicy { deductible: :high, discount: 30 } }
+  expect picture(lean) == "rrrrrrrrrrrYYYYYYYYYYYYYrrrrrrYYYYYY.rDYDYrr.DYY"
+  expect Book.of(lean.choices(), :you).profit == -719.05
+}
+
+type Cut = Int where 0 <= it <= 48
+
+test "a new offer never costs anyone their insurance" (
+  cuts: List<Cut>,
+  margin: Percent,
+  rival_margin: Percent?,
+  lean_policy: LeanPolicy?,
+) {
+  bands = Bands.at(cuts.map(cut => Int(cut)))
+  before = Market { bands, margin }.choices()
+  after = Market { bands, margin, rival_margin, lean_policy }.choices()
+  for place in 0..town.size {
+    expect before[place].policy is none or after[place].policy is not none
+  }
+
+  expect Book.of(after, :rival).profit >= 0
+}
+
+test "a band that keeps all its households never loses money" (cuts: List<Cut>, margin: Percent) {
+  market = Market { bands: Bands.at(cuts.map(cut => Int(cut))), margin }
+  for band in market.bands.list() {
+    expect Book.supposing(town.households[band.from..band.to], market.price(band)).profit >= 0
+  }
+}
