@@ -2,6 +2,7 @@ import widgets/tooltips { Tooltips }
 import ./chart/stage { Stage }
 import ./essay/any_price { AnyPrice }
 import ./essay/guessing { GuessWhoStays }
+import ./essay/the_bands { TheBands }
 import ./essay/the_renewals { TheRenewals }
 import ./essay/the_town { TheTown }
 import ./essay/verdict { Verdict }
@@ -21,6 +22,7 @@ view Page() {
         <TheRenewals/>
         <Verdict/>
         <AnyPrice/>
+        <TheBands/>
       </div>
     </div>
   </main>

@@ -95,11 +95,19 @@
 }
 
 /* The line keeps up with the hand that's moving it, and a finger can hold it without scrolling. */
-.at-premium, .at-guess, .at-any_price { --glide: 0.12s ease-out }
+.at-premium, .at-guess, .at-any_price, .at-bands { --glide: 0.12s ease-out }
 .at-guess .surface { cursor: pointer }
 .at-guess .lot { transition-delay: 0s }
 .at-premium .plot { cursor: ns-resize }
 .at-premium .price::after { content: ""; position: absolute; inset: -1rem 0 -1rem -3rem; pointer-events: auto; touch-action: none }
+
+.at-bands .surface { cursor: copy }
+.cut { position: absolute; inset-block: 0; border-left: 1px solid var(--ink); translate: -0.5px }
+.cut::before { content: ""; position: absolute; inset: 0 -9px; cursor: ew-resize }
+.cut > * { position: absolute; left: -0.5px; translate: -50%; border: 1px solid var(--ink); background: var(--paper) }
+.cut button { top: -0.5em; width: 1.6em; min-width: 0; height: 1.6em; min-height: 0; padding: 0; border-radius: 50%; font-size: 1em; line-height: 1; text-align: center }
+.cut button:hover { background: var(--ink); color: var(--paper) }
+.cut .grip { top: 12%; width: 0.9em; height: 2.4em; border-radius: 0.45em; background: var(--ink); cursor: ew-resize; touch-action: none }
 
 .trends {
   position: absolute;

@@ -23,6 +23,17 @@
 .slider b { font-size: 1.25rem; color: var(--you); font-variant-numeric: tabular-nums }
 .slider input { width: 100%; max-width: none }
 
+.controls .segmented { display: flex; width: 100% }
+.controls .segmented button { flex: 1; padding-inline: 0.3rem; white-space: nowrap }
+.controls details { margin: 0; padding: 0; border: 0 }
+.controls summary { padding: 0; font-size: 0.8125rem; font-weight: 400; color: var(--faint-ink) }
+.controls details > :not(summary) { margin: 0.5rem 0 0 }
+.controls details b { font-size: 0.875rem }
+
+.passage > .challenge { display: flex; gap: 0.5rem; font: 0.875rem/1.4 var(--font-sans) }
+.challenge svg { flex: none; width: 1.2rem; height: 1.2rem; color: var(--loss-ink) }
+.challenge.met, .challenge.met svg { color: var(--gain-ink) }
+
 .house-picker { display: grid; grid-template-columns: repeat(12, 1fr) }
 .house-picker button { min-width: 0; min-height: 0; padding: 0.35rem 0; border-radius: 4px }
 .house-picker button:hover { background: var(--rule) }

@@ -1,7 +1,10 @@
 // The chart that stays in view while the text scrolls past.
+import ../state/design
 import ../state/one_price
 import ../state/reading
+import ./cuts { Cuts }
 import ./lineup { Columns, Grid, Prices, Streets }
+import ./market_scenes
 import ./price_scenes
 import ./scene { Scene }
 import ./sums { Sums }
@@ -21,6 +24,7 @@ live shown = match reading.step {
   :renewal(1) => price_scenes.revealed(one_price.history, one_price.guess)
   :renewal(_) | :verdict => price_scenes.at_renewal(@renewal, one_price.history)
   :any_price => price_scenes.at_price(one_price.trial_premium)
+  :bands => market_scenes.of(design.banded)
 }
 
 pub view Stage() {
@@ -33,6 +37,7 @@ pub view Stage() {
         <Grid/>
         <Columns scene={@shown}/>
         <Prices scene={@shown}/>
+        if reading.step == :bands { <Cuts/> }
         if reading.step is :renewal(_) | :verdict {
           <Trends history={one_price.history} reached={@renewal}/>
         }

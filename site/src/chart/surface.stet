@@ -28,5 +28,6 @@ fn point_of(event: PointerEvent) -> Point {
   plot = page.rect(".plot") else panic("the surface holds the plot")
   across = (event.client_x - plot.x) / plot.width * F64(town.size)
   dollars = (1.0 - (event.client_y - plot.y) / plot.height) * F64(scale.ceiling)
-  Point { across, dollars: dollars.round().to_int_clamped(-1, scale.ceiling) }
+  reach = (if event.touch { 18.0 } else { 9.0 }) / plot.width * F64(town.size)
+  Point { across, dollars: dollars.round().to_int_clamped(-1, scale.ceiling), reach }
 }

@@ -38,6 +38,12 @@ pub fn Bands.without_cut(self, cut: Int) -> Bands {
   Bands { cuts }
 }
 
+// Moves the cut at `index` toward `wanted`, stopping short of its neighbors.
+pub fn Bands.nudged(self, index: Int, wanted: Int) -> Bands {
+  list = @list()
+  @without_cut(@cuts[index]).with_cut(wanted.clamp(list[index].from + 1, list[index + 1].to - 1))
+}
+
 // The bands from left to right.
 pub fn Bands.list(self) -> List<Band> {
   // None is empty, and they cover the town with no gap or overlap.

@@ -1,17 +1,24 @@
 // Pressing and dragging on the chart. What a drag does depends on the passage that it began in.
+import ../rules/bands { Bands }
 import ../rules/guess { Guess }
 import ../rules/money { Usd }
 import ../rules/town
+import ./design
 import ./one_price
 import ./reading
 
 // A point on the chart, as a number of households from the left and a number of dollars up.
-pub data Point { across: F64, dollars: Int }
+// `reach` is how many households away something can be and still be under the pointer.
+pub data Point { across: F64, dollars: Int, reach: F64 }
 
 fn Point.place(self) -> Int { @across.floor().to_int_clamped(0, town.size - 1) }
 
 // Each case keeps what there was before the drag, to put back if it's interrupted.
-type Purpose = pricing(before: Usd) | guessing(before: Guess, from: Int)
+type Purpose =
+  | pricing(before: Usd)
+  | guessing(before: Guess, from: Int)
+  // `others` are the bands without the cut that's held, and `offset` is from the pointer to it.
+  | cutting(before: Bands, others: Bands, offset: F64)
 
 data Drag { pointer: Int, purpose: Purpose }
 
@@ -29,8 +36,19 @@ fn purpose_at(start: Point) -> Purpose? {
   match reading.step {
     :premium if start.dollars >= 0 => :pricing(one_price.premium)
     :guess => :guessing(one_price.guess, start.place())
+    :bands => take_cut(design.bands, start)
     else => none
   }
+}
+
+// Takes hold of the cut under the pointer, or else starts a new one. If there's no room for a new
+// one, the nearest is brought over instead.
+fn take_cut(bands: Bands, start: Point) -> Purpose {
+  nearest = bands.cuts.min_by(cut => (F64(cut) - start.across).abs())
+    else return :cutting(bands, bands, 0.0)
+  offset = F64(nearest) - start.across
+  if offset.abs() <= start.reach { return :cutting(bands, bands.without_cut(nearest), offset) }
+  :cutting(bands, if bands.is_full() { bands.without_cut(nearest) } else { bands }, 0.0)
 }
 
 pub fn move(pointer: Int, to: Point) {
@@ -38,6 +56,9 @@ pub fn move(pointer: Int, to: Point) {
   match purpose {
     :pricing(_) => one_price.pick(to.dollars)
     :guessing(before, from) => one_price.set_guess(before.swept(from, to.place()))
+    :cutting(_, others, offset) => {
+      design.set_bands(others.with_cut((to.across + offset).round().to_int_clamped(0, town.size)))
+    }
   }
 }
 
@@ -52,6 +73,7 @@ pub fn cancel(pointer: Int) {
   match purpose {
     :pricing(before) => one_price.pick(before.to_int(:down))
     :guessing(before, _) => one_price.set_guess(before)
+    :cutting(before, _, _) => design.set_bands(before)
   }
 
   @drag = none

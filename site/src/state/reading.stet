@@ -2,12 +2,21 @@
 import page
 import ./one_price
 
-pub type Step = claims | limits | by_limit | premium | guess | renewal(Int) | verdict | any_price
+pub type Step =
+  | claims
+  | limits
+  | by_limit
+  | premium
+  | guess
+  | renewal(Int)
+  | verdict
+  | any_price
+  | bands
 
 pub var step = Step.claims
 
 const before_renewals: List<Step> = [:claims, :limits, :by_limit, :premium, :guess]
-const after_renewals: List<Step> = [:verdict, :any_price]
+const after_renewals: List<Step> = [:verdict, :any_price, :bands]
 
 live steps = before_renewals + one_price.history.map(it => Step.renewal(it.number)) + after_renewals
 

@@ -1,0 +1,19 @@
+// The boundaries between the bands. The surface under them does the dragging.
+import ../state/design
+import ./scale
+
+pub view Cuts() {
+  for i, cut in design.bands.cuts key i {
+    <div class="cut" style.left="{scale.width(cut)}%">
+      <button
+        class="plain"
+        aria-label="Remove the boundary after No. {cut}"
+        on.pointerdown={event.stop_propagation()}
+        on.click={design.set_bands(design.bands.without_cut(cut))}
+      >
+        "×"
+      </button>
+      <i class="grip"></i>
+    </div>
+  }
+}

@@ -1,0 +1,97 @@
+// The fourth chapter, in which the reader draws pricing bands.
+import ../rules/bands { Bands, most_bands }
+import ../rules/book { Book }
+import ../rules/town
+import ../state/design
+import ./challenge { Challenge }
+import ./passage { Passage }
+import ./slider { Slider }
+
+const target = 45
+
+pub view TheBands() {
+  live book = Book.of(design.banded.choices(), :you)
+
+  <Passage step={:bands} chapter="4 · Bands" title="Stop charging everyone the same">
+    <p>
+      "Start again with the whole town, and cut it into as many as {most_bands} bands. Each pays its "
+      "own average claims, plus your margin."
+    </p>
+    <p>
+      <strong>"Press the chart to draw a boundary, or drag one."</strong>
+      " Every band is a small pool, and if it's too wide its good risks still leave."
+    </p>
+    <div class="controls">
+      <BandPresets/>
+      <MarginSlider/>
+      <details>
+        <summary>"Set the boundaries with sliders"</summary>
+        <BoundarySliders/>
+      </details>
+    </div>
+    <Challenge is_met={@book.policies >= target and @book.profit > 0}>
+      "insure at least {target} households, and make a profit."
+    </Challenge>
+  </Passage>
+}
+
+const presets: List<(Text, Bands)> = [
+  ("One band", Bands.at([])),
+  ("Halves", Bands.at([24])),
+  ("Our four", design.suggested_bands),
+  ("Sixths", Bands.at([8, 16, 24, 32, 40])),
+]
+
+pub view BandPresets() {
+  <div class="segmented" role="group" aria-label="Ready-made bands">
+    for (label, bands) in presets key label {
+      <button aria-pressed={design.bands == bands} on.click={design.set_bands(bands)}>
+        {label}
+      </button>
+    }
+  </div>
+}
+
+pub view MarginSlider() {
+  <Slider
+    label="Your margin"
+    shown="{design.margin}%"
+    setting={design.margin}
+    low={0}
+    high={design.highest_margin}
+    on.slide={design.set_margin(value)}
+  />
+}
+
+// These do what the pointer does in the chart, for someone who's using the keys.
+view BoundarySliders() {
+  for i, cut in design.bands.cuts key i {
+    <Slider
+      label="Boundary {i + 1}"
+      shown="After No. {cut}"
+      setting={cut}
+      low={1}
+      high={town.size - 1}
+      on.slide={design.set_bands(design.bands.nudged(i, value))}
+    />
+  }
+  <div class="row">
+    <button class="small" disabled={design.bands.is_full()} on.click={split_widest()}>
+      "Add a boundary"
+    </button>
+    <button class="small" disabled={design.bands.cuts.is_empty()} on.click={remove_last()}>
+      "Remove the last"
+    </button>
+  </div>
+}
+
+fn split_widest() {
+  widest =
+    design.bands.list().max_by(band => band.to - band.from) else panic("there's always a band")
+  design.set_bands(design.bands.with_cut((widest.from + widest.to) / 2))
+}
+
+fn remove_last() {
+  last = design.bands.cuts.last() else return
+  design.set_bands(design.bands.without_cut(last))
+}

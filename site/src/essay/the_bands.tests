@@ -1,0 +1,96 @@
+import test_tabs { BrowserTab, css, open_tab }
+import ../helpers { drawn_dollars, drawn_place, houses_on, plot_point, point_in_plot, read, sums }
+
+with test_tabs
+
+fn open_bands() -> BrowserTab {
+  tab = open_tab("/")
+  read(tab, "bands")
+  tab
+}
+
+fn cuts(tab: BrowserTab) -> List<Int> {
+  var drawn = List<Int>()
+  for i in 1..=tab.count(css(".cut")) {
+    drawn.push(drawn_place(tab, ".cut:nth-child({i} of .cut)"))
+  }
+
+  drawn
+}
+
+fn drag(tab: BrowserTab, from: F64, to: F64) {
+  point_in_plot(tab, from, 2000.0)
+  tab.pointer_down()
+  point_in_plot(tab, to, 2000.0)
+  tab.pointer_up()
+}
+
+test "each band is drawn at its own price, and the books add up" {
+  tab = open_bands()
+  expect cuts(tab) == [24, 36, 42]
+  expect tab.texts(css(".price")) == ["$362", "$777", "$1,512", "$2,429"]
+  expect drawn_dollars(tab, ".price:nth-child(3 of .price)", "bottom") == "1512.00"
+  expect drawn_place(tab, ".price:nth-child(3 of .price)") == 36
+  expect houses_on(tab, "uninsured") == [37, 38, 39, 41, 43, 44, 45]
+  expect sums(tab) == ["$28,323.00", "$26,874.35", "$1,448.65"]
+
+  tab.click(css("#step-bands button", text: "One band"))
+  tab.type(css("#step-bands [aria-label='Your margin']"), "0")
+  expect tab.texts(css(".price")) == ["$789"]
+  expect sums(tab) == ["$33,927.00", "$36,549.30", "−$2,622.30"]
+}
+
+test "a press draws a boundary, a drag moves one, and its cross removes it" {
+  tab = open_bands()
+  drag(tab, 11.8, 11.8)
+  expect cuts(tab) == [12, 24, 36, 42]
+  drag(tab, 24.3, 39.3)
+  expect cuts(tab) == [12, 36, 39, 42]
+  tab.click("Remove the boundary after No. 36")
+  expect cuts(tab) == [12, 39, 42]
+}
+
+test "a boundary goes if it's dropped on another or off the end, but not for passing over one" {
+  tab = open_bands()
+  point_in_plot(tab, 24.0, 2000.0)
+  tab.pointer_down()
+  for across in [36.0, 30.0] { point_in_plot(tab, across, 2000.0) }
+  tab.pointer_up()
+  expect cuts(tab) == [30, 36, 42]
+  drag(tab, 30.0, 36.0)
+  drag(tab, 42.0, 49.0)
+  expect cuts(tab) == [36]
+}
+
+test "with six bands, a press brings the nearest boundary over" {
+  tab = open_bands()
+  tab.click(css("#step-bands button", text: "Sixths"))
+  drag(tab, 44.0, 44.0)
+  expect cuts(tab) == [8, 16, 24, 32, 44]
+}
+
+test "an interrupted drag puts the boundary back" {
+  tab = open_bands()
+  (x, y) = plot_point(tab, 24.0, 2000.0)
+  tab.finger_down(css(".plot"), x, y)
+  tab.finger_move(css(".plot"), x - 150.0, y)
+  expect cuts(tab) != [24, 36, 42]
+  tab.cancel_touch()
+  expect cuts(tab) == [24, 36, 42]
+}
+
+test "the sliders stop at a neighbor, and can meet the challenge" {
+  tab = open_bands()
+  tab.click("Set the boundaries with sliders")
+  tab.type("Boundary 1", "47")
+  expect cuts(tab) == [35, 36, 42] and tab.value("Boundary 1") == "35"
+  tab.click("Remove the last")
+  for _ in 0..3 { tab.click("Add a boundary") }
+  expect cuts(tab) == [8, 17, 26, 35, 36] and tab.is_disabled("Add a boundary")
+
+  expect tab.count(css("#step-bands .met")) == 0
+  for i, cut in reverse [8, 17, 26, 37, 40] { tab.type("Boundary {i + 1}", "{cut}") }
+  tab.type(css("#step-bands [aria-label='Your margin']"), "7")
+  expect tab.texts(css(".street")) == ["Insured with you 45", "Uninsured 3"]
+  expect tab.count(css("#step-bands .met")) == 1
+}
