@@ -4,6 +4,7 @@ import ./essay/any_price { AnyPrice }
 import ./essay/guessing { GuessWhoStays }
 import ./essay/the_bands { TheBands }
 import ./essay/the_renewals { TheRenewals }
+import ./essay/the_rival { TheRival }
 import ./essay/the_town { TheTown }
 import ./essay/verdict { Verdict }
 import ./essay/your_price { PickPremium }
@@ -23,6 +24,7 @@ view Page() {
         <Verdict/>
         <AnyPrice/>
         <TheBands/>
+        <TheRival/>
       </div>
     </div>
   </main>

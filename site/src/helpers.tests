@@ -56,3 +56,10 @@ pub fn houses_on(tab: BrowserTab, street: Str) -> List<Int> {
 
   houses
 }
+
+pub fn drag_across(tab: BrowserTab, from: F64, to: F64) {
+  point_in_plot(tab, from, 2000.0)
+  tab.pointer_down()
+  point_in_plot(tab, to, 2000.0)
+  tab.pointer_up()
+}

@@ -22,6 +22,7 @@
 /* Each street has a color, which its houses and their bars share. */
 .on-town { --tone: var(--ink) }
 .on-supposed, .on-will_stay, .on-insured { --tone: var(--you) }
+.on-rival { --tone: var(--rival) }
 .on-will_leave, .on-uninsured { --tone: var(--faint-ink) }
 
 /* The same swatches mark the legend and the words in the text. */
@@ -33,6 +34,7 @@
 .key-gain::before { background: var(--gain) }
 .key-loss::before { background: var(--loss) }
 .key-surprise::before { background: var(--surprise) }
+.key-quote::before { width: 0.8em; height: 3px; vertical-align: middle; background: var(--rival) }
 
 .sums { display: flex; gap: 2.6em; margin: 0.6em 0 0.3em }
 .sums div { position: relative; display: block }
@@ -72,11 +74,14 @@
   opacity: 0;
 }
 
+.column .quote { left: 6%; width: 88%; height: 3px; translate: 0 50%; background: var(--rival) }
+
 .with-limits .stem { opacity: 0.3 }
 .with-limits .dot { opacity: 1 }
 
-.column:is(.on-will_leave, .on-uninsured) .bar { opacity: 0.35 }
+.column:is(.on-will_leave, .on-rival, .on-uninsured) .bar { opacity: 0.35 }
 .column.on-uninsured .stem { opacity: 0 }
+.column.on-rival .bar { background: var(--rival) }
 .column.on-uninsured .dot { background: var(--background) }
 
 .earlier-price { position: absolute; inset-inline: 0; border-top: 1px dashed var(--you); opacity: 0.35; pointer-events: none }
@@ -95,13 +100,13 @@
 }
 
 /* The line keeps up with the hand that's moving it, and a finger can hold it without scrolling. */
-.at-premium, .at-guess, .at-any_price, .at-bands { --glide: 0.12s ease-out }
+.at-premium, .at-guess, .at-any_price, .at-bands, .at-rival { --glide: 0.12s ease-out }
 .at-guess .surface { cursor: pointer }
 .at-guess .lot { transition-delay: 0s }
 .at-premium .plot { cursor: ns-resize }
 .at-premium .price::after { content: ""; position: absolute; inset: -1rem 0 -1rem -3rem; pointer-events: auto; touch-action: none }
 
-.at-bands .surface { cursor: copy }
+:is(.at-bands, .at-rival) .surface { cursor: copy }
 .cut { position: absolute; inset-block: 0; border-left: 1px solid var(--ink); translate: -0.5px }
 .cut::before { content: ""; position: absolute; inset: 0 -9px; cursor: ew-resize }
 .cut > * { position: absolute; left: -0.5px; translate: -50%; border: 1px solid var(--ink); background: var(--paper) }

@@ -20,8 +20,8 @@
 
 .controls { display: grid; gap: 0.9rem; padding: 1rem; border: 1px solid var(--rule); border-radius: 10px; background: var(--paper) }
 .slider { display: flex; flex-wrap: wrap; justify-content: space-between; align-items: baseline; gap: 0.2rem }
-.slider b { font-size: 1.25rem; color: var(--you); font-variant-numeric: tabular-nums }
-.slider input { width: 100%; max-width: none }
+.slider b { font-size: 1.25rem; color: var(--tone, var(--you)); font-variant-numeric: tabular-nums }
+.slider input { accent-color: var(--tone, var(--you)); width: 100%; max-width: none }
 
 .controls .segmented { display: flex; width: 100% }
 .controls .segmented button { flex: 1; padding-inline: 0.3rem; white-space: nowrap }

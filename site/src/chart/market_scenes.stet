@@ -1,15 +1,15 @@
 // The pictures of the market that the reader designs.
 import ../rules/book { Book }
 import ../rules/market { Market }
-import ./scene { Figure, PriceLine, Scene }
+import ./scene { Figure, PriceLine, Scene, Street }
 
 pub fn of(market: Market) -> Scene {
   choices = market.choices()
   bands = market.bands.list()
   Scene {
-    title: "Your book with {bands.size.with_noun("band", "bands")}",
+    title: title(market),
     figures: choices.map(Figure.after),
-    streets: [:insured, :uninsured],
+    streets: streets(market),
     prices: bands.map(band => PriceLine {
       from: band.from,
       to: band.to,
@@ -17,4 +17,16 @@ pub fn of(market: Market) -> Scene {
     }),
     book: Book.of(choices, :you),
   }
+}
+
+fn title(market: Market) -> Text {
+  var text = "Your book with {(market.bands.cuts.size + 1).with_noun("band", "bands")}"
+  if market.rival_margin is not none { text.add(", against the rival") }
+  text
+}
+
+fn streets(market: Market) -> List<Street> {
+  var open: List<Street> = [:insured]
+  if market.rival_margin is not none { open.push(:rival) }
+  open + [:uninsured]
 }

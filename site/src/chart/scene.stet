@@ -1,7 +1,7 @@
 // What the chart should show, as plain data. Every step of the essay is drawn from one of these,
 // so the same houses glide from each picture to the next.
 import ../rules/book { Book }
-import ../rules/choice { Choice }
+import ../rules/choice { Choice, Offer }
 import ../rules/household { Household }
 import ../rules/money { Usd, dollars }
 import ../rules/town
@@ -13,6 +13,7 @@ pub table Street | label: Str {
   will_stay      | "You think they'll stay"
   will_leave     | "You think they'll leave"
   insured        | "Insured with you"
+  rival          | "With the rival"
   uninsured      | "Uninsured"
 }
 
@@ -25,6 +26,7 @@ pub data Figure {
   limit: Usd,
   // What it pays you, if it's your customer.
   pays: Usd? = none,
+  rival_quote: Usd? = none,
   is_surprise: Bool = false,
   description: Text,
 }
@@ -53,14 +55,19 @@ pub fn Figure.of(household: Household, street: Street, shows_limit: Bool = true)
 }
 
 pub fn Figure.after(choice: Choice) -> Figure {
-  var figure = Figure.of(choice.household, :uninsured)
-  if choice.policy is some(held) {
-    figure.street = :insured
-    figure.pays = held.premium
-    figure.description.add(" Pays you {dollars(held.premium)}.")
-  } else {
-    figure.description.add(" Uninsured.")
-  }
-
+  var figure = Figure.of(choice.household, Street.of(choice.policy))
+  figure.rival_quote = choice.offers.first_where(offer => offer.insurer == :rival)?.premium
+  figure.description.add(" {outcome(choice.policy)}")
+  if choice.policy is some(held) and held.insurer == :you { figure.pays = held.premium }
   figure
+}
+
+pub fn Street.of(policy: Offer?) -> Street {
+  held = policy else return :uninsured
+  if held.insurer == :rival { :rival } else { :insured }
+}
+
+fn outcome(policy: Offer?) -> Text {
+  held = policy else return "Uninsured."
+  "Pays {if held.insurer == :you { "you" } else { "the rival" }} {dollars(held.premium)}."
 }

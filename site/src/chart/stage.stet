@@ -25,6 +25,7 @@ live shown = match reading.step {
   :renewal(_) | :verdict => price_scenes.at_renewal(@renewal, one_price.history)
   :any_price => price_scenes.at_price(one_price.trial_premium)
   :bands => market_scenes.of(design.banded)
+  :rival => market_scenes.of(design.contested)
 }
 
 pub view Stage() {
@@ -37,7 +38,7 @@ pub view Stage() {
         <Grid/>
         <Columns scene={@shown}/>
         <Prices scene={@shown}/>
-        if reading.step == :bands { <Cuts/> }
+        if reading.step is :bands | :rival { <Cuts/> }
         if reading.step is :renewal(_) | :verdict {
           <Trends history={one_price.history} reached={@renewal}/>
         }
@@ -55,6 +56,7 @@ view Legend(scene: Scene) {
       <li class="key-gain">"Your gain"</li>
       <li class="key-loss">"Your loss"</li>
     }
+    if scene.streets.has(:rival) { <li class="key-quote">"Rival's price"</li> }
     if scene.figures.any(it => it.is_surprise) { <li class="key-surprise">"You guessed wrong"</li> }
   </ul>
 }

@@ -1,5 +1,7 @@
 import test_tabs { BrowserTab, css, open_tab }
-import ../helpers { drawn_dollars, drawn_place, houses_on, plot_point, point_in_plot, read, sums }
+import ../helpers {
+  drag_across, drawn_dollars, drawn_place, houses_on, plot_point, point_in_plot, read, sums,
+}
 
 with test_tabs
 
@@ -16,13 +18,6 @@ fn cuts(tab: BrowserTab) -> List<Int> {
   }
 
   drawn
-}
-
-fn drag(tab: BrowserTab, from: F64, to: F64) {
-  point_in_plot(tab, from, 2000.0)
-  tab.pointer_down()
-  point_in_plot(tab, to, 2000.0)
-  tab.pointer_up()
 }
 
 test "each band is drawn at its own price, and the books add up" {
@@ -42,9 +37,9 @@ test "each band is drawn at its own price, and the books add up" {
 
 test "a press draws a boundary, a drag moves one, and its cross removes it" {
   tab = open_bands()
-  drag(tab, 11.8, 11.8)
+  drag_across(tab, 11.8, 11.8)
   expect cuts(tab) == [12, 24, 36, 42]
-  drag(tab, 24.3, 39.3)
+  drag_across(tab, 24.3, 39.3)
   expect cuts(tab) == [12, 36, 39, 42]
   tab.click("Remove the boundary after No. 36")
   expect cuts(tab) == [12, 39, 42]
@@ -57,15 +52,15 @@ test "a boundary goes if it's dropped on another or off the end, but not for pas
   for across in [36.0, 30.0] { point_in_plot(tab, across, 2000.0) }
   tab.pointer_up()
   expect cuts(tab) == [30, 36, 42]
-  drag(tab, 30.0, 36.0)
-  drag(tab, 42.0, 49.0)
+  drag_across(tab, 30.0, 36.0)
+  drag_across(tab, 42.0, 49.0)
   expect cuts(tab) == [36]
 }
 
 test "with six bands, a press brings the nearest boundary over" {
   tab = open_bands()
   tab.click(css("#step-bands button", text: "Sixths"))
-  drag(tab, 44.0, 44.0)
+  drag_across(tab, 44.0, 44.0)
   expect cuts(tab) == [8, 16, 24, 32, 44]
 }
 

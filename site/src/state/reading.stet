@@ -12,11 +12,12 @@ pub type Step =
   | verdict
   | any_price
   | bands
+  | rival
 
 pub var step = Step.claims
 
 const before_renewals: List<Step> = [:claims, :limits, :by_limit, :premium, :guess]
-const after_renewals: List<Step> = [:verdict, :any_price, :bands]
+const after_renewals: List<Step> = [:verdict, :any_price, :bands, :rival]
 
 live steps = before_renewals + one_price.history.map(it => Step.renewal(it.number)) + after_renewals
 

@@ -1,0 +1,50 @@
+// The fifth chapter, in which a competitor arrives.
+import ../rules/book { Book }
+import ../rules/money { dollars }
+import ../rules/town
+import ../state/design
+import ./challenge { Challenge }
+import ./passage { Passage }
+import ./slider { Slider }
+import ./the_bands { MarginSlider }
+
+pub view TheRival() {
+  live alone = Book.of(design.banded.choices(), :you)
+  live choices = design.contested.choices()
+  live yours = Book.of(@choices, :you)
+  live theirs = Book.of(@choices, :rival)
+
+  <Passage step={:rival} chapter="5 · The rival" title="Then someone buys a better flood map">
+    <p>
+      "A rival arrives who can tell every house apart. " <b class="key-quote">"Its price"</b>
+      " is each household's own expected claims, plus a margin. It wins whoever your bands "
+      "overcharge the most, and is happy to leave you the rest."
+    </p>
+    <p class="takings">
+      "It signs up {@theirs.policies.with_noun("household", "households")} and makes {dollars(@theirs.profit)}. "
+      <strong>
+        if @yours.profit == @alone.profit {
+          "Your profit stays at {dollars(@yours.profit)}."
+        } else {
+          "Your profit goes from {dollars(@alone.profit)} to {dollars(@yours.profit)}."
+        }
+      </strong>
+    </p>
+    <div class="controls">
+      <div class="on-rival">
+        <Slider
+          label="The rival's margin"
+          shown="{design.rival_margin}%"
+          setting={design.rival_margin}
+          low={0}
+          high={design.highest_margin}
+          on.slide={design.set_rival_margin(value)}
+        />
+      </div>
+      <MarginSlider/>
+    </div>
+    <Challenge is_met={@yours.policies >= town.size / 2 and @yours.profit > 0}>
+      "redraw your bands to keep half the town, and make a profit."
+    </Challenge>
+  </Passage>
+}
