@@ -3,6 +3,7 @@ import ./chart/stage { Stage }
 import ./essay/any_price { AnyPrice }
 import ./essay/guessing { GuessWhoStays }
 import ./essay/the_bands { TheBands }
+import ./essay/the_deductible { TheDeductible }
 import ./essay/the_renewals { TheRenewals }
 import ./essay/the_rival { TheRival }
 import ./essay/the_town { TheTown }
@@ -25,6 +26,7 @@ view Page() {
         <AnyPrice/>
         <TheBands/>
         <TheRival/>
+        <TheDeductible/>
       </div>
     </div>
   </main>

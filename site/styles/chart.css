@@ -22,6 +22,7 @@
 /* Each street has a color, which its houses and their bars share. */
 .on-town { --tone: var(--ink) }
 .on-supposed, .on-will_stay, .on-insured { --tone: var(--you) }
+.on-lean { --tone: var(--deductible) }
 .on-rival { --tone: var(--rival) }
 .on-will_leave, .on-uninsured { --tone: var(--faint-ink) }
 
@@ -34,6 +35,7 @@
 .key-gain::before { background: var(--gain) }
 .key-loss::before { background: var(--loss) }
 .key-surprise::before { background: var(--surprise) }
+.key-lean::before { width: 1em; height: 0; border-top: 2px dashed var(--deductible); vertical-align: middle }
 .key-quote::before { width: 0.8em; height: 3px; vertical-align: middle; background: var(--rival) }
 
 .sums { display: flex; gap: 2.6em; margin: 0.6em 0 0.3em }
@@ -84,6 +86,10 @@
 .column.on-rival .bar { background: var(--rival) }
 .column.on-uninsured .dot { background: var(--background) }
 
+/* Once there are several prices to compare, a limit only stands out if it left someone uninsured. */
+:is(.at-rival, .at-deductible) .stem { opacity: 0 }
+:is(.at-rival, .at-deductible) .column:not(.on-uninsured) .dot { opacity: 0.25 }
+
 .earlier-price { position: absolute; inset-inline: 0; border-top: 1px dashed var(--you); opacity: 0.35; pointer-events: none }
 
 .price { position: absolute; border-top: 2px solid var(--you); translate: 0 50%; pointer-events: none; transition: bottom var(--glide) }
@@ -99,14 +105,17 @@
   font-weight: 700;
 }
 
+.lean-price { position: absolute; border-top: 2px dashed var(--deductible); translate: 0 50%; pointer-events: none; transition: bottom var(--glide) }
+.lean-price span { display: none }
+
 /* The line keeps up with the hand that's moving it, and a finger can hold it without scrolling. */
-.at-premium, .at-guess, .at-any_price, .at-bands, .at-rival { --glide: 0.12s ease-out }
+.at-premium, .at-guess, .at-any_price, .with-bands { --glide: 0.12s ease-out }
 .at-guess .surface { cursor: pointer }
 .at-guess .lot { transition-delay: 0s }
 .at-premium .plot { cursor: ns-resize }
 .at-premium .price::after { content: ""; position: absolute; inset: -1rem 0 -1rem -3rem; pointer-events: auto; touch-action: none }
 
-:is(.at-bands, .at-rival) .surface { cursor: copy }
+.with-bands .surface { cursor: copy }
 .cut { position: absolute; inset-block: 0; border-left: 1px solid var(--ink); translate: -0.5px }
 .cut::before { content: ""; position: absolute; inset: 0 -9px; cursor: ew-resize }
 .cut > * { position: absolute; left: -0.5px; translate: -50%; border: 1px solid var(--ink); background: var(--paper) }

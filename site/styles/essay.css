@@ -9,7 +9,7 @@
 }
 
 .text { grid-area: text; padding-bottom: 12vh }
-.step { display: grid; align-content: center; min-height: 88vh; padding: 3rem 0 }
+.step { min-height: 88vh; padding: 15vh 0 3rem }
 
 .passage { display: grid; gap: 0.9rem; min-width: 0; opacity: 0.35; transition: opacity 0.4s }
 .current .passage { opacity: 1 }
@@ -21,10 +21,11 @@
 .controls { display: grid; gap: 0.9rem; padding: 1rem; border: 1px solid var(--rule); border-radius: 10px; background: var(--paper) }
 .slider { display: flex; flex-wrap: wrap; justify-content: space-between; align-items: baseline; gap: 0.2rem }
 .slider b { font-size: 1.25rem; color: var(--tone, var(--you)); font-variant-numeric: tabular-nums }
-.slider input { accent-color: var(--tone, var(--you)); width: 100%; max-width: none }
+.slider input { --primary: var(--tone, var(--you)); width: 100%; max-width: none }
 
 .controls .segmented { display: flex; width: 100% }
 .controls .segmented button { flex: 1; padding-inline: 0.3rem; white-space: nowrap }
+.choice { display: grid; grid-template-columns: auto 1fr; align-items: center; gap: 1rem }
 .controls details { margin: 0; padding: 0; border: 0 }
 .controls summary { padding: 0; font-size: 0.8125rem; font-weight: 400; color: var(--faint-ink) }
 .controls details > :not(summary) { margin: 0.5rem 0 0 }
@@ -72,7 +73,7 @@ p.chapter, .passage > .chapter {
 @media (max-width: 56rem) {
   .story { display: block; padding: 0 }
   .text { max-width: 36rem; margin: 0 auto; padding: 0 1rem }
-  .step { align-content: start; min-height: 52svh; padding: 1rem 0 5rem; scroll-margin-top: var(--stacked-stage) }
+  .step { min-height: 52svh; padding: 1rem 0 5rem; scroll-margin-top: var(--stacked-stage) }
   .passage > p { font-size: 1.0625rem }
   .passage h2 { font-size: 1.45rem }
 }

@@ -2,7 +2,7 @@
 // below them a house on the street where it has ended up.
 import ../rules/money { Usd, dollars }
 import ./scale
-import ./scene { Figure, Scene }
+import ./scene { Figure, PriceLine, Scene }
 
 pub view Grid() {
   for amount in 0..=scale.ceiling by 500 {
@@ -61,16 +61,19 @@ pub view Prices(scene: Scene) {
   for i, premium in scene.earlier_prices key i {
     <div class="earlier-price" style.bottom="{scale.height(premium)}%"></div>
   }
-  for i, line in scene.prices key i {
-    <div
-      class="price"
-      style.left="{scale.width(line.from)}%"
-      style.width="{scale.width(line.to - line.from)}%"
-      style.bottom="{scale.height(line.premium)}%"
-    >
-      <span>{dollars(line.premium)}</span>
-    </div>
-  }
+  for i, line in scene.lean_prices key i { <Line line={line} class="lean-price"/> }
+  for i, line in scene.prices key i { <Line line={line} class="price"/> }
+}
+
+view Line(line: PriceLine, ...div) {
+  <div
+    style.left="{scale.width(line.from)}%"
+    style.width="{scale.width(line.to - line.from)}%"
+    style.bottom="{scale.height(line.premium)}%"
+    ...
+  >
+    <span>{dollars(line.premium)}</span>
+  </div>
 }
 
 pub view Streets(scene: Scene) {

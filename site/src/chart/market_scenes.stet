@@ -5,15 +5,17 @@ import ./scene { Figure, PriceLine, Scene, Street }
 
 pub fn of(market: Market) -> Scene {
   choices = market.choices()
-  bands = market.bands.list()
+  prices = market.bands.list().map(band => {
+    PriceLine { from: band.from, to: band.to, premium: market.price(band) }
+  })
+
   Scene {
     title: title(market),
     figures: choices.map(Figure.after),
     streets: streets(market),
-    prices: bands.map(band => PriceLine {
-      from: band.from,
-      to: band.to,
-      premium: market.price(band),
+    prices,
+    lean_prices: prices.filter_map(line => {
+      PriceLine { ..line, premium: (try market.lean_policy).price(line.premium) }
     }),
     book: Book.of(choices, :you),
   }
@@ -21,12 +23,14 @@ pub fn of(market: Market) -> Scene {
 
 fn title(market: Market) -> Text {
   var text = "Your book with {(market.bands.cuts.size + 1).with_noun("band", "bands")}"
+  if market.lean_policy is not none { text.add(" and two deductibles") }
   if market.rival_margin is not none { text.add(", against the rival") }
   text
 }
 
 fn streets(market: Market) -> List<Street> {
   var open: List<Street> = [:insured]
+  if market.lean_policy is not none { open.push(:lean) }
   if market.rival_margin is not none { open.push(:rival) }
   open + [:uninsured]
 }

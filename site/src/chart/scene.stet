@@ -13,6 +13,7 @@ pub table Street | label: Str {
   will_stay      | "You think they'll stay"
   will_leave     | "You think they'll leave"
   insured        | "Insured with you"
+  lean           | "With you, on the higher deductible"
   rival          | "With the rival"
   uninsured      | "Uninsured"
 }
@@ -43,6 +44,7 @@ pub data Scene {
   ends: (Text, Text) = ("Good risks, up the hill", "Bad risks, by the river"),
   prices: List<PriceLine> = [],
   earlier_prices: List<Usd> = [],
+  lean_prices: List<PriceLine> = [],
   book: Book? = none,
 }
 
@@ -57,17 +59,30 @@ pub fn Figure.of(household: Household, street: Street, shows_limit: Bool = true)
 pub fn Figure.after(choice: Choice) -> Figure {
   var figure = Figure.of(choice.household, Street.of(choice.policy))
   figure.rival_quote = choice.offers.first_where(offer => offer.insurer == :rival)?.premium
-  figure.description.add(" {outcome(choice.policy)}")
-  if choice.policy is some(held) and held.insurer == :you { figure.pays = held.premium }
+  figure.description.add(" {outcome(choice)}")
+  if choice.policy is some(held) and held.insurer == :you {
+    figure.pays = held.premium
+    figure.claims = choice.household.expected_claims(held.deductible)
+  }
+
   figure
 }
 
 pub fn Street.of(policy: Offer?) -> Street {
   held = policy else return :uninsured
-  if held.insurer == :rival { :rival } else { :insured }
+  if held.insurer == :rival {
+    :rival
+  } else if held.deductible == :standard {
+    :insured
+  } else {
+    :lean
+  }
 }
 
-fn outcome(policy: Offer?) -> Text {
-  held = policy else return "Uninsured."
-  "Pays {if held.insurer == :you { "you" } else { "the rival" }} {dollars(held.premium)}."
+fn outcome(choice: Choice) -> Text {
+  held = choice.policy else return "Uninsured."
+  if held.insurer == :rival { return "Pays the rival {dollars(held.premium)}." }
+  if held.deductible == :standard { return "Pays you {dollars(held.premium)}." }
+  "Pays you {dollars(held.premium)} with the higher deductible, which cuts those claims to "
+    + "{dollars(choice.household.expected_claims(held.deductible))}."
 }

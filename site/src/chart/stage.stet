@@ -26,10 +26,11 @@ live shown = match reading.step {
   :any_price => price_scenes.at_price(one_price.trial_premium)
   :bands => market_scenes.of(design.banded)
   :rival => market_scenes.of(design.contested)
+  :deductible => market_scenes.of(design.with_deductible)
 }
 
 pub view Stage() {
-  <figure class="stage at-{reading.step.name}">
+  <figure class="stage at-{reading.step.name}" class.with-bands={reading.step.has_bands()}>
     <figcaption>{@shown.title}</figcaption>
     if @shown.book is some(book) { <Sums book={book}/> }
     <Legend scene={@shown}/>
@@ -38,7 +39,7 @@ pub view Stage() {
         <Grid/>
         <Columns scene={@shown}/>
         <Prices scene={@shown}/>
-        if reading.step is :bands | :rival { <Cuts/> }
+        if reading.step.has_bands() { <Cuts/> }
         if reading.step is :renewal(_) | :verdict {
           <Trends history={one_price.history} reached={@renewal}/>
         }
@@ -56,6 +57,7 @@ view Legend(scene: Scene) {
       <li class="key-gain">"Your gain"</li>
       <li class="key-loss">"Your loss"</li>
     }
+    if scene.streets.has(:lean) { <li class="key-lean">"Discounted price"</li> }
     if scene.streets.has(:rival) { <li class="key-quote">"Rival's price"</li> }
     if scene.figures.any(it => it.is_surprise) { <li class="key-surprise">"You guessed wrong"</li> }
   </ul>

@@ -20,16 +20,6 @@ pub view TheRival() {
       " is each household's own expected claims, plus a margin. It wins whoever your bands "
       "overcharge the most, and is happy to leave you the rest."
     </p>
-    <p class="takings">
-      "It signs up {@theirs.policies.with_noun("household", "households")} and makes {dollars(@theirs.profit)}. "
-      <strong>
-        if @yours.profit == @alone.profit {
-          "Your profit stays at {dollars(@yours.profit)}."
-        } else {
-          "Your profit goes from {dollars(@alone.profit)} to {dollars(@yours.profit)}."
-        }
-      </strong>
-    </p>
     <div class="controls">
       <div class="on-rival">
         <Slider
@@ -43,6 +33,16 @@ pub view TheRival() {
       </div>
       <MarginSlider/>
     </div>
+    <p class="takings">
+      "It signs up {@theirs.policies.with_noun("household", "households")} and makes {dollars(@theirs.profit)}. "
+      <strong>
+        if @yours.profit == @alone.profit {
+          "Your profit stays at {dollars(@yours.profit)}."
+        } else {
+          "Your profit goes from {dollars(@alone.profit)} to {dollars(@yours.profit)}."
+        }
+      </strong>
+    </p>
     <Challenge is_met={@yours.policies >= town.size / 2 and @yours.profit > 0}>
       "redraw your bands to keep half the town, and make a profit."
     </Challenge>

@@ -13,17 +13,20 @@ pub type Step =
   | any_price
   | bands
   | rival
+  | deductible
 
 pub var step = Step.claims
 
 const before_renewals: List<Step> = [:claims, :limits, :by_limit, :premium, :guess]
-const after_renewals: List<Step> = [:verdict, :any_price, :bands, :rival]
+const after_renewals: List<Step> = [:verdict, :any_price, :bands, :rival, :deductible]
 
 live steps = before_renewals + one_price.history.map(it => Step.renewal(it.number)) + after_renewals
 
 pub fn Step.id(self) -> HtmlName {
   if self is :renewal(number) { "step-renewal-{number}" } else { "step-{@name}" }
 }
+
+pub fn Step.has_bands(self) -> Bool { self is :bands | :rival | :deductible }
 
 pub fn show(next: Step) { @step = next }
 

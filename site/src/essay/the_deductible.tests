@@ -1,0 +1,51 @@
+import test_tabs { BrowserTab, css, open_tab }
+import ../helpers { column, drag_across, drawn_dollars, houses_on, read, sums }
+
+with test_tabs
+
+fn open_deductible() -> BrowserTab {
+  tab = open_tab("/")
+  read(tab, "deductible")
+  tab
+}
+
+test "a higher deductible brings some of the uninsured back, with smaller claims" {
+  tab = open_deductible()
+  expect houses_on(tab, "lean") == [39, 41, 46]
+  expect houses_on(tab, "uninsured") == [37, 45]
+  expect sums(tab) == ["$21,067.10", "$21,786.15", "−$719.05"]
+  expect tab.texts(css(".uptake"))
+    == ["3 households take it, including 2 who had no insurance. You're $117.95 better off."]
+
+  // No. 39 pays 70% of $1,512, and is expected to claim 11.32% of $8,000.
+  expect drawn_dollars(tab, ".lean-price:nth-child(3 of .lean-price)", "bottom") == "1058.40"
+  expect drawn_dollars(tab, "{column(39)} .bar", "height") == "905.60"
+  expect drawn_dollars(tab, "{column(39)} .margin:not(.loss)", "height") == "152.80"
+}
+
+test "with one band and no rival, it's the good risks who take it, as the text says" {
+  tab = open_deductible()
+  tab.click(css("#step-deductible button", text: "One band"))
+  tab.click("The rival is in town")
+  expect houses_on(tab, "lean").size == 29 and houses_on(tab, "lean").max() == 30
+  expect houses_on(tab, "insured").min() == 31
+  expect sums(tab) == ["$33,244.40", "$34,248.35", "−$1,003.95"]
+}
+
+test "nobody takes a higher deductible for nothing" {
+  tab = open_deductible()
+  tab.type("Discount", "0")
+  expect tab.texts(css(".uptake"))
+    == ["Nobody takes it at this discount. Your profit doesn't change."]
+}
+
+test "the challenge can be met with the rival in town" {
+  tab = open_deductible()
+  for (from, to) in [(24.0, 25.0), (20.0, 20.0), (31.0, 31.0)] { drag_across(tab, from, to) }
+  expect tab.count(css("#step-deductible .met")) == 0
+  tab.type("Discount", "35")
+  expect sums(tab)[2] == "$5.70" and houses_on(tab, "uninsured") == []
+  expect tab.count(css("#step-deductible .met")) == 1
+  tab.click(css("button", text: "$6,000"))
+  expect tab.count(css("#step-deductible .met")) == 0
+}
