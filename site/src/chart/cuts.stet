@@ -9,7 +9,7 @@ pub view Cuts() {
         class="plain"
         aria-label="Remove the boundary after No. {cut}"
         on.pointerdown={event.stop_propagation()}
-        on.click={design.set_bands(design.bands.without_cut(cut))}
+        on.click={design.draw_bands(design.bands.without_cut(cut))}
       >
         "×"
       </button>

@@ -38,14 +38,19 @@ pub view TheBands() {
 const presets: List<(Text, Bands)> = [
   ("One band", Bands.at([])),
   ("Halves", Bands.at([24])),
-  ("Our four", design.suggested_bands),
   ("Sixths", Bands.at([8, 16, 24, 32, 40])),
 ]
 
 pub view BandPresets() {
-  <div class="segmented" role="group" aria-label="Ready-made bands">
+  <div class="segmented" role="group" aria-label="Bands">
+    <button
+      aria-pressed={design.bands == design.own_bands}
+      on.click={design.try_bands(design.own_bands)}
+    >
+      "Your own"
+    </button>
     for (label, bands) in presets key label {
-      <button aria-pressed={design.bands == bands} on.click={design.set_bands(bands)}>
+      <button aria-pressed={design.bands == bands} on.click={design.try_bands(bands)}>
         {label}
       </button>
     }
@@ -72,7 +77,7 @@ view BoundarySliders() {
       setting={cut}
       low={1}
       high={town.size - 1}
-      on.slide={design.set_bands(design.bands.nudged(i, value))}
+      on.slide={design.draw_bands(design.bands.nudged(i, value))}
     />
   }
   <div class="row">
@@ -88,10 +93,10 @@ view BoundarySliders() {
 fn split_widest() {
   widest =
     design.bands.list().max_by(band => band.to - band.from) else panic("there's always a band")
-  design.set_bands(design.bands.with_cut((widest.from + widest.to) / 2))
+  design.draw_bands(design.bands.with_cut((widest.from + widest.to) / 2))
 }
 
 fn remove_last() {
   last = design.bands.cuts.last() else return
-  design.set_bands(design.bands.without_cut(last))
+  design.draw_bands(design.bands.without_cut(last))
 }

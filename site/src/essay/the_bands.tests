@@ -64,6 +64,15 @@ test "with six bands, a press brings the nearest boundary over" {
   expect cuts(tab) == [8, 16, 24, 32, 44]
 }
 
+test "the reader's own bands survive a look at ready-made ones" {
+  tab = open_bands()
+  drag_across(tab, 12.0, 12.0)
+  tab.click(css("#step-bands button", text: "One band"))
+  expect cuts(tab) == []
+  tab.click(css("#step-bands button", text: "Your own"))
+  expect cuts(tab) == [12, 24, 36, 42]
+}
+
 test "an interrupted drag puts the boundary back" {
   tab = open_bands()
   (x, y) = plot_point(tab, 24.0, 2000.0)

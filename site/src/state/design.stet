@@ -6,9 +6,12 @@ import ../rules/market { LeanPolicy, Market, Percent }
 // With any more, a price could go off the top of the chart.
 pub const highest_margin = 30
 
-pub const suggested_bands = Bands.at([24, 36, 42])
+const first_bands = Bands.at([24, 36, 42])
 
-pub var bands = suggested_bands
+pub var bands = first_bands
+
+// The last bands that she drew herself, which she can come back to after trying ready-made ones.
+pub var own_bands = first_bands
 pub var margin: Percent = 10
 pub var rival_margin: Percent = 15
 pub var lean_policy = LeanPolicy { deductible: :high, discount: 30 }
@@ -21,7 +24,12 @@ pub live contested = Market { ..@banded, rival_margin: @rival_margin }
 pub live before_deductible = if @keeps_rival { @contested } else { @banded }
 pub live with_deductible = Market { ..@before_deductible, lean_policy: @lean_policy }
 
-pub fn set_bands(next: Bands) { @bands = next }
+pub fn try_bands(next: Bands) { @bands = next }
+
+pub fn draw_bands(next: Bands) {
+  @bands = next
+  @own_bands = next
+}
 
 pub fn set_margin(percent: Percent) { @margin = percent }
 

@@ -57,14 +57,16 @@ pub fn move(pointer: Int, to: Point) {
     :pricing(_) => one_price.pick(to.dollars)
     :guessing(before, from) => one_price.set_guess(before.swept(from, to.place()))
     :cutting(_, others, offset) => {
-      design.set_bands(others.with_cut((to.across + offset).round().to_int_clamped(0, town.size)))
+      design.try_bands(others.with_cut((to.across + offset).round().to_int_clamped(0, town.size)))
     }
   }
 }
 
 pub fn finish(pointer: Int, at: Point) {
+  purpose = held_by(pointer) else return
   move(pointer, at)
-  if held_by(pointer) is not none { @drag = none }
+  if purpose is :cutting(_, _, _) { design.draw_bands(design.bands) }
+  @drag = none
 }
 
 // The browser cancels a drag when a finger turns out to be scrolling the page.
@@ -73,7 +75,7 @@ pub fn cancel(pointer: Int) {
   match purpose {
     :pricing(before) => one_price.pick(before.to_int(:down))
     :guessing(before, _) => one_price.set_guess(before)
-    :cutting(before, _, _) => design.set_bands(before)
+    :cutting(before, _, _) => design.try_bands(before)
   }
 
   @drag = none
