@@ -8,6 +8,7 @@ import ./essay/the_renewals { TheRenewals }
 import ./essay/the_rival { TheRival }
 import ./essay/the_town { TheTown }
 import ./essay/verdict { Verdict }
+import ./essay/who_pays { WhoPays }
 import ./essay/your_price { PickPremium }
 
 view Page() {
@@ -27,6 +28,7 @@ view Page() {
         <TheBands/>
         <TheRival/>
         <TheDeductible/>
+        <WhoPays/>
       </div>
     </div>
   </main>

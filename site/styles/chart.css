@@ -35,6 +35,7 @@
 .key-gain::before { background: var(--gain) }
 .key-loss::before { background: var(--loss) }
 .key-surprise::before { background: var(--surprise) }
+.key-uninsured::before { content: "✕"; width: auto; color: var(--loss-ink) }
 .key-lean::before { width: 1em; height: 0; border-top: 2px dashed var(--deductible); vertical-align: middle }
 .key-quote::before { width: 0.8em; height: 3px; vertical-align: middle; background: var(--rival) }
 
@@ -56,7 +57,7 @@
 .gridline { position: absolute; inset-inline: 0; border-top: 1px solid var(--rule) }
 .gridline span { position: absolute; right: calc(100% + 0.6em); translate: 0 -50%; color: var(--faint-ink); font-size: 0.92em }
 
-.columns-of-town { position: absolute; inset: 0 }
+.columns-of-town, .bills { position: absolute; inset: 0 }
 .column { position: absolute; inset-block: 0; width: var(--lot); transition: left 1s ease-in-out }
 .column:hover { background: color-mix(in srgb, var(--ink) 6%, transparent) }
 .column i { position: absolute; bottom: 0; left: 12%; width: 76%; transition: all var(--glide) }
@@ -122,6 +123,11 @@
 .cut button { top: -0.5em; width: 1.6em; min-width: 0; height: 1.6em; min-height: 0; padding: 0; border-radius: 50%; font-size: 1em; line-height: 1; text-align: center }
 .cut button:hover { background: var(--ink); color: var(--paper) }
 .cut .grip { top: 12%; width: 0.9em; height: 2.4em; border-radius: 0.45em; background: var(--ink); cursor: ew-resize; touch-action: none }
+
+.change { background: var(--tone) }
+.on-uninsured .change::before { content: "✕"; position: absolute; bottom: 0.1em; left: 50%; translate: -50%; font-size: 0.95em; font-style: normal; font-weight: 700; color: var(--loss-ink) }
+.levy { --you: var(--ink); inset-inline: 0 }
+.tally dd { font-weight: 700 }
 
 .trends {
   position: absolute;

@@ -1,5 +1,6 @@
 // The pictures of the market that the reader designs.
 import ../rules/book { Book }
+import ../rules/choice { Choice }
 import ../rules/market { Market }
 import ./scene { Figure, PriceLine, Scene, Street }
 
@@ -18,6 +19,15 @@ pub fn of(market: Market) -> Scene {
       PriceLine { ..line, premium: (try market.lean_policy).price(line.premium) }
     }),
     book: Book.of(choices, :you),
+  }
+}
+
+// This has the streets alone, since the plot above them is taken over by the bills.
+pub fn who_pays(phrase: Str, choices: [Choice]) -> Scene {
+  Scene {
+    title: "What each household pays {phrase}",
+    figures: choices.map(Figure.after),
+    streets: [:insured, :lean, :rival, :uninsured],
   }
 }
 

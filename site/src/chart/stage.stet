@@ -1,7 +1,9 @@
 // The chart that stays in view while the text scrolls past.
 import ../state/design
 import ../state/one_price
+import ../state/outcomes
 import ../state/reading
+import ./bills { Bills, Tally }
 import ./cuts { Cuts }
 import ./lineup { Columns, Grid, Prices, Streets }
 import ./market_scenes
@@ -27,17 +29,26 @@ live shown = match reading.step {
   :bands => market_scenes.of(design.banded)
   :rival => market_scenes.of(design.contested)
   :deductible => market_scenes.of(design.with_deductible)
+  :who_pays => market_scenes.who_pays(outcomes.selected.phrase, outcomes.selected_choices)
 }
 
 pub view Stage() {
   <figure class="stage at-{reading.step.name}" class.with-bands={reading.step.has_bands()}>
     <figcaption>{@shown.title}</figcaption>
     if @shown.book is some(book) { <Sums book={book}/> }
-    <Legend scene={@shown}/>
+    if reading.step == :who_pays {
+      <Tally choices={outcomes.selected_choices}/>
+    } else {
+      <Legend scene={@shown}/>
+    }
     <Surface>
       <div class="plot">
         <Grid/>
-        <Columns scene={@shown}/>
+        if reading.step == :who_pays {
+          <Bills choices={outcomes.selected_choices}/>
+        } else {
+          <Columns scene={@shown}/>
+        }
         <Prices scene={@shown}/>
         if reading.step.has_bands() { <Cuts/> }
         if reading.step is :renewal(_) | :verdict {

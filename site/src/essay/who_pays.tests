@@ -1,0 +1,38 @@
+import test_tabs { css, open_tab }
+import ../helpers { column, drawn_dollars, read }
+
+with test_tabs
+
+test "each market shows who pays more and who is left out" {
+  tab = open_tab("/")
+  read(tab, "who_pays")
+  expect tab.texts(css(".tally div")) == ["Pay less 36", "Pay more 10", "Uninsured 2"]
+  expect tab.texts(css(".hardest-hit"))
+    == ["The highest premium is $2,429, up from $800. Uninsured: Pruitt, Zielinski."]
+
+  // No. 1 pays the rival $277.73, and No. 48 pays you $2,429.
+  expect drawn_dollars(tab, "{column(1)}.on-rival .change", "bottom") == "277.73"
+  expect drawn_dollars(tab, "{column(1)} .change", "height") == "522.27"
+  expect drawn_dollars(tab, "{column(48)} .change", "height") == "1629.00"
+  expect drawn_dollars(tab, "{column(37)}.on-uninsured .change", "height") == "0.00"
+
+  for (market, less, more, uninsured) in [
+    ("Rival", 36, 8, 4), ("Bands", 36, 5, 7), ("One price", 0, 6, 42),
+  ] {
+    tab.click(css("#step-who_pays button", text: market))
+    expect tab.texts(css(".tally dd")) == ["{less}", "{more}", "{uninsured}"]
+  }
+
+  expect tab.has_text(css(".hardest-hit"), "Moreau, Castillo and 35 more.")
+}
+
+test "the bills follow a change to the bands" {
+  tab = open_tab("/")
+  read(tab, "bands")
+  tab.click(css("#step-bands button", text: "One band"))
+  tab.type(css("#step-bands [aria-label='Your margin']"), "1")  // The price is then $797.
+  read(tab, "who_pays")
+  tab.click(css("#step-who_pays button", text: "Bands"))
+  expect tab.texts(css(".tally div")) == ["Pay less 43", "Pay more 0", "Uninsured 5"]
+  expect tab.has_text(css(".hardest-hit"), "Nobody pays more than the old $800.")
+}

@@ -1,0 +1,27 @@
+// The four markets that the essay has been through, for comparing at the end.
+import ../rules/choice { Choice }
+import ./design
+import ./one_price
+
+// `phrase` finishes a sentence such as "What each household pays".
+pub table Outcome | label: Str   | phrase: Str {
+  one_price       | "One price"  | "at one price, after the last renewal"
+  bands           | "Bands"      | "with your bands"
+  rival           | "Rival"      | "once the rival has come"
+  deductible      | "Deductible" | "once you offer the higher deductible"
+}
+
+pub var selected = Outcome.deductible
+
+pub fn select(outcome: Outcome) { @selected = outcome }
+
+pub fn choices(outcome: Outcome) -> List<Choice> {
+  match outcome {
+    :one_price => one_price.renewal(one_price.history.size).choices
+    :bands => design.banded.choices()
+    :rival => design.contested.choices()
+    :deductible => design.with_deductible.choices()
+  }
+}
+
+pub live selected_choices = choices(@selected)
