@@ -1,6 +1,7 @@
 @import "stet/look";
 @import "./styles/essay.css";
 @import "./styles/chart.css";
+@import "./styles/ending.css";
 
 @palette { color: #1f4e8c; gray: warm }
 

@@ -1,5 +1,6 @@
 import widgets/tooltips { Tooltips }
 import ./chart/stage { Stage }
+import ./ending/ending { Ending }
 import ./essay/any_price { AnyPrice }
 import ./essay/guessing { GuessWhoStays }
 import ./essay/the_bands { TheBands }
@@ -31,6 +32,7 @@ view Page() {
         <WhoPays/>
       </div>
     </div>
+    <Ending/>
   </main>
   <Tooltips delay={60ms}/>
 }

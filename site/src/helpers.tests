@@ -34,7 +34,7 @@ pub fn drawn_place(tab: BrowserTab, selector: Str) -> Int {
 pub fn column(house: Int) -> Text { ".column[data-house='{house}']" }
 
 // Premiums, expected claims and expected profit, as they're shown above the chart.
-pub fn sums(tab: BrowserTab) -> List<Text> { tab.texts(css(".sums dd")) }
+pub fn sums(tab: BrowserTab) -> List<Text> { tab.texts(css(".stage .sums dd")) }
 
 // The pixels in the plot of a point that's this many households across and dollars up.
 pub fn plot_point(tab: BrowserTab, across: F64, dollars: F64) -> (F64, F64) {

@@ -1,0 +1,79 @@
+// What comes after the scrolling story: its lessons, its figures and its small print.
+import ../rules/household { Deductible }
+import ../rules/money { Usd, dollars }
+import ./comparison { Comparison }
+import ./ledger { Ledger }
+
+pub view Ending() {
+  <div class="ending">
+    <section>
+      <h2>"Three questions for the next rate rise"</h2>
+      <ol class="lessons">
+        <li>
+          <h3>"Who will leave?"</h3>
+          <p>
+            "A break-even price belongs to the pool that you had. Price for the one that will be left."
+          </p>
+        </li>
+        <li>
+          <h3>"Who can see more than you?"</h3>
+          <p>
+            "Every band is a small subsidy, and anyone with a sharper map can bid for those who pay it."
+          </p>
+        </li>
+        <li>
+          <h3>"Who is left without?"</h3>
+          <p>
+            "A book can break even while most of the town is uninsured. Profit alone won't show it."
+          </p>
+        </li>
+      </ol>
+    </section>
+    <section>
+      <h2>"Your four markets"</h2>
+      <p>
+        "These follow your choices above. One price is shown after its last renewal, and less and " "more are against the old levy."
+      </p>
+      <Comparison/>
+    </section>
+    <section>
+      <h2>"Check the arithmetic"</h2>
+      <p>
+        "Here is every household, with figures for the policy that it holds. The last column adds up to your profit."
+      </p>
+      <Ledger/>
+    </section>
+    <SmallPrint/>
+  </div>
+}
+
+view SmallPrint() {
+  live comforts = Deductible.all
+    .filter(it => it != :standard)
+    .map(it => "{it.comfort}% at {dollars(Usd(it.amount))}")
+    .join(", ")
+
+  <section class="small-print">
+    <h2>"The small print"</h2>
+    <p>
+      <b>"The town is invented. "</b>
+      "Its numbers were picked to make the effect easy to see. There are no expenses, no inertia "
+      "and no luck: every figure is an expectation."
+    </p>
+    <p>
+      <b>"Each household holds one policy or none. "</b>
+      "A policy is worth its expected claims plus peace of mind. A higher deductible leaves less "
+      "of both, and of the peace of mind it keeps {@comforts}. The household takes the offer whose "
+      "worth beats its price by the most, among those it can afford. In a tie it stays with you."
+    </p>
+    <p>
+      <b>"Profit is premiums minus expected claims, to the cent. "</b>
+      "Only prices are rounded: break-even and the rival's up to a cent, and a band's up to a dollar."
+    </p>
+    <p>
+      <b>"A spiral has a test. "</b>
+      "At two renewals running, more households have to leave than did the year before, and the "
+      "break-even price has to rise. The count starts from the old scheme, which nobody left."
+    </p>
+  </section>
+}

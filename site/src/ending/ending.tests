@@ -1,0 +1,47 @@
+import test_tabs { css, open_tab }
+import ../helpers { read }
+
+with test_tabs
+
+test "the comparison follows the reader's choices" {
+  tab = open_tab("/")
+  expect tab.texts(css(".comparison tbody tr")) == [
+    "One price 0 6 42 6 $0.00",
+    "Bands 36 5 7 41 $1,448.65",
+    "Rival 36 8 4 24 −$837.00",
+    "Deductible 36 10 2 26 −$719.05",
+  ]
+
+  read(tab, "rival")
+  tab.type("The rival's margin", "25")
+  expect tab.texts(css(".comparison tbody tr"))[2] == "Rival 36 7 5 29 −$454.30"
+}
+
+test "the ledger has each household once, and its last column adds up to the profit" {
+  tab = open_tab("/")
+  tab.click(css(".ledger th button", text: "No."))
+  rows = tab.texts(css(".ledger tbody tr"))
+  expect rows.size == 48
+  expect rows[0] == "1 Abbott With the rival $771.50 $277.73 $241.50 –"
+  expect rows[36] == "37 Pruitt Uninsured $1,000.00 – $1,109.75 –"
+  expect rows[38]
+    == "39 Ashby With you, on the higher deductible $1,100.00 $1,058.40 $905.60 $152.80"
+
+  var total: Usd = 0
+  for row in rows {
+    last = row.cut_last(' ').1 else panic("a row has several cells")
+    if last == "–" { continue }
+    total += Usd.read(last.replace("$", "").replace("−", "-")) else panic("that's an amount")
+  }
+
+  expect total == -719.05
+  expect tab.texts(css(".ledger .sums dd")) == ["$21,067.10", "$21,786.15", "−$719.05"]
+}
+
+test "the ledger follows the market that's picked, with your best customers first" {
+  tab = open_tab("/")
+  tab.click(css(".ledger button", text: "Bands"))
+  rows = tab.texts(css(".ledger tbody tr"))
+  expect rows[0] == "25 Petrov Insured with you $1,006.45 $777.00 $486.45 $290.55"
+  expect rows[40] == "48 Marsh Insured with you $2,907.55 $2,429.00 $2,687.55 −$258.55"
+}
