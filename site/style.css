@@ -1,4 +1,5 @@
 @import "stet/look";
+@import "./styles/cover.css";
 @import "./styles/essay.css";
 @import "./styles/chart.css";
 @import "./styles/ending.css";

@@ -2,6 +2,7 @@ import widgets/tooltips { Tooltips }
 import ./chart/stage { Stage }
 import ./ending/ending { Ending }
 import ./essay/any_price { AnyPrice }
+import ./essay/cover { Cover }
 import ./essay/guessing { GuessWhoStays }
 import ./essay/the_bands { TheBands }
 import ./essay/the_deductible { TheDeductible }
@@ -13,9 +14,7 @@ import ./essay/who_pays { WhoPays }
 import ./essay/your_price { PickPremium }
 
 view Page() {
-  <header class="cover">
-    <h1>"When Good Risks Leave"</h1>
-  </header>
+  <Cover/>
   <main>
     <div class="story">
       <Stage/>
