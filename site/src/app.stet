@@ -1,3 +1,4 @@
+import widgets/floating
 import widgets/tooltips { Tooltips }
 import ./chart/stage { Stage }
 import ./ending/ending { Ending }
@@ -33,5 +34,5 @@ view Page() {
     </div>
     <Ending/>
   </main>
-  <Tooltips delay={60ms}/>
+  <Tooltips delay={60ms} placement={floating.Placement { side: :top, align: :center }}/>
 }

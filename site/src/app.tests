@@ -20,3 +20,44 @@ test "the cover puts out the lights of the first 31 to leave, and leads to the t
   expect tab.bounding_box(css(".stage")).y.abs() < 1.0
   expect tab.texts(css(".current h2")) == ["Forty-eight houses and a river"]
 }
+
+test "after a reload, the chart matches the passage that's in view" {
+  tab = open_tab("/")
+  read(tab, "rival")
+  tab.reload()
+  wait(1s)
+  expect 0.0 < tab.bounding_box(css(".current h2")).y < 800.0
+  expect tab.texts(css(".current h2")) == ["Then someone buys a better flood map"]
+}
+
+test "a button that jumps through the essay takes the keyboard with it" {
+  tab = open_tab("/")
+  read(tab, "verdict")
+  tab.press_in("Try another premium", "enter")
+  tab.press("tab")
+  expect tab.is_focused("Your premium")
+  expect tab.texts(css("figcaption")) == ["Your book on paper"]
+}
+
+test "on a phone, held either way, the chart is beside or above the text and nothing spills" {
+  for (width, height) in [(360, 740), (844, 390)] {
+    tab = open_tab("/")
+    tab.resize(width, height)
+    for step in ["renewal-3", "verdict", "deductible"] {
+      top = tab.bounding_box(css("#step-{step} > .passage")).y
+      tab.scroll_by(css("html"), 0.0, top - F64(height) * 0.55)
+      wait(1s)
+      expect not tab.bounding_box(css(".stage"))
+        .overlaps(tab.bounding_box(css("#step-{step}.current h2")))
+      expect tab.bounding_boxes(css(".price span")).all(label => label.x >= 0.0)
+      expect not tab.overflows_horizontally(css("html"))
+    }
+
+    tab.close()
+  }
+}
+
+test "a reader who presses things at random can't break it" {
+  set_time_limit(120s)
+  open_tab("/").run_random_steps(60)
+}

@@ -176,7 +176,7 @@
 }
 
 .house { display: block; width: min(94%, 1.1rem); height: auto; margin: 0 auto }
-.house path { fill: var(--tone); stroke: var(--tone); stroke-linejoin: round; transition: all var(--glide) }
+.house path { fill: var(--tone); stroke: var(--tone); stroke-linejoin: round; vector-effect: non-scaling-stroke; transition: all var(--glide) }
 .house rect { fill: var(--lamp); transition: fill var(--glide) }
 :is(.on-will_leave, .on-uninsured) .house path { fill: transparent }
 :is(.on-will_leave, .on-uninsured) .house rect { fill: var(--rule) }
@@ -184,22 +184,25 @@
 
 .ends { display: flex; justify-content: space-between; margin: 0.5em 0 0 var(--axis); color: var(--faint-ink) }
 
-@media (max-width: 56rem) {
+/* A small window gets smaller type, whichever way the page is laid out. */
+@media (max-width: 56rem), (max-height: 32rem) {
+  .stage { --axis: 2.5rem; --street: 1.65rem; padding: 0.6rem 0 0.4rem; font-size: 0.6875rem }
+  .stage figcaption { font-size: 0.8125rem }
+  .sums { margin: 0.2em 0 0 }
+  .sums dd { font-size: 1.35em }
+  .gridline.minor span, .with-bands .ends { display: none }
+  .column .dot { width: 76%; border-width: 1px }
+  .price span { padding: 0 0.3em; font-size: 0.92em }
+  .cut .grip { top: 1.3em; height: 1.6em }
+  .street { padding-top: 0.1em }
+}
+
+@media (max-width: 56rem) and (min-height: 32rem), (max-width: 40rem) {
   .stage {
-    --axis: 2.5rem;
-    --street: 1.7rem;
     z-index: 2;
     height: var(--stacked-stage);
-    padding: 0.6rem 0.75rem 0.4rem;
-    font-size: 0.6875rem;
+    padding-inline: 0.75rem;
     background: var(--background);
     box-shadow: 0 1px var(--rule), 0 6px 12px -6px #0003;
   }
-
-  .stage figcaption { font-size: 0.8125rem }
-  .gridline.minor span { display: none }
-  .street { padding-top: 0.1em }
-  .sums { margin: 0.2em 0 0 }
-  .sums dd { font-size: 1.35em }
-  .column .dot { width: 76%; border-width: 1px }
 }

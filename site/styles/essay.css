@@ -1,7 +1,7 @@
 /* The text scrolls on the left while the chart stays put on the right. */
 .story {
   display: grid;
-  grid-template: "text stage" / minmax(20rem, 26rem) minmax(0, 1fr);
+  grid-template: "text stage" / clamp(18rem, 33vw, 26rem) minmax(0, 1fr);
   gap: clamp(1.5rem, 4vw, 4rem);
   max-width: 92rem;
   margin: 0 auto;
@@ -9,7 +9,7 @@
 }
 
 .text { grid-area: text; padding-bottom: 12vh }
-.step { min-height: 88vh; padding: 15vh 0 3rem }
+.step { min-height: 88vh; padding: 15vh 0 3rem; outline: none }
 
 .passage { display: grid; gap: 0.9rem; min-width: 0; opacity: 0.35; transition: opacity 0.4s }
 .current .passage { opacity: 1 }
@@ -21,7 +21,7 @@
 .controls { display: grid; gap: 0.9rem; padding: 1rem; border: 1px solid var(--rule); border-radius: 10px; background: var(--paper) }
 .slider { display: flex; flex-wrap: wrap; justify-content: space-between; align-items: baseline; gap: 0.2rem }
 .slider b { font-size: 1.25rem; color: var(--tone, var(--you)); font-variant-numeric: tabular-nums }
-.slider input { --primary: var(--tone, var(--you)); width: 100%; max-width: none }
+.slider input { width: 100%; max-width: none }
 
 .controls .segmented { display: flex; width: 100% }
 .controls .segmented button { flex: 1; padding-inline: 0.3rem; white-space: nowrap }
@@ -70,10 +70,11 @@ p.chapter, .passage > .chapter {
 }
 
 /* On a narrow screen the chart takes the top half, and the text slides under it. */
-@media (max-width: 56rem) {
+@media (max-width: 56rem) and (min-height: 32rem), (max-width: 40rem) {
+  :root { scroll-padding-top: var(--stacked-stage) }
   .story { display: block; padding: 0 }
   .text { max-width: 36rem; margin: 0 auto; padding: 0 1rem }
-  .step { min-height: 52svh; padding: 1rem 0 5rem; scroll-margin-top: var(--stacked-stage) }
+  .step { min-height: 52svh; padding: 1rem 0 5rem }
   .passage > p { font-size: 1.0625rem }
   .passage h2 { font-size: 1.45rem }
 }

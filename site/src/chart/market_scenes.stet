@@ -32,9 +32,9 @@ pub fn who_pays(phrase: Str, choices: [Choice]) -> Scene {
 }
 
 fn title(market: Market) -> Text {
-  var text = "Your book with {(market.bands.cuts.size + 1).with_noun("band", "bands")}"
-  if market.lean_policy is not none { text.add(" and two deductibles") }
-  if market.rival_margin is not none { text.add(", against the rival") }
+  var text = "Your book: {(market.bands.cuts.size + 1).with_noun("band", "bands")}"
+  if market.lean_policy is not none { text.add(", 2 deductibles") }
+  if market.rival_margin is not none { text.add(" and a rival") }
   text
 }
 

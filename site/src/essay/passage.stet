@@ -1,14 +1,15 @@
 import ../state/reading { Step }
 
 // One step of the essay. Using any of its controls brings up its picture, even if the reader
-// hasn't quite scrolled to it.
+// hasn't quite scrolled to it. The fingers and keys that only scroll are left out.
 pub view Passage(step: Step, title: Str, chapter: Str = "", children: view()) {
-  <section class="step" class.current={reading.step == step} id={step.id()}>
+  <section class="step" class.current={reading.step == step} id={step.id()} tabindex="-1">
     <div
       class="passage"
-      on.pointerdown={reading.show(step)}
+      on.pointerup={reading.show(step)}
       on.focusin={reading.show(step)}
-      on.keydown={reading.show(step)}
+      on.keydown.enter={reading.show(step)}
+      on.keydown.space={reading.show(step)}
       on.input={reading.show(step)}
     >
       if chapter != "" { <p class="chapter">{chapter}</p> }

@@ -5,10 +5,10 @@ import ./one_price
 
 // `phrase` finishes a sentence such as "What each household pays".
 pub table Outcome | label: Str   | phrase: Str {
-  one_price       | "One price"  | "at one price, after the last renewal"
+  one_price       | "One price"  | "after the last renewal"
   bands           | "Bands"      | "with your bands"
   rival           | "Rival"      | "once the rival has come"
-  deductible      | "Deductible" | "once you offer the higher deductible"
+  deductible      | "Deductible" | "with two deductibles"
 }
 
 pub var selected = Outcome.deductible

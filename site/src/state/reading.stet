@@ -33,11 +33,12 @@ pub fn show(next: Step) { @step = next }
 
 pub fn go_to(next: Step) {
   @step = next
+  Window.focus(next.id())
   Window.scroll_to(next.id())
 }
 
-// The stylesheet puts the chart above the text at this width.
-const stacked = "(max-width: 56rem)"
+// The stylesheet puts the chart above the text in a window like this.
+const stacked = "(max-width: 56rem) and (min-height: 32rem), (max-width: 40rem)"
 
 task follow_scrolling {
   loop {
