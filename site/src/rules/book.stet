@@ -61,13 +61,17 @@ pub fn Book.break_even(self) -> Usd? {
   Usd.units(@claims.units.ceil_div(@policies))
 }
 
-// No premium or claim is counted for two insurers, or for a household that has no policy.
+// A premium and its claims are counted for the insurer that wrote the policy, and for no other.
 pub proof fn is_counted_once(choice: Choice) {
   spec paid = premium_to(choice, :you) + premium_to(choice, :rival)
   spec owed = claims_on(choice, :you) + claims_on(choice, :rival)
   claim not (choice.is_with(:you) and choice.is_with(:rival))
   claim if choice.policy is some(held) {
-    paid == held.premium and owed == choice.household.expected_claims(held.deductible)
+    paid == held.premium
+      and owed == choice.household.expected_claims(held.deductible)
+      and choice.is_with(held.insurer)
+      and premium_to(choice, held.insurer) == paid
+      and claims_on(choice, held.insurer) == owed
   } else {
     paid == 0 and owed == 0
   }

@@ -1,5 +1,5 @@
 // One price for everyone, and what it does to the pool from one renewal to the next.
-import ./book { Book }
+import ./book { Book, claims_on, premium_to }
 import ./choice { Choice, Offer, choose }
 import ./household { Household }
 import ./money { Usd }
@@ -32,13 +32,48 @@ pub fn break_even_for_all(households: [Household]) -> Usd? {
   Book.supposing(households, 0).break_even()
 }
 
+// Every household has chosen at the renewal's premium, and the book adds up those choices.
+spec fn is_settled(renewal: Renewal, households: [Household]) -> Bool {
+  renewal.choices.size == households.size
+    and every i, choice in renewal.choices {
+      choice.household == households[i]
+        and choice.offers == [Offer { insurer: :you, premium: renewal.premium }]
+    }
+    and renewal.book.policies == renewal.choices.count(choice => choice.is_with(:you))
+    and renewal.book.premiums == renewal.choices.sum(choice => premium_to(choice, :you))
+    and renewal.book.claims == renewal.choices.sum(choice => claims_on(choice, :you))
+}
+
 // Everyone is covered to begin with. After a loss, the next premium is the break-even price of the
 // households that stayed, and the story ends with the first renewal that doesn't lose money.
 pub fn play_out(households: [Household], first_premium: Usd) -> List<Renewal> {
+  claim result.size > 0 and result[0].premium == first_premium
+  claim every renewal in result { is_settled(renewal, households) }
+  claim every i in 1..result.size {
+    result[i - 1].book.profit < 0 and result[i].premium == result[i - 1].book.break_even()
+  }
+
+  claim result[result.size - 1].book.profit >= 0
+
   var renewals = List<Renewal>()
   var premium = first_premium
   var pool: List<Household> = households
   loop {
+    invariant every renewal in renewals {
+      is_settled(renewal, households) and renewal.book.profit < 0
+    }
+
+    invariant every i in 1..renewals.size {
+      renewals[i].premium == renewals[i - 1].book.break_even()
+    }
+
+    invariant if renewals.is_empty() {
+      premium == first_premium
+    } else {
+      renewals[0].premium == first_premium
+        and premium == renewals[renewals.size - 1].book.break_even()
+    }
+
     choices = at_one_price(households, premium)
     book = Book.of(choices, :you)
     stayers = choices.filter(choice => choice.is_with(:you)).map(choice => choice.household)
