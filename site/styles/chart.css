@@ -117,12 +117,13 @@
 .at-premium .price::after { content: ""; position: absolute; inset: -1rem 0 -1rem -3rem; pointer-events: auto; touch-action: none }
 
 .with-bands .surface { cursor: copy }
+.with-bands .plot { margin-top: 1.9em }
 .cut { position: absolute; inset-block: 0; border-left: 1px solid var(--ink); translate: -0.5px }
 .cut::before { content: ""; position: absolute; inset: 0 -9px; cursor: ew-resize }
 .cut > * { position: absolute; left: -0.5px; translate: -50%; border: 1px solid var(--ink); background: var(--paper) }
-.cut button { top: -0.5em; width: 1.6em; min-width: 0; height: 1.6em; min-height: 0; padding: 0; border-radius: 50%; font-size: 1em; line-height: 1; text-align: center }
+.cut button { bottom: 100%; width: 1.6em; min-width: 0; height: 1.6em; min-height: 0; padding: 0; border-radius: 50%; font-size: 1em; line-height: 1; text-align: center }
 .cut button:hover { background: var(--ink); color: var(--paper) }
-.cut .grip { top: 12%; width: 0.9em; height: 2.4em; border-radius: 0.45em; background: var(--ink); cursor: ew-resize; touch-action: none }
+.cut .grip { top: 6%; width: 0.9em; height: 2.4em; border-radius: 0.45em; background: var(--ink); cursor: ew-resize; touch-action: none }
 
 .change { background: var(--tone) }
 .on-uninsured .change::before { content: "✕"; position: absolute; bottom: 0.1em; left: 50%; translate: -50%; font-size: 0.95em; font-style: normal; font-weight: 700; color: var(--loss-ink) }
@@ -193,7 +194,7 @@
   .gridline.minor span, .with-bands .ends { display: none }
   .column .dot { width: 76%; border-width: 1px }
   .price span { padding: 0 0.3em; font-size: 0.92em }
-  .cut .grip { top: 1.3em; height: 1.6em }
+  .cut .grip { top: 0.3em; height: 1.6em }
   .street { padding-top: 0.1em }
 }
 

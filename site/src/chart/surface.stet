@@ -17,7 +17,12 @@ pub view Surface(children: view()) {
 }
 
 fn press(event: PointerEvent) {
-  if event.button != 0 { return }
+  // On a Mac, a press with Ctrl opens a menu, and its release is never reported.
+  if event.button != 0 or event.ctrl { return }
+
+  // The crosses are above the plot, where the second half of a double click mustn't draw anything.
+  if event.client_y < plot().y { return }
+
   gestures.begin(event.id, point_of(event))
 
   // A finger may only be about to scroll, so it changes nothing until it moves or lifts.
@@ -25,9 +30,11 @@ fn press(event: PointerEvent) {
 }
 
 fn point_of(event: PointerEvent) -> Point {
-  plot = page.rect(".plot") else panic("the surface holds the plot")
-  across = (event.client_x - plot.x) / plot.width * F64(town.size)
-  dollars = (1.0 - (event.client_y - plot.y) / plot.height) * F64(scale.ceiling)
-  reach = (if event.touch { 18.0 } else { 9.0 }) / plot.width * F64(town.size)
+  box = plot()
+  across = (event.client_x - box.x) / box.width * F64(town.size)
+  dollars = (1.0 - (event.client_y - box.y) / box.height) * F64(scale.ceiling)
+  reach = (if event.touch { 18.0 } else { 9.0 }) / box.width * F64(town.size)
   Point { across, dollars: dollars.round().to_int_clamped(-1, scale.ceiling), reach }
 }
+
+fn plot() -> page.Rect { page.rect(".plot") else panic("the surface holds the plot") }

@@ -64,6 +64,20 @@ test "with six bands, a press brings the nearest boundary over" {
   expect cuts(tab) == [8, 16, 24, 32, 44]
 }
 
+test "a press beside the town doesn't throw a boundary away" {
+  tab = open_bands()
+  tab.click(css("#step-bands button", text: "Sixths"))
+  drag_across(tab, 0.2, 0.2)
+  tab.click(css(".gridline span", text: "$2,000"))
+  expect cuts(tab) == [8, 16, 24, 32, 40]
+}
+
+test "a double click on a cross doesn't draw the boundary again" {
+  tab = open_bands()
+  tab.double_click("Remove the boundary after No. 24")
+  expect cuts(tab) == [36, 42]
+}
+
 test "the reader's own bands survive a look at ready-made ones" {
   tab = open_bands()
   drag_across(tab, 12.0, 12.0)
