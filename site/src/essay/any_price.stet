@@ -20,8 +20,8 @@ pub view AnyPrice() {
     <p>
       "Here is every price that you could have named. Wherever the curve falls, "
       <strong>"charging more loses more"</strong>
-      ", because a few good risks take away more than the rest pay in. No price makes money on "
-      "more than six households."
+      ", because those who leave were worth more than the rise brings in. No price makes money "
+      "on more than six households."
     </p>
     <div class="controls">
       <Curve premium={one_price.trial_premium}/>

@@ -74,7 +74,8 @@ fn uptake(before: [Choice], after: [Choice]) -> Text {
   if takers.is_empty() { return "Nobody takes it at this discount." }
 
   newcomers = takers.count(choice => before[choice.household.id - 1].policy is none)
-  "{takers.size.with_noun("household takes", "households take")} it, including {newcomers} who had no insurance."
+  including = if newcomers == 0 { "" } else { ", including {newcomers} who had no insurance" }
+  "{takers.size.with_noun("household takes", "households take")} it{including}."
 }
 
 fn effect(change: Usd) -> Text {

@@ -38,5 +38,11 @@ view RenewalPassage(renewal: Renewal, before: Book) {
       before={one_price.readings[renewal.number - 1]}
       after={one_price.readings[renewal.number]}
     />
+    if renewal.number == 1 {
+      <p class="hint">
+        "The break-even price would just cover the claims of those who stayed. After a loss, it's "
+        "what you'll charge next year."
+      </p>
+    }
   </Passage>
 }

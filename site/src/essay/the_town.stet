@@ -10,9 +10,9 @@ const riskiest = town.households[town.size - 1]
 pub view TheTown() {
   <Passage step={:claims} chapter="1 · The town" title="Forty-eight houses and a river">
     <p>
-      "A flood does {dollars(Usd(flood_damage))} of damage to any house in Alder Bank, and a policy "
-      "pays all but the first {dollars(Usd(Deductible.standard.amount))}. What differs is the "
-      "chance of one."
+      "Alder Bank is an invented town on a hill. A flood does {dollars(Usd(flood_damage))} of damage "
+      "to any house in it, and a policy pays all but a {dollars(Usd(Deductible.standard.amount))} "
+      "deductible. What differs is the chance of one."
     </p>
     <p>
       "Multiply that chance by the payout, and you have a household's "
@@ -39,7 +39,7 @@ pub view TheTown() {
     </p>
     <p>
       "That's the whole problem in one picture. "
-      <strong>"The customers who are keenest to buy " "are the ones who cost the most."</strong>
+      <strong>"The keenest customers are the ones who cost the most."</strong>
     </p>
   </Passage>
 }

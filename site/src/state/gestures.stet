@@ -36,7 +36,8 @@ fn purpose_at(start: Point) -> Purpose? {
   match reading.step {
     :premium if start.dollars >= 0 => :pricing(one_price.premium)
     :guess => :guessing(one_price.guess, start.place())
-    step if step.has_bands() and 0.5 <= start.across < F64(town.size) - 0.5 => take_cut(design.bands, start)
+    step if step.has_bands() and 0.5 <= start.across < F64(town.size) - 0.5 =>
+      take_cut(design.bands, start)
     else => none
   }
 }
