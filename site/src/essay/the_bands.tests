@@ -112,3 +112,11 @@ test "the sliders stop at a neighbor, and can meet the challenge" {
   expect tab.texts(css(".street")) == ["Insured with you 45", "Uninsured 3"]
   expect tab.count(css("#step-bands .met")) == 1
 }
+
+test "insuring enough households at a loss doesn't meet the challenge" {
+  tab = open_bands()
+  tab.click(css("#step-bands button", text: "Sixths"))
+  tab.type(css("#step-bands [aria-label='Your margin']"), "0")
+  expect houses_on(tab, "insured").size >= 45 and sums(tab)[2].starts_with("−")
+  expect tab.count(css("#step-bands .met")) == 0
+}

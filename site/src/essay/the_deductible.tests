@@ -49,3 +49,11 @@ test "the challenge can be met with the rival in town" {
   tab.click(css("button", text: "$6,000"))
   expect tab.count(css("#step-deductible .met")) == 0
 }
+
+test "insuring everyone at a loss doesn't meet the challenge" {
+  tab = open_deductible()
+  tab.type("Discount", "60")
+  expect houses_on(tab, "uninsured") == [] and sums(tab)[2].starts_with("−")
+  expect tab.has_text(css(".uptake"), "worse off.")
+  expect tab.count(css("#step-deductible .met")) == 0
+}

@@ -17,6 +17,7 @@ test "scrolling through the renewals shows who has left, and the books to the ce
   expect drawn_dollars(tab, ".earlier-price", "bottom") == "800.00"
 
   read(tab, "renewal-6")
+  expect tab.count(css(".earlier-price")) == 5
   expect houses_on(tab, "insured") == [43, 44, 45, 46, 47, 48]
   expect sums(tab) == ["$13,248.00", "$13,248.00", "$0.00"]
 }
