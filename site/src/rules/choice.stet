@@ -46,6 +46,7 @@ pub fn choose(household: Household, offers: [Offer]) -> Choice {
 
   var policy: Offer? = none
   for at, offer in offers {
+    // The policy in hand is always the best of the offers that have been seen so far.
     invariant is_best(household, offers[..at], policy)
 
     if offer.premium > household.limit(offer.deductible) { continue }

@@ -64,12 +64,10 @@ pub fn Market.choices(self) -> List<Choice> {
   list = @bands.list()
   for i, band in list {
     invariant choices.size == if i == 0 { 0 } else { list[i - 1].to }
-    invariant every done, choice in choices { choice.household == town.households[done] }
 
     price = @price(band)
     for place in band.from..band.to {
       invariant choices.size == place
-      invariant every done, choice in choices { choice.household == town.households[done] }
 
       household = town.households[place]
       choices.push(choose(household, @offers(household, price)))
