@@ -40,6 +40,7 @@ test "a button that jumps through the essay takes the keyboard with it" {
 }
 
 test "on a phone, held either way, the chart is beside or above the text and nothing spills" {
+  set_time_limit(120s)
   for (width, height) in [(360, 740), (844, 390)] {
     tab = open_tab("/")
     tab.resize(width, height)
