@@ -4,6 +4,8 @@ import ./choice { Choice, Offer, choose }
 import ./household { Household }
 import ./money { Usd }
 
+part proofs/renewals
+
 pub data Renewal {
   // The first renewal is number 1.
   key number: Int,
@@ -32,6 +34,14 @@ pub fn break_even_for_all(households: [Household]) -> Usd? {
   Book.supposing(households, 0).break_even()
 }
 
+pub spec fn willing(households: [Household], premium: Usd) -> [Household] {
+  households.filter(it => premium <= it.limit())
+}
+
+pub spec fn unwilling(households: [Household], premium: Usd) -> [Household] {
+  households.filter(it => premium > it.limit())
+}
+
 // Every household has chosen at the renewal's premium, and the book adds up those choices.
 spec fn is_settled(renewal: Renewal, households: [Household]) -> Bool {
   renewal.choices.size == households.size
@@ -42,6 +52,11 @@ spec fn is_settled(renewal: Renewal, households: [Household]) -> Bool {
     and renewal.book.policies == renewal.choices.count(choice => choice.is_with(:you))
     and renewal.book.premiums == renewal.choices.sum(choice => premium_to(choice, :you))
     and renewal.book.claims == renewal.choices.sum(choice => claims_on(choice, :you))
+}
+
+// The households that were covered in the year before the renewal at this index.
+spec fn pool_at(households: [Household], history: [Renewal], index: Int) -> [Household] {
+  if index == 0 { households } else { willing(households, history[index - 1].premium) }
 }
 
 // Everyone is covered to begin with. After a loss, the next premium is the break-even price of the
@@ -55,32 +70,67 @@ pub fn play_out(households: [Household], first_premium: Usd) -> List<Renewal> {
 
   claim result[result.size - 1].book.profit >= 0
 
+  // The page finds a renewal by its number.
+  claim every i, renewal in result { renewal.number == i + 1 }
+
+  // Those who leave were covered last year, and won't pay this year's premium.
+  claim every i, renewal in result {
+    renewal.leavers == unwilling(pool_at(households, result, i), renewal.premium)
+  }
+
+  // No departure is made up or counted twice: the book shrinks by just those who are said to leave.
+  claim every i, renewal in result {
+    renewal.leavers.size + renewal.book.policies
+      == if i == 0 { households.size } else { result[i - 1].book.policies }
+  }
+
+  // A loss always puts the price up, and yet the story ends.
+  claim every i in 1..result.size { result[i].premium > result[i - 1].premium }
+  claim terminates
+
   var renewals = List<Renewal>()
   var premium = first_premium
   var pool: List<Household> = households
   loop {
-    invariant every renewal in renewals {
-      is_settled(renewal, households) and renewal.book.profit < 0
+    invariant every i, renewal in renewals {
+      is_settled(renewal, households)
+        and renewal.book.profit < 0
+        and renewal.number == i + 1
+        and renewal.leavers == unwilling(pool_at(households, renewals, i), renewal.premium)
+        and renewal.leavers.size + renewal.book.policies
+          == if i == 0 { households.size } else { renewals[i - 1].book.policies }
     }
 
     invariant every i in 1..renewals.size {
       renewals[i].premium == renewals[i - 1].book.break_even()
+        and renewals[i].premium > renewals[i - 1].premium
     }
 
-    invariant if renewals.is_empty() {
-      premium == first_premium
-    } else {
+    invariant identical(pool, pool_at(households, renewals, renewals.size))
+    invariant if renewals.last() is some(last) {
       renewals[0].premium == first_premium
-        and premium == renewals[renewals.size - 1].book.break_even()
+        and premium == last.book.break_even()
+        and premium > last.premium
+        and pool.size == last.book.policies
+    } else {
+      premium == first_premium
     }
+
+    // The price rises by a cent or more each time, and there's a most that anyone will pay.
+    decreases max(above_any_limit.units - premium.units, 0)
 
     choices = at_one_price(households, premium)
     book = Book.of(choices, :you)
     stayers = choices.filter(choice => choice.is_with(:you)).map(choice => choice.household)
     leavers = pool.filter(household => not stayers.has(household))
+    proof stayers_are_the_willing(households, premium, choices)
+    proof leavers_are_the_unwilling(households, pool, stayers, premium)
+    proof if renewals.last() is some(last) { nobody_comes_back(households, last.premium, premium) }
     renewals.push(Renewal { number: renewals.size + 1, premium, choices, book, leavers })
     if book.profit >= 0 { return renewals }
 
+    proof somebody_still_pays(households, premium)
+    proof a_loss_raises_the_price(book, premium)
     premium = book.break_even() else panic("an empty book can't lose money")
     pool = stayers
   }

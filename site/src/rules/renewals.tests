@@ -13,6 +13,7 @@ test "three households, worked by hand" {
 
   expect break_even_for_all(households) == 613.72
   renewals = play_out(households, 500)
+  expect renewals.map(renewal => renewal.number) == [1, 2, 3, 4]
   expect renewals.map(renewal => renewal.leavers.map(it => it.id)) == [[], [1], [2], []]
   expect renewals.map(summary) == [
     (500, 0, 3, -341.15),
@@ -24,6 +25,16 @@ test "three households, worked by hand" {
 
 test "a price that nobody will pay ends the story at once" {
   expect play_out(town.households, 9_000).map(summary) == [(9_000, 48, 0, 0)]
+}
+
+test "an empty town has one renewal, at which nothing happens" {
+  expect play_out([], 800).map(summary) == [(800, 0, 0, 0)]
+}
+
+test "twins are counted as two, and stay at exactly their limit" {
+  twin = Household { id: 1, name: "Ames", chance: 200, peace_of_mind: 300 }  // $230, up to $530
+  expect play_out([twin, twin], 530).map(summary) == [(530, 0, 2, 600)]
+  expect play_out([twin, twin], 530.01).map(summary) == [(530.01, 2, 0, 0)]
 }
 
 test "in any town the price only rises, and each household leaves once or stays" (
