@@ -26,20 +26,41 @@ pub fn at_one_price(households: [Household], premium: Usd) -> List<Choice> {
 }
 
 pub fn book_at(households: [Household], premium: Usd) -> Book {
-  Book.of(at_one_price(households, premium), :you)
+  claim is_book_at(result, households, premium)
+
+  choices = at_one_price(households, premium)
+  proof stayers_are_the_willing(households, premium, choices)
+  Book.of(choices, :you)
 }
 
 // The break-even price if nobody left.
 pub fn break_even_for_all(households: [Household]) -> Usd? {
+  claim is_break_even(result, households)
+
   Book.supposing(households, 0).break_even()
 }
 
-pub spec fn willing(households: [Household], premium: Usd) -> [Household] {
+// Whether this is the lowest price, in whole cents, that covers these households' expected claims.
+pub spec fn is_break_even(price: Usd?, households: [Household]) -> Bool {
+  cents = price?.units else return households.is_empty()
+  claims = households.sum(household => household.expected_claims())
+  (cents - 1) * households.size < claims.units <= cents * households.size
+}
+
+spec fn willing(households: [Household], premium: Usd) -> [Household] {
   households.filter(it => premium <= it.limit())
 }
 
-pub spec fn unwilling(households: [Household], premium: Usd) -> [Household] {
+spec fn unwilling(households: [Household], premium: Usd) -> [Household] {
   households.filter(it => premium > it.limit())
+}
+
+// The book has all who will pay this premium and nobody else, each on a standard policy.
+spec fn is_book_at(book: Book, households: [Household], premium: Usd) -> Bool {
+  stayers = willing(households, premium)
+  book.policies == stayers.size
+    and book.premiums.units == premium.units * stayers.size
+    and book.claims == stayers.sum(household => household.expected_claims())
 }
 
 // Every household has chosen at the renewal's premium, and the book adds up those choices.
@@ -52,6 +73,7 @@ spec fn is_settled(renewal: Renewal, households: [Household]) -> Bool {
     and renewal.book.policies == renewal.choices.count(choice => choice.is_with(:you))
     and renewal.book.premiums == renewal.choices.sum(choice => premium_to(choice, :you))
     and renewal.book.claims == renewal.choices.sum(choice => claims_on(choice, :you))
+    and is_book_at(renewal.book, households, renewal.premium)
 }
 
 // The households that were covered in the year before the renewal at this index.

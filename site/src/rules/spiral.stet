@@ -1,4 +1,5 @@
 // The test that has to be passed before the page says "spiral".
+import ./book { Book }
 import ./household { Household }
 import ./money { Usd }
 import ./renewals { Renewal }
@@ -10,6 +11,7 @@ pub data Reading { departures: Int, break_even: Usd? }
 // Reading 0 is from before the first renewal, so each of the others has its renewal's number.
 pub fn readings(households: [Household], history: [Renewal]) -> List<Reading> {
   claim result.size == history.size + 1 and result[0].departures == 0
+  claim renewals.is_break_even(result[0].break_even, households)
   claim every i, renewal in history {
     result[i + 1].departures == renewal.leavers.size
       and result[i + 1].break_even == renewal.book.break_even()
@@ -21,10 +23,18 @@ pub fn readings(households: [Household], history: [Renewal]) -> List<Reading> {
 }
 
 pub fn departures_rose(before: Reading, after: Reading) -> Bool {
+  claim result == (before.departures < after.departures)
+
   after.departures > before.departures
 }
 
 pub fn break_even_rose(before: Reading, after: Reading) -> Bool {
+  claim if before.break_even is some(was) and after.break_even is some(now) {
+    result == (was < now)
+  } else {
+    not result
+  }
+
   before.break_even is some(was) and after.break_even is some(now) and now > was
 }
 
@@ -62,4 +72,28 @@ pub proof fn one_exodus_is_no_spiral(readings: [Reading], bad_year: Int) {
   }
 
   claim declared_at(readings) is none
+}
+
+// A spiral is never a false alarm. At the renewal that's named, the book has shrunk twice running,
+// by more the second time, and a price that was put up after a loss is still losing money.
+pub proof fn is_no_false_alarm(households: [Household], first_premium: Usd) {
+  spec history = renewals.play_out(households, first_premium)
+  claim if declared_at(readings(households, history)) is some(number) {
+    (last_year, now) = (history[number - 2], history[number - 1])
+    started_with = if number == 2 { households.size } else { history[number - 3].book.policies }
+    now.number == number
+      and 0 < started_with - last_year.book.policies < last_year.book.policies - now.book.policies
+      and last_year.book.profit < 0
+      and last_year.premium < now.premium
+      and now.book.profit < 0
+  }
+
+  if declared_at(readings(households, history)) is some(number) {
+    loses_below_break_even(history[number - 1].book, history[number - 1].premium)
+  }
+}
+
+proof fn loses_below_break_even(book: Book, premium: Usd) {
+  require book.premiums.units == premium.units * book.policies
+  claim if book.break_even() is some(price) and premium < price { book.profit < 0 }
 }

@@ -1,4 +1,4 @@
-// The lemmas behind `play_out`.
+// The lemmas behind `book_at` and `play_out`.
 part of renewals
 
 // This is more than a certain flood's claims and the largest peace of mind together.
@@ -14,6 +14,7 @@ proof fn stayers_are_the_willing(households: [Household], premium: Usd, choices:
   claim identical(choices.filter(it => it.is_with(:you)).map(it => it.household), stayers)
   claim choices.count(it => it.is_with(:you)) == stayers.size
   claim choices.sum(it => premium_to(it, :you)).units == premium.units * stayers.size
+  claim choices.sum(it => claims_on(it, :you)) == stayers.sum(it => it.expected_claims())
 
   if choices.size > 0 {
     stayers_are_the_willing(households[..choices.size - 1], premium, choices[..choices.size - 1])
