@@ -26,6 +26,14 @@ pub spec fn is_best(household: Household, offers: [Offer], policy: Offer?) -> Bo
   }
 }
 
+// Of offers that are equally good it holds the first, so any that's ahead of it is worse.
+spec fn is_first_of_the_best(household: Household, offers: [Offer], policy: Offer?) -> Bool {
+  held = policy else return true
+  every earlier in offers[..offers.find(held) else 0] {
+    not (is_acceptable(household, earlier) and is_as_good(household, earlier, held))
+  }
+}
+
 // A household, what it was offered, and the one policy that it holds, if any.
 pub type Choice {
   pub readonly household: Household,
@@ -34,6 +42,7 @@ pub type Choice {
 }
   // It holds its best acceptable offer, and goes without only if none is acceptable.
   claim is_best(@household, @offers, @policy)
+  claim is_first_of_the_best(@household, @offers, @policy)
 
 // Of two offers that are equally good, the household takes the earlier.
 pub fn choose(household: Household, offers: [Offer]) -> Choice {
@@ -48,6 +57,7 @@ pub fn choose(household: Household, offers: [Offer]) -> Choice {
   for at, offer in offers {
     // The policy in hand is always the best of the offers that have been seen so far.
     invariant is_best(household, offers[..at], policy)
+    invariant is_first_of_the_best(household, offers, policy)
 
     if offer.premium > household.limit(offer.deductible) { continue }
     if policy is some(held) and gain(household, held) >= gain(household, offer) { continue }
@@ -62,5 +72,7 @@ fn gain(household: Household, offer: Offer) -> Usd {
 }
 
 pub fn Choice.is_with(self, insurer: Insurer) -> Bool {
+  claim result == (@policy?.insurer == insurer)
+
   @policy is some(held) and held.insurer == insurer
 }

@@ -36,12 +36,29 @@ pub fn Household.expected_claims(self, deductible: Deductible = :standard) -> Us
 
 // What a policy is worth to this household, whether or not it has the money.
 pub fn Household.worth(self, deductible: Deductible) -> Usd {
+  // It's the expected claims plus the policy's share of the peace of mind, with nothing rounded.
+  claim (result - @expected_claims(deductible)) * 100 == Usd(@peace_of_mind) * deductible.comfort
+
   @expected_claims(deductible) + Usd.units(Int(@peace_of_mind) * deductible.comfort)
 }
 
 // The most that this household will pay for a policy.
 pub fn Household.limit(self, deductible: Deductible = :standard) -> Usd {
+  claim result
+    == if @budget is some(budget) and budget < @worth(deductible) {
+      budget
+    } else {
+      @worth(deductible)
+    }
+
   min(@worth(deductible), @budget else @worth(deductible))
+}
+
+// A higher deductible never makes a policy worth more, and none is worth less than it pays out.
+// out.
+pub proof fn more_cover_is_worth_more(household: Household, a: Deductible, b: Deductible) {
+  claim if a.amount <= b.amount { household.worth(a) >= household.worth(b) }
+  claim 0 <= household.expected_claims(a) <= household.worth(a)
 }
 
 test "a household's figures, worked by hand" {
@@ -50,6 +67,8 @@ test "a household's figures, worked by hand" {
   expect ames.limit() == 899.05
   expect ames.expected_claims(:high) == 277.60  // 3.47% of $8,000
   expect ames.limit(:high) == 722.60            // That, and 89% of $500.
+  expect ames.limit(:raised) == 832             // 3.47% of $10,000, and 97% of $500
+  expect ames.limit(:steep) == 583.20           // 3.47% of $6,000, and 75% of $500
 
   short_of_money = Household { ..ames, budget: 800 }
   expect short_of_money.limit() == 800
