@@ -25,6 +25,11 @@ pub fn Bands.is_full(self) -> Bool { @cuts.size == most_bands - 1 }
 
 // Changes nothing if the cut is off either end, is there already, or would be one too many.
 pub fn Bands.with_cut(self, cut: Int) -> Bands {
+  spec is_added = 0 < cut < town.size and @cuts.size < most_bands - 1
+  claim every other: Int {
+    result.cuts.has(other) == (@cuts.has(other) or (other == cut and is_added))
+  }
+
   if cut <= 0 or cut >= town.size or @cuts.has(cut) or @is_full() { return self }
 
   var cuts = copy @cuts
@@ -33,6 +38,10 @@ pub fn Bands.with_cut(self, cut: Int) -> Bands {
 }
 
 pub fn Bands.without_cut(self, cut: Int) -> Bands {
+  claim every other: Int {
+    result.cuts.has(other) == (@cuts.has(other) and other != cut)
+  }
+
   var cuts = @cuts
   cuts.remove(@cuts.find(cut) else return self)
   Bands { cuts }
@@ -40,6 +49,17 @@ pub fn Bands.without_cut(self, cut: Int) -> Bands {
 
 // Moves the cut at `index` toward `wanted`, stopping short of its neighbors.
 pub fn Bands.nudged(self, index: Int, wanted: Int) -> Bands {
+  require 0 <= index < @cuts.size
+
+  // No cut is lost, and no other is moved.
+  claim result.cuts.size == @cuts.size
+  claim every i, cut in @cuts { i == index or result.cuts[i] == cut }
+
+  // It gets there, unless a neighbor or an end of the town is in the way.
+  spec after = if index == 0 { 0 } else { @cuts[index - 1] }
+  spec before = @cuts.get(index + 1) else town.size
+  claim result.cuts[index] == max(after + 1, min(wanted, before - 1))
+
   list = @list()
   @without_cut(@cuts[index]).with_cut(wanted.clamp(list[index].from + 1, list[index + 1].to - 1))
 }
@@ -50,6 +70,10 @@ pub fn Bands.list(self) -> List<Band> {
   claim result.size > 0 and result[0].from == 0 and result[result.size - 1].to == town.size
   claim every band in result { 0 <= band.from < band.to <= town.size }
   claim every i in 1..result.size { result[i].from == result[i - 1].to }
+
+  // They meet at the cuts, and nowhere else.
+  claim result.size == @cuts.size + 1
+  claim every i, cut in @cuts { result[i].to == cut }
 
   List.filled_by(@cuts.size + 1, i => Band {
     from: if i == 0 { 0 } else { @cuts[i - 1] },

@@ -1,5 +1,6 @@
 // The market once prices can differ: your bands, a rival, and a second deductible.
 import ./bands { Band, Bands }
+import ./book { Book }
 import ./choice { Choice, Offer, choose }
 import ./household { Deductible, Household }
 import ./money { Usd }
@@ -19,14 +20,31 @@ pub data Market {
   lean_policy: LeanPolicy? = none,
 }
 
+spec fn claims_in(band: Band) -> Usd {
+  town.households[band.from..band.to].sum(household => household.expected_claims())
+}
+
 // The band's average expected claims plus your margin, rounded up to a whole dollar.
 pub fn Market.price(self, band: Band) -> Usd {
+  require 0 <= band.from < band.to <= town.size
+  spec size = band.to - band.from
+  spec wanted = claims_in(band).units * (100 + @margin)
+  claim result.units % 100 == 0
+  claim (result.units - 100) * size * 100 < wanted <= result.units * size * 100
+
+  // A band that keeps all its households never loses money.
+  claim result.units * (band.to - band.from) >= claims_in(band).units
+
   members = town.households[band.from..band.to]
   claims = members.sum(household => household.expected_claims())
   Usd((claims.units * (100 + @margin)).ceil_div(members.size * 100 * 100))
 }
 
 pub fn rival_price(household: Household, margin: Percent) -> Usd {
+  // It's the household's expected claims plus the margin, rounded up to a cent.
+  spec wanted = household.expected_claims().units * (100 + margin)
+  claim (result.units - 1) * 100 < wanted <= result.units * 100
+
   // The rival never sells a policy at an expected loss.
   claim result >= household.expected_claims()
 
@@ -34,6 +52,9 @@ pub fn rival_price(household: Household, margin: Percent) -> Usd {
 }
 
 pub fn LeanPolicy.price(self, band_price: Usd) -> Usd {
+  // The discount comes off exactly, since a band's price is a whole number of dollars.
+  claim if band_price.units % 100 == 0 { result * 100 == band_price * (100 - @discount) }
+
   Usd.units(band_price.units * (100 - @discount) / 100)
 }
 
@@ -55,19 +76,60 @@ fn Market.offers(self, household: Household, band_price: Usd) -> List<Offer> {
   offers
 }
 
+// What a household in this band has to choose from, in the order that settles a tie.
+spec fn is_menu(offers: [Offer], market: Market, household: Household, band: Band) -> Bool {
+  price = market.price(band)
+  standard = [Offer { insurer: :you, premium: price, deductible: :standard }]
+  lean = if market.lean_policy is some(policy) {
+    [Offer { insurer: :you, premium: policy.price(price), deductible: policy.deductible }]
+  } else {
+    []
+  }
+
+  rivals = if market.rival_margin is some(margin) {
+    [Offer { insurer: :rival, premium: rival_price(household, margin), deductible: :standard }]
+  } else {
+    []
+  }
+
+  offers == standard + lean + rivals
+}
+
 pub fn Market.choices(self) -> List<Choice> {
   // Each household in the town chooses exactly once.
   claim result.size == town.size
   claim every place, choice in result { choice.household == town.households[place] }
 
+  // It's offered its own band's prices, the rival's price for its own house, and nothing else.
+  claim every band in @bands.list() {
+    every place in band.from..band.to {
+      is_menu(result[place].offers, self, town.households[place], band)
+    }
+  }
+
+  // No offer that the rival really makes is below the claims that it would have to pay.
+  claim every choice in result {
+    every offer in choice.offers {
+      offer.insurer != :rival or offer.premium >= choice.household.expected_claims(offer.deductible)
+    }
+  }
+
   var choices = List<Choice>()
   list = @bands.list()
   for i, band in list {
     invariant choices.size == if i == 0 { 0 } else { list[i - 1].to }
+    invariant every done in list[..i] {
+      done.to <= choices.size and every at in done.from..done.to {
+        is_menu(choices[at].offers, self, town.households[at], done)
+      }
+    }
 
     price = @price(band)
     for place in band.from..band.to {
       invariant choices.size == place
+      invariant every at in band.from..place {
+        is_menu(choices[at].offers, self, town.households[at], band)
+      }
 
       household = town.households[place]
       choices.push(choose(household, @offers(household, price)))
@@ -75,4 +137,17 @@ pub fn Market.choices(self) -> List<Choice> {
   }
 
   choices
+}
+
+// Whatever you do, and whoever it wins, the rival's book never loses money.
+pub proof fn the_rival_never_loses(market: Market) {
+  claim Book.of(market.choices(), :rival).profit >= 0
+}
+
+// A rival or a second policy never costs anyone their insurance.
+pub proof fn more_offers_uninsure_nobody(market: Market) {
+  spec alone = Market { bands: market.bands, margin: market.margin }
+  claim every place in 0..town.size {
+    alone.choices()[place].policy is none or market.choices()[place].policy is not none
+  }
 }

@@ -1,5 +1,3 @@
-import ./book { Book }
-
 // A letter for each house: with (Y)ou, with your higher (D)eductible, with the (r)ival, or neither.
 fn picture(market: Market) -> Text {
   market.choices()
