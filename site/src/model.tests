@@ -3,11 +3,12 @@
 // that way: if it called the code that it checks, one slip would change both.
 import ./rules/town
 
-pub data Family { house: Int, chance: Int, peace_of_mind: Int, budget: Int? }
+pub data Family { house: Int, name: Text, chance: Int, peace_of_mind: Int, budget: Int? }
 
 pub fn families() -> List<Family> {
   town.households.map(it => Family {
     house: it.id,
+    name: it.name,
     chance: it.chance,
     peace_of_mind: it.peace_of_mind,
     budget: it.budget?.units,
@@ -29,8 +30,8 @@ fn Family.worth(self, deductible: Int) -> Int {
   @claims(deductible) + @peace_of_mind * percent_kept
 }
 
-fn Family.accepts(self, premium: Int, deductible: Int = 500) -> Bool {
-  premium <= @worth(deductible) and premium <= (@budget else premium)
+pub fn Family.limit(self, deductible: Int = 500) -> Int {
+  min(@worth(deductible), @budget else Int.max_value())
 }
 
 pub data Year { premium: Int, departures: Int, pool: List<Family> }
@@ -47,9 +48,38 @@ pub fn years(first_premium: Int) -> List<Year> {
     last = copy story[story.size - 1]
     if story.size > 1 and last.profit() >= 0 { return story }
     premium = if story.size == 1 { first_premium } else { last.break_even() }
-    pool = last.pool.filter(it => it.accepts(premium))
+    pool = last.pool.filter(it => premium <= it.limit())
     story.push(Year { premium, departures: last.pool.size - pool.size, pool })
   }
+}
+
+// The margins and the discount are percentages, and `lean` is a deductible with its discount.
+pub data Design { cuts: List<Int>, margin: Int, rival_margin: Int? = none, lean: (Int, Int)? = none }
+
+pub data Policy { is_rivals: Bool = false, premium: Int, deductible: Int = 500 }
+
+// A cut at 12 falls between Nos. 12 and 13.
+pub fn Design.band_price(self, house: Int) -> Int {
+  band = families().filter(it => @cuts.all(cut => (it.house <= cut) == (house <= cut)))
+  (band.sum(it => it.claims()) * (100 + @margin)).ceil_div(band.size * 10_000) * 100
+}
+
+pub fn Design.policy(self, family: Family) -> Policy? {
+  price = @band_price(family.house)
+  var offers: List<Policy> = [Policy { premium: price }]
+  if @lean is some((deductible, discount)) {
+    offers.push(Policy { premium: price - price * discount / 100, deductible })
+  }
+
+  if @rival_margin is some(margin) {
+    premium = family.claims() + (family.claims() * margin).ceil_div(100)
+    offers.push(Policy { is_rivals: true, premium })
+  }
+
+  // The sort is stable, so a tie goes to the earlier offer.
+  offers.filter(it => it.premium <= family.limit(it.deductible))
+    .sorted_by(it => it.premium - family.worth(it.deductible))
+    .first()
 }
 
 // Writes "−$1,234.50".

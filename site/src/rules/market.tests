@@ -1,3 +1,5 @@
+import ../model { Design, Policy }
+
 // A letter for each house: with (Y)ou, with your higher (D)eductible, with the (r)ival, or neither.
 fn picture(market: Market) -> Text {
   market.choices()
@@ -49,4 +51,27 @@ test "a band that keeps all its households never loses money" (cuts: List<Cut>, 
   for band in market.bands.list() {
     expect Book.supposing(town.households[band.from..band.to], market.price(band)).profit >= 0
   }
+}
+
+test "every household holds the policy that the plain model gives it" (
+  cuts: List<Cut>,
+  margin: Percent,
+  rival_margin: Percent?,
+  lean_policy: LeanPolicy?,
+) {
+  market = Market { bands: Bands.at(cuts.map(cut => Int(cut))), margin, rival_margin, lean_policy }
+  design = Design {
+    cuts: market.bands.cuts,
+    margin,
+    rival_margin: rival_margin.map(it => Int(it)),
+    lean: lean_policy.map(it => (it.deductible.amount, Int(it.discount))),
+  }
+
+  held = market.choices().map(choice => choice.policy.map(it => Policy {
+    is_rivals: it.insurer == :rival,
+    premium: it.premium.units,
+    deductible: it.deductible.amount,
+  }))
+
+  expect held == model.families().map(family => design.policy(family))
 }

@@ -1,0 +1,144 @@
+// Rules 1 and 2 as the reader sees them: she sets up a market with the page's controls, and the
+// chart, the comparison and the ledger all have to agree with the plain model.
+import random
+import test_tabs { BrowserTab, css, open_tab }
+import ../helpers { drag_across, read, sums }
+import ../model { Design, Family, Policy, brief, exact }
+
+with test_tabs
+
+data Settings {
+  cuts: List<Int>,
+  margin: Int,
+  rival_margin: Int,
+  deductible: Int,
+  discount: Int,
+  keeps_rival: Bool = true,
+}
+
+data Line { family: Family, policy: Policy? }
+
+fn lines_of(design: Design) -> List<Line> {
+  model.families().map(family => Line { family, policy: design.policy(family) })
+}
+
+// The style name and the label of the street that the household belongs on.
+fn Line.street(self) -> (Text, Text) {
+  held = @policy else return ("uninsured", "Uninsured")
+  if held.is_rivals { return ("rival", "With the rival") }
+  if held.deductible == 500 { return ("insured", "Insured with you") }
+  ("lean", "With you, on the higher deductible")
+}
+
+fn Line.is_yours(self) -> Bool { @policy?.is_rivals == false }
+
+fn Line.deductible(self) -> Int { @policy?.deductible else 500 }
+
+fn Line.premium(self) -> Int { @policy?.premium else 0 }
+
+fn Line.claims(self) -> Int { @family.claims(@deductible()) }
+
+fn Line.in_ledger(self) -> Text {
+  premium = if @policy is none { "–" } else { exact(@premium()) }
+  profit = if @is_yours() { exact(@premium() - @claims()) } else { "–" }
+  "{@family.house} {@family.name} {@street().1} {exact(@family.limit(@deductible()))} {premium} "
+    + "{exact(@claims())} {profit}"
+}
+
+fn your_sums(lines: [Line]) -> List<Text> {
+  yours = lines.filter(it => it.is_yours())
+  (premiums, claims) = (yours.sum(it => it.premium()), yours.sum(it => it.claims()))
+  [exact(premiums), exact(claims), exact(premiums - claims)]
+}
+
+fn set_up(tab: BrowserTab, settings: Settings) {
+  read(tab, "bands")
+  tab.click(css("#step-bands button", text: "One band"))
+  for cut in settings.cuts { drag_across(tab, F64(cut), F64(cut)) }
+  tab.type(css("#step-bands [aria-label='Your margin']"), "{settings.margin}")
+  tab.type("The rival's margin", "{settings.rival_margin}")
+  tab.click(css("#step-deductible button", text: brief(settings.deductible * 100)))
+  tab.type("Discount", "{settings.discount}")
+  if tab.is_checked("The rival is in town") != settings.keeps_rival {
+    tab.click("The rival is in town")
+  }
+}
+
+fn expect_chart(tab: BrowserTab, design: Design, lines: [Line]) {
+  prices = (design.cuts.sorted() + [48]).map(last => design.band_price(last))
+  expect tab.texts(css(".price")) == prices.map(brief)
+  expect sums(tab) == your_sums(lines)
+
+  // Each house is drawn once, and on the street of the policy that it holds.
+  lots = lines.map(it => ".lot.on-{it.street().0}[data-house='{it.family.house}']")
+  expect (tab.count(css(".lot")), tab.count(css(lots.join(", ")))) == (48, 48)
+}
+
+fn expect_ending(tab: BrowserTab, label: Str, lines: [Line]) {
+  tab.click(css(".ledger button", text: label))
+  expect tab.texts(css(".ledger tbody tr")) == lines.map(it => it.in_ledger())
+  expect tab.texts(css(".ledger .sums dd")) == your_sums(lines)
+
+  less = lines.count(it => it.policy is some(held) and held.premium < 80_000)
+  more = lines.count(it => it.premium() > 80_000)
+  uninsured = lines.count(it => it.policy is none)
+  customers = lines.count(it => it.is_yours())
+  expect tab.texts(css(".comparison tbody tr")).filter(row => row.starts_with(label))
+    == ["{label} {less} {more} {uninsured} {customers} {your_sums(lines)[2]}"]
+}
+
+// One tab goes through all the settings, so a figure that's left over from the last is caught.
+fn expect_markets(all_settings: [Settings]) {
+  tab = open_tab("/")
+  tab.click(css(".ledger th button", text: "No."))
+  for settings in all_settings {
+    set_up(tab, settings)
+    alone = Design { cuts: settings.cuts, margin: settings.margin }
+    with_rival = Design { ..alone, rival_margin: settings.rival_margin }
+    before = if settings.keeps_rival { with_rival } else { alone }
+    lean = Design { ..before, lean: (settings.deductible, settings.discount) }
+    for (label, design) in [("Bands", alone), ("Rival", with_rival), ("Deductible", lean)] {
+      lines = lines_of(design)
+      read(tab, label.lower_ascii())
+      expect_chart(tab, design, lines)
+      expect_ending(tab, label, lines)
+    }
+  }
+}
+
+test "the page agrees with the plain model at the ends of each control" {
+  set_time_limit(120s)
+  expect_markets([
+    Settings { cuts: [], margin: 0, rival_margin: 30, deductible: 6_000, discount: 60 },
+    Settings { cuts: [], margin: 30, rival_margin: 0, deductible: 2_000, discount: 0 },
+    Settings {
+      cuts: [1, 2, 3, 46, 47],
+      margin: 0,
+      rival_margin: 0,
+      deductible: 4_000,
+      discount: 1,
+    },
+    // No. 4 is quoted $253 by you and by the rival, and a tie is yours.
+    Settings { cuts: [3, 4], margin: 0, rival_margin: 0, deductible: 6_000, discount: 0 },
+  ])
+}
+
+test "the page agrees with the plain model on markets drawn at random" {
+  set_time_limit(120s)
+  var rng = random.new(48)
+  var drawn = List<Settings>()
+  for round in 0..5 {
+    var places = List.filled_by(47, i => Int(i) + 1)
+    rng.shuffle(edit places)
+    drawn.push(Settings {
+      cuts: places[..round + 1],
+      margin: rng.below(31),
+      rival_margin: rng.below(31),
+      deductible: 2_000 * (round % 3 + 1),
+      discount: rng.below(61),
+      keeps_rival: round % 2 == 1,
+    })
+  }
+
+  expect_markets(drawn)
+}
