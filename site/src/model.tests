@@ -54,7 +54,12 @@ pub fn years(first_premium: Int) -> List<Year> {
 }
 
 // The margins and the discount are percentages, and `lean` is a deductible with its discount.
-pub data Design { cuts: List<Int>, margin: Int, rival_margin: Int? = none, lean: (Int, Int)? = none }
+pub data Design {
+  cuts: List<Int>,
+  margin: Int,
+  rival_margin: Int? = none,
+  lean: (Int, Int)? = none,
+}
 
 pub data Policy { is_rivals: Bool = false, premium: Int, deductible: Int = 500 }
 
@@ -77,7 +82,8 @@ pub fn Design.policy(self, family: Family) -> Policy? {
   }
 
   // The sort is stable, so a tie goes to the earlier offer.
-  offers.filter(it => it.premium <= family.limit(it.deductible))
+  offers
+    .filter(it => it.premium <= family.limit(it.deductible))
     .sorted_by(it => it.premium - family.worth(it.deductible))
     .first()
 }

@@ -97,6 +97,17 @@ test "an interrupted drag puts the boundary back" {
   expect cuts(tab) == [24, 36, 42]
 }
 
+test "a second finger can't take over a drag, or lose the boundary that's held" {
+  tab = open_bands()
+  (x, y) = plot_point(tab, 24.0, 2000.0)
+  tab.finger_down(css(".plot"), x, y)
+  tab.finger_move(css(".plot"), plot_point(tab, 12.0, 2000.0).0, y)
+  tab.finger_down(css(".plot"), plot_point(tab, 42.0, 2000.0).0, y, finger: 2)
+  expect cuts(tab) == [12, 36, 42]
+  tab.cancel_touch()
+  expect cuts(tab) == [24, 36, 42]
+}
+
 test "the sliders stop at a neighbor, and can meet the challenge" {
   tab = open_bands()
   tab.click("Set the boundaries with sliders")

@@ -1,5 +1,6 @@
-import test_tabs { css, open_tab }
+import test_tabs { BrowserTab, css, open_tab }
 import ../helpers { column, drawn_dollars, houses_on, read, sums }
+import ../model { Year, brief, exact }
 
 with test_tabs
 
@@ -63,4 +64,32 @@ test "a new premium retells the story, at its own length" {
   tab.type("Your premium", "1400")
   expect tab.count(css(".account")) == 4
   expect tab.texts(css("#step-renewal-1 h2")) == ["36 households walk away"]
+}
+
+fn expect_chart(tab: BrowserTab, year: Year) {
+  (premiums, claims) = (year.premium * year.pool.size, year.pool.sum(it => it.claims()))
+  expect sums(tab) == [exact(premiums), exact(claims), exact(premiums - claims)]
+  expect tab.texts(css(".price")) == [brief(year.premium)]
+  expect tab.texts(css(".trend b"))
+    == ["{year.departures}", brief(year.break_even()), brief(claims - premiums)]
+
+  stayers = year.pool.map(it => ".lot.on-insured[data-house='{it.house}']")
+  expect tab.count(css(stayers.join(", "))) == year.pool.size
+  expect tab.count(css(".lot.on-uninsured")) == 48 - year.pool.size
+}
+
+test "the chart has each renewal's own book, and the last one's at the verdict" {
+  set_time_limit(120s)
+  tab = open_tab("/")
+  for premium in [600, 930, 1_400] {
+    tab.type("Your premium", "{premium}")
+    years = model.years(premium * 100)
+    for number in 1..years.size {
+      read(tab, "renewal-{number}")
+      expect_chart(tab, years[number])
+    }
+
+    read(tab, "verdict")
+    expect_chart(tab, years[years.size - 1])
+  }
 }

@@ -1,5 +1,5 @@
 import test_tabs { css, open_tab }
-import ../helpers { column, drawn_dollars, read }
+import ../helpers { column, drag_across, drawn_dollars, read }
 
 with test_tabs
 
@@ -35,4 +35,16 @@ test "the bills follow a change to the bands" {
   tab.click(css("#step-who_pays button", text: "Bands"))
   expect tab.texts(css(".tally div")) == ["Pay less 43", "Pay more 0", "Uninsured 5"]
   expect tab.has_text(css(".hardest-hit"), "Nobody pays more than the old $800.")
+}
+
+test "those who pay exactly the old levy are counted apart" {
+  tab = open_tab("/")
+  read(tab, "bands")
+  tab.click(css("#step-bands button", text: "One band"))
+  drag_across(tab, 44.0, 44.0)
+  tab.type(css("#step-bands [aria-label='Your margin']"), "24")  // Nos. 1 to 44 are asked for $800.
+  read(tab, "who_pays")
+  tab.click(css("#step-who_pays button", text: "Bands"))
+  expect tab.texts(css(".tally div"))
+    == ["Pay less 0", "Pay the same 38", "Pay more 0", "Uninsured 10"]
 }

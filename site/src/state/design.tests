@@ -1,5 +1,5 @@
 // Rules 1 and 2 as the reader sees them: she sets up a market with the page's controls, and the
-// chart, the comparison and the ledger all have to agree with the plain model.
+// chart, the text, the comparison and the ledger all have to agree with the plain model.
 import random
 import test_tabs { BrowserTab, css, open_tab }
 import ../helpers { drag_across, read, sums }
@@ -45,10 +45,23 @@ fn Line.in_ledger(self) -> Text {
     + "{exact(@claims())} {profit}"
 }
 
+// How the household's tooltip ends.
+fn Line.outcome(self) -> Text {
+  if @policy is none { return "Uninsured." }
+  if not @is_yours() { return "Pays the rival {brief(@premium())}." }
+  if @deductible() == 500 { return "Pays you {brief(@premium())}." }
+  "Pays you {brief(@premium())} with the higher deductible, which cuts those claims to "
+    + "{brief(@claims())}."
+}
+
+fn your_profit(lines: [Line]) -> Int {
+  lines.filter(it => it.is_yours()).sum(it => it.premium() - it.claims())
+}
+
 fn your_sums(lines: [Line]) -> List<Text> {
   yours = lines.filter(it => it.is_yours())
   (premiums, claims) = (yours.sum(it => it.premium()), yours.sum(it => it.claims()))
-  [exact(premiums), exact(claims), exact(premiums - claims)]
+  [exact(premiums), exact(claims), exact(your_profit(lines))]
 }
 
 fn set_up(tab: BrowserTab, settings: Settings) {
@@ -69,8 +82,11 @@ fn expect_chart(tab: BrowserTab, design: Design, lines: [Line]) {
   expect tab.texts(css(".price")) == prices.map(brief)
   expect sums(tab) == your_sums(lines)
 
-  // Each house is drawn once, and on the street of the policy that it holds.
-  lots = lines.map(it => ".lot.on-{it.street().0}[data-house='{it.family.house}']")
+  // Each house is drawn once, on the street of the policy that it holds, and says what it pays.
+  lots = lines.map(it => {
+    ".lot.on-{it.street().0}[data-house='{it.family.house}'][data-tip$='{it.outcome()}']"
+  })
+
   expect (tab.count(css(".lot")), tab.count(css(lots.join(", ")))) == (48, 48)
 }
 
@@ -85,6 +101,29 @@ fn expect_ending(tab: BrowserTab, label: Str, lines: [Line]) {
   customers = lines.count(it => it.is_yours())
   expect tab.texts(css(".comparison tbody tr")).filter(row => row.starts_with(label))
     == ["{label} {less} {more} {uninsured} {customers} {your_sums(lines)[2]}"]
+}
+
+fn expect_takings(tab: BrowserTab, before: [Line], after: [Line]) {
+  theirs = after.filter(it => it.policy?.is_rivals == true)
+  (was, now) = (brief(your_profit(before)), brief(your_profit(after)))
+  expect tab.texts(css(".takings")) == [
+    "It signs up {theirs.size.with_noun("household", "households")} and makes "
+      + "{brief(theirs.sum(it => it.premium() - it.claims()))}. Your profit "
+      + if was == now { "stays at {now}." } else { "goes from {was} to {now}." },
+  ]
+}
+
+fn expect_effect_of_deductible(tab: BrowserTab, before: [Line], after: [Line]) {
+  change = your_profit(after) - your_profit(before)
+  sentence = if change > 0 {
+    "You're {brief(change)} better off."
+  } else if change < 0 {
+    "You're {brief(-change)} worse off."
+  } else {
+    "Your profit doesn't change."
+  }
+
+  expect tab.texts(css(".uptake strong")) == [sentence]
 }
 
 // One tab goes through all the settings, so a figure that's left over from the last is caught.
@@ -103,6 +142,9 @@ fn expect_markets(all_settings: [Settings]) {
       expect_chart(tab, design, lines)
       expect_ending(tab, label, lines)
     }
+
+    expect_takings(tab, lines_of(alone), lines_of(with_rival))
+    expect_effect_of_deductible(tab, lines_of(before), lines_of(lean))
   }
 }
 
