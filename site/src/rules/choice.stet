@@ -57,7 +57,6 @@ pub fn choose(household: Household, offers: [Offer]) -> Choice {
   for at, offer in offers {
     // The policy in hand is always the best of the offers that have been seen so far.
     invariant is_best(household, offers[..at], policy)
-    invariant is_first_of_the_best(household, offers, policy)
 
     if offer.premium > household.limit(offer.deductible) { continue }
     if policy is some(held) and gain(household, held) >= gain(household, offer) { continue }

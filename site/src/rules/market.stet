@@ -117,6 +117,7 @@ pub fn Market.choices(self) -> List<Choice> {
   var choices = List<Choice>()
   list = @bands.list()
   for i, band in list {
+    // Everyone to the left of this band has chosen, each from the menu of its own band.
     invariant choices.size == if i == 0 { 0 } else { list[i - 1].to }
     invariant every done in list[..i] {
       done.to <= choices.size and every at in done.from..done.to {

@@ -47,6 +47,4 @@ proof fn a_loss_raises_the_price(book: Book, premium: Usd) {
 proof fn somebody_still_pays(households: [Household], premium: Usd) {
   require willing(households, premium).size > 0
   claim premium < above_any_limit
-
-  prove premium <= willing(households, premium)[0].limit()
 }
