@@ -87,6 +87,15 @@ test "the reader's own bands survive a look at ready-made ones" {
   expect cuts(tab) == [12, 24, 36, 42]
 }
 
+test "a press on a ready-made boundary doesn't replace the reader's own bands" {
+  tab = open_bands()
+  drag_across(tab, 12.0, 12.0)
+  tab.click(css("#step-bands button", text: "Halves"))
+  drag_across(tab, 24.0, 24.0)
+  tab.click(css("#step-bands button", text: "Your own"))
+  expect cuts(tab) == [12, 24, 36, 42]
+}
+
 test "an interrupted drag puts the boundary back" {
   tab = open_bands()
   (x, y) = plot_point(tab, 24.0, 2000.0)
