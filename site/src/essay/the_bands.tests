@@ -96,6 +96,47 @@ test "a press on a ready-made boundary doesn't replace the reader's own bands" {
   expect cuts(tab) == [12, 24, 36, 42]
 }
 
+type Hand = mouse | finger | interrupted_finger
+
+fn drag_through(tab: BrowserTab, hand: Hand, path: [F64]) {
+  for i, across in path {
+    (x, y) = plot_point(tab, across, 2000.0)
+    if hand == :mouse {
+      tab.point_at(css(".plot"), x, y)
+      if i == 0 { tab.pointer_down() }
+    } else if i == 0 {
+      tab.finger_down(css(".plot"), x, y)
+    } else {
+      tab.finger_move(css(".plot"), x, y)
+    }
+  }
+
+  match hand {
+    :mouse => tab.pointer_up()
+    :finger => tab.finger_up()
+    :interrupted_finger => tab.cancel_touch()
+  }
+}
+
+test "the reader's own bands are the last that she changed, whatever the gesture" {
+  set_time_limit(120s)
+  hand = each(Hand.mouse, Hand.finger, Hand.interrupted_finger)
+  tab = open_bands()
+  var own = cuts(tab)
+  for preset in ["One band", "Halves", "Sixths"] {
+    // A press, a drag, a drag there and back, a drag off the end, and a drop on another boundary.
+    paths: List<List<F64>> = [[24.0], [24.0, 20.0], [24.0, 30.0, 24.0], [44.0, 49.0], [12.0, 24.0]]
+    for path in paths {
+      tab.click(css("#step-bands button", text: preset))
+      ready_made = cuts(tab)
+      drag_through(tab, hand, path)
+      if cuts(tab) != ready_made { own = cuts(tab) }
+      tab.click(css("#step-bands button", text: "Your own"))
+      expect cuts(tab) == own
+    }
+  }
+}
+
 test "an interrupted drag puts the boundary back" {
   tab = open_bands()
   (x, y) = plot_point(tab, 24.0, 2000.0)
