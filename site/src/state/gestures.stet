@@ -66,7 +66,9 @@ pub fn move(pointer: Int, to: Point) {
 pub fn finish(pointer: Int, at: Point) {
   purpose = held_by(pointer) else return
   move(pointer, at)
-  if purpose is :cutting(_, _, _) { design.draw_bands(design.bands) }
+
+  // Ready-made bands only replace her own once she has changed them.
+  if purpose is :cutting(before, _, _) and design.bands != before { design.draw_bands(design.bands) }
   @drag = none
 }
 
