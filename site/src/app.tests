@@ -1,4 +1,4 @@
-import test_tabs { css, open_tab, wait }
+import test_tabs { BrowserTab, css, open_blank_tab, open_tab, wait }
 import ./helpers { read }
 
 with test_tabs
@@ -56,6 +56,28 @@ test "on a phone, held either way, the chart is beside or above the text and not
 
     tab.close()
   }
+}
+
+// A touch screen makes the text of the controls and tables larger.
+fn open_phone(width: Int, height: Int) -> BrowserTab {
+  tab = open_blank_tab()
+  tab.add_touch_screen()
+  tab.resize(width, height)
+  tab.visit("/")
+  tab
+}
+
+test "a narrow phone doesn't cut off the text, or the cents of a renewal's profit" {
+  tab = open_phone(320, 568)
+  expect not tab.overflows_horizontally(css(".record"))
+  expect not tab.overflows_horizontally(css("html"))
+}
+
+test "a small phone on its side has room for the chart" {
+  tab = open_phone(640, 360)
+  tab.type("Discount", "35")
+  expect tab.texts(css("figcaption")) == ["Your book: 4 bands, 2 deductibles and a rival"]
+  expect tab.bounding_box(css(".plot")).height > 100.0
 }
 
 test "a reader who presses things at random can't break it" {
