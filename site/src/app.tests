@@ -80,6 +80,24 @@ test "a small phone on its side has room for the chart" {
   expect tab.bounding_box(css(".plot")).height > 100.0
 }
 
+test "on each touch screen, every passage keeps to its column and the plot can be read" {
+  set_time_limit(120s)
+  tab = open_phone(320, 568)
+  for (width, height) in [(320, 568), (375, 553), (640, 360), (740, 360), (820, 1180), (900, 700)] {
+    tab.resize(width, height)
+    expect not tab.overflows_horizontally(css("html, .record, .controls, .segmented, .stage .sums"))
+    column = tab.bounding_box(css(".text"))
+    expect tab.bounding_boxes(css(".passage > :is(p, h2, .controls)"))
+      .all(part => part.x + part.width <= column.x + column.width + 0.5)
+
+    // The deductible's chart has the most around it, and so the least room.
+    top = tab.bounding_box(css("#step-deductible > .passage")).y
+    tab.scroll_by(css("html"), 0.0, top - F64(height) * 0.55)
+    wait(1s)
+    expect tab.count(css(".at-deductible")) == 1 and tab.bounding_box(css(".plot")).height >= 70.0
+  }
+}
+
 test "a reader who presses things at random can't break it" {
   set_time_limit(120s)
   open_tab("/").run_random_steps(60)
