@@ -1,4 +1,5 @@
-:root { --stacked-stage: max(52svh, 15rem) }
+/* Above the text, the chart takes half the window, and more of a short one. */
+:root { --stacked-stage: max(52svh, clamp(15rem, 60svh, 20rem)) }
 
 .stage {
   --axis: 3.25rem;
@@ -198,7 +199,7 @@
   .street { padding-top: 0.1em }
 }
 
-@media (max-width: 56rem) and (min-height: 32rem), (max-width: 40rem) {
+@media (max-width: 56rem) and (min-height: 32rem), (width < 40rem) {
   .stage {
     z-index: 2;
     height: var(--stacked-stage);

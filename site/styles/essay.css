@@ -8,7 +8,7 @@
   padding: 0 clamp(1rem, 3vw, 3rem);
 }
 
-.text { grid-area: text; padding-bottom: 12vh }
+.text { grid-area: text; container-type: inline-size; padding-bottom: 12vh }
 .step { min-height: 88vh; padding: 15vh 0 3rem; outline: none }
 
 .passage { display: grid; gap: 0.9rem; min-width: 0; opacity: 0.35; transition: opacity 0.4s }
@@ -62,6 +62,12 @@
 .record { font-size: 0.8125rem }
 .record :is(th, td) { height: auto; padding: 0.3rem 0.45rem }
 
+/* A touch screen's larger type doesn't fit a narrow column. */
+@container (width < 21rem) {
+  .controls .segmented button, .choice, .record :is(th, th *, td) { font-size: 0.8125rem }
+  .record :is(th, td) { padding-inline: 0.25rem }
+}
+
 p.chapter, .passage > .chapter {
   font: 600 0.75rem var(--font-sans);
   letter-spacing: 0.12em;
@@ -70,7 +76,7 @@ p.chapter, .passage > .chapter {
 }
 
 /* On a narrow screen the chart takes the top half, and the text slides under it. */
-@media (max-width: 56rem) and (min-height: 32rem), (max-width: 40rem) {
+@media (max-width: 56rem) and (min-height: 32rem), (width < 40rem) {
   :root { scroll-padding-top: var(--stacked-stage) }
   .story { display: block; padding: 0 }
   .text { max-width: 36rem; margin: 0 auto; padding: 0 1rem }

@@ -38,7 +38,7 @@ pub fn go_to(next: Step) {
 }
 
 // The stylesheet puts the chart above the text in a window like this.
-const stacked = "(max-width: 56rem) and (min-height: 32rem), (max-width: 40rem)"
+const stacked = "(max-width: 56rem) and (min-height: 32rem), (width < 40rem)"
 
 task follow_scrolling {
   loop {
