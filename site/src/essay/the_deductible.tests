@@ -57,3 +57,15 @@ test "insuring everyone at a loss doesn't meet the challenge" {
   expect tab.has_text(css(".uptake"), "worse off.")
   expect tab.count(css("#step-deductible .met")) == 0
 }
+
+test "the chart shows why an uninsured household turns down the discounted price" {
+  tab = open_deductible()
+
+  // No. 45 is offered 70% of $2,429. To them it's worth 18.22% of $8,000, and 89% of $220.
+  expect drawn_dollars(tab, ".lean-price:nth-child(4 of .lean-price)", "bottom") == "1700.30"
+  expect tab.attribute(css(column(45)), "data-tip")
+    == "No. 45, Zielinski. Expected claims $2,095.30. Will pay up to $2,315.30, or $1,653.40 with "
+      + "the higher deductible. Uninsured."
+  expect tab.is_visible(css("{column(45)} .dot.lean"))
+  expect drawn_dollars(tab, "{column(45)} .dot.lean", "bottom") == "1653.40"
+}
