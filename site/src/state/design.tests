@@ -2,7 +2,7 @@
 // chart, the text, the comparison and the ledger all have to agree with the plain model.
 import random
 import test_tabs { BrowserTab, css, open_tab }
-import ../helpers { drag_across, read, sums }
+import ../helpers { column, drag_across, drawn_dollars, read, sums }
 import ../model { Design, Family, Policy, brief, exact }
 
 with test_tabs
@@ -45,7 +45,18 @@ fn Line.in_ledger(self) -> Text {
     + "{exact(@claims())} {profit}"
 }
 
-// How the household's tooltip ends.
+// It has the household's limit for each policy on offer, so that a reader can check its choice.
+fn Line.tooltip(self, design: Design) -> Text {
+  lean = if design.lean is some((deductible, _)) {
+    ", or {brief(@family.limit(deductible))} with the higher deductible"
+  } else {
+    ""
+  }
+
+  "No. {@family.house}, {@family.name}. Expected claims {brief(@family.claims())}. "
+    + "Will pay up to {brief(@family.limit())}{lean}. {@outcome()}"
+}
+
 fn Line.outcome(self) -> Text {
   if @policy is none { return "Uninsured." }
   if not @is_yours() { return "Pays the rival {brief(@premium())}." }
@@ -84,10 +95,26 @@ fn expect_chart(tab: BrowserTab, design: Design, lines: [Line]) {
 
   // Each house is drawn once, on the street of the policy that it holds, and says what it pays.
   lots = lines.map(it => {
-    ".lot.on-{it.street().0}[data-house='{it.family.house}'][data-tip$='{it.outcome()}']"
+    ".lot.on-{it.street().0}[data-house='{it.family.house}'][data-tip='{it.tooltip(design)}']"
   })
 
   expect (tab.count(css(".lot")), tab.count(css(lots.join(", ")))) == (48, 48)
+
+  // Whoever goes without has a dot for each policy. A few will do, since each takes a while to
+  // read.
+  uninsured = lines.filter(it => it.policy is none).map(it => it.family)
+  for family in uninsured[..min(uninsured.size, 2)] {
+    dot = "{column(family.house)} .dot"
+    expect drawn_cents(tab, "{dot}:not(.lean)") == family.limit()
+    expect tab.count(css("{dot}.lean")) == if design.lean is none { 0 } else { 1 }
+    if design.lean is some((deductible, _)) {
+      expect drawn_cents(tab, "{dot}.lean") == family.limit(deductible)
+    }
+  }
+}
+
+fn drawn_cents(tab: BrowserTab, dot: Str) -> Int? {
+  drawn_dollars(tab, dot, "bottom").replace(".", "").to_int()
 }
 
 fn expect_ending(tab: BrowserTab, label: Str, lines: [Line]) {
