@@ -33,6 +33,7 @@
 [class^="key-"]::before { content: ""; display: inline-block; width: 0.6em; height: 0.75em; margin-right: 0.35em }
 .key-claims::before { background: var(--claims) }
 .key-limit::before { height: 0.6em; border-radius: 50%; background: var(--ink) }
+.key-lean-limit::before { height: 0.6em; rotate: 45deg; background: var(--deductible) }
 .key-gain::before { background: var(--gain) }
 .key-loss::before { background: var(--loss) }
 .key-surprise::before { background: var(--surprise) }
@@ -77,6 +78,9 @@
   background: var(--tone);
   opacity: 0;
 }
+
+.column .dot.lean { --tone: var(--deductible); rotate: 45deg; border-radius: 0 }
+.column:not(.on-lean, .on-uninsured) .dot.lean { display: none }
 
 .column .quote { left: 6%; width: 88%; height: 3px; translate: 0 50%; background: var(--rival) }
 

@@ -51,6 +51,9 @@ view Column(figure: Figure, shows_limit: Bool) {
       style.height="{scale.height((@pays - figure.claims).abs())}%"
     ></i>
     <i class="dot" style.bottom="{scale.height(@limit)}%"></i>
+    if figure.lean_limit is some(lean_limit) {
+      <i class="dot lean" style.bottom="{scale.height(lean_limit)}%"></i>
+    }
     if figure.rival_quote is some(quote) {
       <i class="quote" style.bottom="{scale.height(quote)}%"></i>
     }

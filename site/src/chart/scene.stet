@@ -25,6 +25,8 @@ pub data Figure {
   street: Street,
   claims: Usd,
   limit: Usd,
+  // The most that it will pay for the higher deductible, if that's on offer.
+  lean_limit: Usd? = none,
   // What it pays you, if it's your customer.
   pays: Usd? = none,
   rival_quote: Usd? = none,
@@ -48,16 +50,24 @@ pub data Scene {
   book: Book? = none,
 }
 
-pub fn Figure.of(household: Household, street: Street, shows_limit: Bool = true) -> Figure {
+pub fn Figure.of(
+  household: Household,
+  street: Street,
+  shows_limit: Bool = true,
+  lean_limit: Usd? = none,
+) -> Figure {
   claims = household.expected_claims()
   limit = household.limit()
   var description = "No. {household.id}, {household.name}. Expected claims {dollars(claims)}."
-  if shows_limit { description.add(" Will pay up to {dollars(limit)}.") }
-  Figure { id: household.id, place: household.id - 1, street, claims, limit, description }
+  or_lean = lean_limit.map(it => ", or {dollars(it)} with the higher deductible") else ""
+  if shows_limit { description.add(" Will pay up to {dollars(limit)}{or_lean}.") }
+  Figure { id: household.id, place: household.id - 1, street, claims, limit, lean_limit, description }
 }
 
 pub fn Figure.after(choice: Choice) -> Figure {
-  var figure = Figure.of(choice.household, Street.of(choice.policy))
+  lean_offer = choice.offers.first_where(offer => offer.deductible != :standard)
+  lean_limit = lean_offer.map(offer => choice.household.limit(offer.deductible))
+  var figure = Figure.of(choice.household, Street.of(choice.policy), lean_limit: lean_limit)
   figure.rival_quote = choice.offers.first_where(offer => offer.insurer == :rival)?.premium
   figure.description.add(" {outcome(choice)}")
   if choice.policy is some(held) and held.insurer == :you {

@@ -64,6 +64,9 @@ view Legend(scene: Scene) {
   <ul class="legend">
     <li class="key-claims">"Expected claims"</li>
     if scene.shows_limits { <li class="key-limit">"Most it will pay"</li> }
+    if scene.figures.any(it => it.lean_limit is not none) {
+      <li class="key-lean-limit">"…at the higher deductible"</li>
+    }
     if scene.book is not none {
       <li class="key-gain">"Your gain"</li>
       <li class="key-loss">"Your loss"</li>

@@ -39,7 +39,8 @@ pub view Ending() {
     <section>
       <h2>"Check the arithmetic"</h2>
       <p>
-        "Here is every household, with figures for the policy that it holds. The last column adds up to your profit."
+        "Here is every household, with figures for the policy that it holds, or for a standard one "
+        "if it has none. The last column adds up to your profit."
       </p>
       <Ledger/>
     </section>
