@@ -1,4 +1,4 @@
-import test_tabs { css, open_tab }
+import test_tabs { css, open_tab, role, wait }
 import ../helpers { column, drawn_dollars, drawn_place, read }
 
 with test_tabs
@@ -28,4 +28,12 @@ test "lining up by limit puts the lowest first, and going back undoes it" {
   expect [3, 9, 1, 48].map(house => drawn_place(tab, column(house))) == [0, 1, 2, 47]
   read(tab, "claims")
   expect [3, 9, 1, 48].map(house => drawn_place(tab, column(house))) == [2, 8, 0, 47]
+}
+
+test "the keys can find out who lives in a house" {
+  tab = open_tab("/")
+  tab.press_in("Meet the town ↓", "enter")
+  for key in ["shift+tab", "right"] { tab.press(key) }
+  wait(1s)
+  expect tab.texts(role(:tooltip)) == ["No. 2, Nakamura. Expected claims $248.40."]
 }
