@@ -78,6 +78,8 @@ p.chapter, .passage > .chapter {
 /* On a narrow screen the chart takes the top half, and the text slides under it. */
 @media (max-width: 56rem) and (min-height: 32rem), (width < 40rem) {
   :root { scroll-padding-top: var(--stacked-stage) }
+  /* The chart is in that padding, so the browser would otherwise scroll to show its focus. */
+  :root:has(.stage :focus) { scroll-padding-top: 0 }
   .story { display: block; padding: 0 }
   .text { max-width: 36rem; margin: 0 auto; padding: 0 1rem }
   .step { min-height: 52svh; padding: 1rem 0 5rem }

@@ -1,6 +1,8 @@
 // The households in a line: a bar for expected claims, a dot for the most that each will pay, and
 // below them a house on the street where it has ended up.
+import widgets/list_keys
 import ../rules/money { Usd, dollars }
+import ../rules/town
 import ./scale
 import ./scene { Figure, PriceLine, Scene }
 
@@ -79,8 +81,26 @@ view Line(line: PriceLine, ...div) {
   </div>
 }
 
+// The place in the line of houses that this key goes to, if it's one that moves along a row.
+pub fn place_after(key: KeyEvent, current: Size) -> Size? {
+  // With Alt or Command, an arrow is the browser's Back or Forward.
+  if key.alt or key.meta { return none }
+  move = try list_keys.move_for(key.key, :row)
+  key.prevent_default()
+  list_keys.item_after(move, current, town.size, :stop, _ => true)
+}
+
+// Tab stops at one of the houses, and the arrow keys move among them to show their tooltips.
 pub view Streets(scene: Scene) {
-  <div class="streets">
+  var current_id = 1
+
+  fn move_from(figure: Figure, key: KeyEvent) {
+    place = place_after(key, figure.place) else return
+    next = scene.figures.first_where(it => it.place == place) else panic("each place has a house")
+    Window.focus("house-{next.id}")
+  }
+
+  <div class="streets" role="group" aria-label="The houses">
     for street in scene.streets key street.name {
       <p class="street on-{street.name}">
         "{street.label} " <b>{scene.figures.count(figure => figure.street == street)}</b>
@@ -89,13 +109,19 @@ pub view Streets(scene: Scene) {
     for figure in scene.figures {
       row = scene.streets.find(figure.street) else panic("a scene lists its streets")
       <div
+        id="house-{figure.id}"
         class="lot on-{figure.street.name}"
+        role="img"
+        aria-label="No. {figure.id}"
+        tabindex={if figure.id == @current_id { 0 } else { -1 }}
         class.surprise={figure.is_surprise}
         data-house={figure.id}
         data-tip={figure.description}
         style.left="{scale.width(figure.place)}%"
         style.--row={row}
         style.--place={figure.place}
+        on.focus={@current_id = figure.id}
+        on.keydown={move_from(figure, event)}
       >
         <House/>
       </div>

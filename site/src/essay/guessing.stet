@@ -1,6 +1,5 @@
 // Asking the reader who will stay, and telling her how she did.
-import widgets/list_keys
-import ../chart/lineup { House }
+import ../chart/lineup { House, place_after }
 import ../rules/guess { Guess }
 import ../rules/money { dollars }
 import ../rules/town
@@ -29,9 +28,7 @@ view HousePicker() {
   var current: Size = 0
 
   fn move_by(key: KeyEvent) {
-    move = list_keys.move_for(key.key, :row) else return
-    key.prevent_default()
-    @current = list_keys.item_after(move, @current, town.size, :stop, _ => true) else return
+    @current = place_after(key, @current) else return
     Window.focus("guess-{@current}")
   }
 

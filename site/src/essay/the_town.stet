@@ -21,7 +21,9 @@ pub view TheTown() {
       "for the {safest.name}s, at the top of the hill, and {dollars(riskiest.expected_claims())} "
       "for the {riskiest.name} family, at the water's edge."
     </p>
-    <p class="hint">"Point at any bar to see who lives there."</p>
+    <p class="hint">
+      "Point at any bar to see who lives there, or tab to the houses and use the arrow keys."
+    </p>
   </Passage>
   <Passage step={:limits} title="Everyone has a limit">
     <p>
