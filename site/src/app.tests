@@ -1,5 +1,5 @@
 import test_tabs { BrowserTab, css, open_blank_tab, open_tab, wait }
-import ./helpers { read }
+import ./helpers { drag_across, read }
 
 with test_tabs
 
@@ -28,6 +28,15 @@ test "after a reload, the chart matches the passage that's in view" {
   wait(1s)
   expect 0.0 < tab.bounding_box(css(".current h2")).y < 800.0
   expect tab.texts(css(".current h2")) == ["Then someone buys a better flood map"]
+}
+
+test "a reload keeps the bands that the reader drew" {
+  tab = open_tab("/")
+  read(tab, "bands")
+  drag_across(tab, 12.0, 12.0)
+  tab.reload()
+  wait(1s)
+  expect tab.texts(css("figcaption")) == ["Your book: 5 bands"]
 }
 
 test "a button that jumps through the essay takes the keyboard with it" {
