@@ -39,6 +39,46 @@ test "a reload keeps the bands that the reader drew" {
   expect tab.texts(css("figcaption")) == ["Your book: 5 bands"]
 }
 
+// What the text says, and how its controls are set.
+fn settings(tab: BrowserTab) -> List<Text> {
+  tab.texts(css(".passage > *, .text [aria-pressed=true]:not(.plain), .comparison"))
+    + ["{tab.is_checked("The rival is in town")}"]
+}
+
+test "whatever she has set with any control is still there after a reload" {
+  set_time_limit(120s)
+  tab = open_tab("/")
+  fresh = settings(tab)
+  for (slider, setting) in [
+    ("Your premium", "600"),
+    ("Try any price", "2990"),
+    ("The rival's margin", "30"),
+    (css("#step-bands [aria-label='Your margin']"), "0"),
+    ("Discount", "60"),
+  ] {
+    tab.type(slider, setting)
+  }
+
+  for place in [0, 47] { tab.click(css("#guess-{place}")) }
+  read(tab, "bands")
+  drag_across(tab, 12.0, 12.0)
+  tab.click(css("#step-bands button", text: "Halves"))
+  tab.click(css("#step-deductible button", text: "$6,000"))
+  tab.click("The rival is in town")
+  tab.click(css("#step-who_pays button", text: "Rival"))
+
+  before = settings(tab)
+  tab.reload()
+  wait(1s)
+  expect settings(tab) == before
+  expect tab.texts(css(".current h2")) == ["Who pays more, and who goes without"]
+  tab.click(css("#step-bands button", text: "Your own"))
+  expect tab.texts(css("figcaption")) == ["Your book: 5 bands"]
+
+  // A new tab is the way to start afresh.
+  expect before != fresh and settings(open_tab("/")) == fresh
+}
+
 test "a button that jumps through the essay takes the keyboard with it" {
   tab = open_tab("/")
   read(tab, "verdict")
