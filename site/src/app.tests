@@ -65,6 +65,7 @@ test "whatever she has set with any control is still there after a reload" {
   tab.click(css("#step-bands button", text: "Halves"))
   tab.click(css("#step-deductible button", text: "$6,000"))
   tab.click("The rival is in town")
+  read(tab, "who_pays")
   tab.click(css("#step-who_pays button", text: "Rival"))
 
   before = settings(tab)
@@ -77,6 +78,37 @@ test "whatever she has set with any control is still there after a reload" {
 
   // A new tab is the way to start afresh.
   expect before != fresh and settings(open_tab("/")) == fresh
+}
+
+test "saved settings that no control could make are ignored" {
+  tab = open_tab("/")
+  fresh = settings(tab)
+  for (key, saved) in [
+    ("one_price", `{"premium": 9000}`),
+    ("one_price", `{"premium": 805}`),
+    ("design", `{"bands": {"cuts": [30, 10]}}`),
+    ("design", `{"bands": {"cuts": [48]}}`),
+    ("design", `{"margin": 31}`),
+    ("design", `{"deductible": "standard", "discount": 5}`),
+    ("outcome", "nonsense"),
+  ] {
+    tab.store(:session, key, saved)
+    tab.reload()
+    expect settings(tab) == fresh
+  }
+
+  tab.store(:session, "design", `{"bands": {"cuts": [10, 30]}, "deductible": "steep"}`)
+  tab.reload()
+  expect settings(tab) != fresh
+}
+
+test "the controls still work when nothing can be saved" {
+  tab = open_tab("/")
+  tab.set_storage_full(true)
+  tab.type("Your premium", "1400")
+  tab.click(css("#guess-0"))
+  expect tab.texts(css("#step-renewal-1 h2")) == ["36 households walk away"]
+  expect tab.has_text(css(".score"), "You guessed 13 of 48 right.")
 }
 
 test "a button that jumps through the essay takes the keyboard with it" {

@@ -60,8 +60,19 @@ pub fn Figure.of(
   limit = household.limit()
   var description = "No. {household.id}, {household.name}. Expected claims {dollars(claims)}."
   or_lean = lean_limit.map(it => ", or {dollars(it)} with the higher deductible") else ""
-  if shows_limit { description.add(" Will pay up to {dollars(limit)}{or_lean}.") }
-  Figure { id: household.id, place: household.id - 1, street, claims, limit, lean_limit, description }
+  if shows_limit {
+    description.add(" Will pay up to {dollars(limit)}{or_lean}.")
+  }
+
+  Figure {
+    id: household.id,
+    place: household.id - 1,
+    street,
+    claims,
+    limit,
+    lean_limit,
+    description,
+  }
 }
 
 pub fn Figure.after(choice: Choice) -> Figure {

@@ -7,8 +7,8 @@ import ./passage { Passage }
 import ./slider { Slider }
 
 // The prices along the curve, and the profits at its top and bottom, all in dollars.
-const lowest = 600
-const highest = 3_000
+const lowest = one_price.lowest
+const highest = one_price.highest_trial
 const notch = 10
 const top = 2_000.0
 const bottom = -10_000.0

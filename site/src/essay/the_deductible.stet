@@ -28,7 +28,7 @@ pub view TheDeductible() {
           shown="{design.lean_policy.discount}%"
           setting={design.lean_policy.discount}
           low={0}
-          high={60}
+          high={design.highest_discount}
           on.slide={design.set_discount(value)}
         />
       </div>

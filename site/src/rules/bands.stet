@@ -1,4 +1,5 @@
 // Pricing bands, which cut the line of households into runs that each get one price.
+import json { Json }
 import ./town
 
 pub const most_bands = 6
@@ -10,9 +11,12 @@ pub data Band { from: Int, to: Int }
 pub type Bands { pub readonly cuts: List<Int> }
   claim @cuts.size < most_bands
   claim every cut in @cuts { 0 < cut < town.size }
+  // allow(slow-guard): the first claim has already limited the cuts to five.
   claim every later in 0..@cuts.size {
     every earlier in 0..later { @cuts[earlier] < @cuts[later] }
   }
+
+pub Bands is Json
 
 // Takes the cuts in any order, and drops those that `with_cut` would.
 pub fn Bands.at(cuts: [Int]) -> Bands {

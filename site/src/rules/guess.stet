@@ -1,9 +1,11 @@
 // The reader's guess at who will stay, and how it turns out.
+import json { Json }
 import ./choice { Choice }
 import ./town
 
 // Households are given by their places in the line. At first, all are expected to stay.
 pub data Guess { leaving: Set<Int> = Set() }
+Guess is Json
 
 pub fn Guess.stays(self, place: Int) -> Bool { not @leaving.has(place) }
 

@@ -1,4 +1,5 @@
 // What a household risks, and what a policy is worth to it.
+import json { Json }
 import ./money { Usd }
 
 // The town has one peril, a flood, and it does this many dollars of damage to any house.
@@ -15,6 +16,8 @@ pub table Deductible | amount: Int | comfort: Int {
   high               | 4_000       | 89
   steep              | 6_000       | 75
 }
+
+Deductible is Json
 
 pub data Household {
   key id: Int,
@@ -55,7 +58,6 @@ pub fn Household.limit(self, deductible: Deductible = :standard) -> Usd {
 }
 
 // A higher deductible never makes a policy worth more, and none is worth less than it pays out.
-// out.
 pub proof fn more_cover_is_worth_more(household: Household, a: Deductible, b: Deductible) {
   claim if a.amount <= b.amount { household.worth(a) >= household.worth(b) }
   claim 0 <= household.expected_claims(a) <= household.worth(a)

@@ -1,21 +1,46 @@
 // The market that the reader designs in the second half of the essay.
+import json { Json }
+import storage
 import ../rules/bands { Bands }
 import ../rules/household { Deductible }
-import ../rules/market { LeanPolicy, Market, Percent }
+import ../rules/market { LeanPolicy, Market }
 
 // With any more, a price could go off the top of the chart.
 pub const highest_margin = 30
+pub const highest_discount = 60
+
+pub type Margin = Int where 0 <= it <= highest_margin
+pub type Discount = Int where 0 <= it <= highest_discount
+pub type HigherDeductible = Deductible where it != :standard
 
 const first_bands = Bands.at([24, 36, 42])
 
-pub var bands = first_bands
+data Chosen {
+  bands: Bands = first_bands,
+  // The last bands that she drew herself, which she can come back to after trying ready-made ones.
+  own_bands: Bands = first_bands,
+  margin: Margin = 10,
+  rival_margin: Margin = 15,
+  deductible: HigherDeductible = :high,
+  discount: Discount = 30,
+  keeps_rival: Bool = true,
+}
 
-// The last bands that she drew herself, which she can come back to after trying ready-made ones.
-pub var own_bands = first_bands
-pub var margin: Percent = 10
-pub var rival_margin: Percent = 15
-pub var lean_policy = LeanPolicy { deductible: :high, discount: 30 }
-pub var keeps_rival = true
+Chosen is Json
+
+live chosen = storage.slot("design", Chosen {}, area: :session)
+
+pub live bands = @chosen.value.bands
+pub live own_bands = @chosen.value.own_bands
+pub live margin = @chosen.value.margin
+pub live rival_margin = @chosen.value.rival_margin
+
+pub live lean_policy = LeanPolicy {
+  deductible: @chosen.value.deductible,
+  discount: @chosen.value.discount,
+}
+
+pub live keeps_rival = @chosen.value.keeps_rival
 
 pub live banded = Market { bands: @bands, margin: @margin }
 pub live contested = Market { ..@banded, rival_margin: @rival_margin }
@@ -24,19 +49,21 @@ pub live contested = Market { ..@banded, rival_margin: @rival_margin }
 pub live before_deductible = if @keeps_rival { @contested } else { @banded }
 pub live with_deductible = Market { ..@before_deductible, lean_policy: @lean_policy }
 
-pub fn try_bands(next: Bands) { @bands = next }
+pub fn try_bands(next: Bands) { @chosen.change(it => it.bands = next) }
 
 pub fn draw_bands(next: Bands) {
-  @bands = next
-  @own_bands = next
+  @chosen.change(it => {
+    it.bands = next
+    it.own_bands = next
+  })
 }
 
-pub fn set_margin(percent: Percent) { @margin = percent }
+pub fn set_margin(percent: Margin) { @chosen.change(it => it.margin = percent) }
 
-pub fn set_rival_margin(percent: Percent) { @rival_margin = percent }
+pub fn set_rival_margin(percent: Margin) { @chosen.change(it => it.rival_margin = percent) }
 
-pub fn set_deductible(deductible: Deductible) { @lean_policy.deductible = deductible }
+pub fn set_deductible(next: HigherDeductible) { @chosen.change(it => it.deductible = next) }
 
-pub fn set_discount(percent: Percent) { @lean_policy.discount = percent }
+pub fn set_discount(percent: Discount) { @chosen.change(it => it.discount = percent) }
 
-pub fn set_keeps_rival(is_kept: Bool) { @keeps_rival = is_kept }
+pub fn set_keeps_rival(is_kept: Bool) { @chosen.change(it => it.keeps_rival = is_kept) }

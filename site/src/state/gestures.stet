@@ -68,7 +68,10 @@ pub fn finish(pointer: Int, at: Point) {
   move(pointer, at)
 
   // Ready-made bands only replace her own once she has changed them.
-  if purpose is :cutting(before, _, _) and design.bands != before { design.draw_bands(design.bands) }
+  if purpose is :cutting(before, _, _) and design.bands != before {
+    design.draw_bands(design.bands)
+  }
+
   @drag = none
 }
 

@@ -1,4 +1,6 @@
 // What the reader has chosen while there's one price for everyone.
+import json { Json }
+import storage
 import ../rules/guess { Guess }
 import ../rules/money { Usd }
 import ../rules/renewals { Renewal }
@@ -10,11 +12,26 @@ pub const lowest = 600
 pub const highest = 1_400
 pub const notch = 10
 
-pub var premium: Usd = town.old_premium
-pub var guess = Guess {}
+// With hindsight, she can try prices up to this.
+pub const highest_trial = 3_000
 
-// A price that she tries with hindsight. It's kept apart so that it doesn't rewrite her renewals.
-pub var trial_premium: Usd = 1_000
+type Premium = Int where lowest <= it <= highest and it % notch == 0
+pub type TrialPremium = Int where lowest <= it <= highest_trial
+
+data Chosen {
+  premium: Premium = town.old_premium.to_int(:down),
+  guess: Guess = Guess {},
+  // This is kept apart so that it doesn't rewrite her renewals.
+  trial_premium: TrialPremium = 1_000,
+}
+
+Chosen is Json
+
+live chosen = storage.slot("one_price", Chosen {}, area: :session)
+
+pub live premium = Usd(@chosen.value.premium)
+pub live guess = @chosen.value.guess
+pub live trial_premium = Usd(@chosen.value.trial_premium)
 
 pub live history = renewals.play_out(town.households, @premium)
 pub live readings = spiral.readings(town.households, @history)
@@ -25,9 +42,10 @@ pub fn renewal(number: Int) -> Renewal { @history[min(number, @history.size) - 1
 
 // Picks the allowed premium that's nearest to this many dollars.
 pub fn pick(wanted: Int) {
-  @premium = Usd((wanted.clamp(lowest, highest) + notch / 2) / notch * notch)
+  nearest = (wanted.clamp(lowest, highest) + notch / 2) / notch * notch
+  @chosen.change(it => it.premium = nearest)
 }
 
-pub fn set_guess(next: Guess) { @guess = next }
+pub fn set_guess(next: Guess) { @chosen.change(it => it.guess = next) }
 
-pub fn try_premium(dollars: Int) { @trial_premium = Usd(dollars) }
+pub fn try_premium(dollars: TrialPremium) { @chosen.change(it => it.trial_premium = dollars) }

@@ -1,4 +1,6 @@
 // The four markets that the essay has been through, for comparing at the end.
+import json { Json }
+import storage
 import ../rules/choice { Choice }
 import ./design
 import ./one_price
@@ -11,9 +13,12 @@ pub table Outcome | label: Str   | phrase: Str {
   deductible      | "Deductible" | "with two deductibles"
 }
 
-pub var selected = Outcome.deductible
+Outcome is Json
 
-pub fn select(outcome: Outcome) { @selected = outcome }
+live picked = storage.slot("outcome", Outcome.deductible, area: :session)
+pub live selected = @picked.value
+
+pub fn select(outcome: Outcome) { @picked.set(outcome) }
 
 pub fn choices(outcome: Outcome) -> List<Choice> {
   match outcome {
