@@ -20,6 +20,8 @@ pub Bands is Json
 
 // Takes the cuts in any order, and drops those that `with_cut` would.
 pub fn Bands.at(cuts: [Int]) -> Bands {
+  claim never panics
+
   var bands = Bands { cuts: [] }
   for cut in cuts { bands = bands.with_cut(cut) }
   bands
@@ -54,6 +56,7 @@ pub fn Bands.without_cut(self, cut: Int) -> Bands {
 // Moves the cut at `index` toward `wanted`, stopping short of its neighbors.
 pub fn Bands.nudged(self, index: Int, wanted: Int) -> Bands {
   require 0 <= index < @cuts.size
+  claim never panics
 
   // No cut is lost, and no other is moved.
   claim result.cuts.size == @cuts.size

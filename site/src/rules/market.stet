@@ -96,6 +96,9 @@ spec fn is_menu(offers: [Offer], market: Market, household: Household, band: Ban
 }
 
 pub fn Market.choices(self) -> List<Choice> {
+  // Those two overflow only on a price of trillions, but the proof can't see that from there.
+  claim never panics except [LeanPolicy.price, choice.gain]
+
   // Each household in the town chooses exactly once.
   claim result.size == town.size
   claim every place, choice in result { choice.household == town.households[place] }
@@ -145,10 +148,31 @@ pub proof fn the_rival_never_loses(market: Market) {
   claim Book.of(market.choices(), :rival).profit >= 0
 }
 
-// A rival or a second policy never costs anyone their insurance.
-pub proof fn more_offers_uninsure_nobody(market: Market) {
-  spec alone = Market { bands: market.bands, margin: market.margin }
-  claim every place in 0..town.size {
-    alone.choices()[place].policy is none or market.choices()[place].policy is not none
+// A rival or a second policy never costs anyone their insurance, whether they come together or
+// one after the other.
+pub proof fn more_offers_uninsure_nobody(before: Market, after: Market, place: Int) {
+  require 0 <= place < town.size
+  require identical(before.bands, after.bands) and before.margin == after.margin
+  require before.rival_margin is none or before.rival_margin == after.rival_margin
+  require before.lean_policy is none or before.lean_policy == after.lean_policy
+  claim before.choices()[place].policy is none or after.choices()[place].policy is not none
+
+  spec band = band_of(before.bands, place, 0)
+  prove before.price(band) == after.price(band)
+  prove is_menu(before.choices()[place].offers, before, town.households[place], band)
+  prove is_menu(after.choices()[place].offers, after, town.households[place], band)
+  prove every offer in before.choices()[place].offers { after.choices()[place].offers.has(offer) }
+}
+
+// The band that holds this place, looking from the band at `index` onward.
+spec fn band_of(bands: Bands, place: Int, index: Int) -> Band {
+  require 0 <= index < bands.list().size and bands.list()[index].from <= place < town.size
+  claim bands.list().has(result) and result.from <= place < result.to
+  decreases bands.list().size - index
+
+  if place < bands.list()[index].to {
+    bands.list()[index]
+  } else {
+    band_of(bands, place, index + 1)
   }
 }
