@@ -27,3 +27,8 @@ test "no price makes money on more than six households, as the text says" {
 test "the curve stays inside its box" {
   for price in lowest..=highest by notch { expect 0.0 <= down(profit_at(Usd(price))) <= 100.0 }
 }
+
+test "it's a loss until about $2,200, as the curve's label says" {
+  for price in lowest..=2_200 by notch { expect profit_at(Usd(price)) < 0 }
+  expect profit_at(2_210) > 0
+}

@@ -72,3 +72,11 @@ test "whenever there's no spiral, the first renewal had the most departures" {
     }
   }
 }
+
+test "with or without a spiral, the ending is no better, as the text says" {
+  for premium in one_price.lowest..=one_price.highest by one_price.notch {
+    history = renewals.play_out(town.households, Usd(premium))
+    last = history[history.size - 1]
+    expect (last.premium, last.book.policies) == (2_208, 6)
+  }
+}
