@@ -21,6 +21,14 @@ test "a spiral is declared at the second rise running, and not before" {
   expect tab.has_text(css("#step-verdict"), "You lost $21,628.05 on the way, and 42 of the 48")
 }
 
+test "one rise after the first renewal isn't a spiral" {
+  tab = open_tab("/")
+  tab.type("Your premium", "860")
+  expect tab.texts(css("#step-verdict td:nth-child(3)")) == ["15", "16", "7", "4", "0"]
+  expect tab.texts(css("#step-verdict h2")) == ["A stampede, but not a spiral"]
+  expect tab.count(css(".declared")) == 0
+}
+
 test "a dip in departures puts off the declaration" {
   tab = open_tab("/")
   tab.type("Your premium", "600")  // Departures then go 0, 5, 2, 8, 16.
