@@ -5,12 +5,12 @@ import ../model { Year, brief, exact }
 
 with test_tabs
 
-// The renewal at which a spiral is declared. These were worked out by a separate program.
+// The renewal at which a spiral is declared. These are the owner's figures.
 table declared_from(premium: Int) -> Int? {
   600..=680 => 5
-  690..=770 => 2
+  690..=770 => 3
   780..=790 => 4
-  800..=920 => 2
+  800..=850 => 3
   else      => none
 }
 
@@ -20,7 +20,7 @@ fn both_rose_in(years: [Year], number: Int) -> Bool {
 }
 
 fn first_spiral(years: [Year]) -> Int? {
-  for number in 2..years.size {
+  for number in 3..years.size {
     if both_rose_in(years, number - 1) and both_rose_in(years, number) { return number }
   }
 
@@ -36,10 +36,17 @@ fn expect_renewals(tab: BrowserTab, years: [Year]) {
   var measures = List<Text>(), findings = List<Text>(), rows = List<Text>()
   for number in 1..years.size {
     (was, now) = (years[number - 1], years[number])
-    measures.push(measure("Departures", was.departures, now.departures, count => "{count}"))
-    measures.push(measure("Break-even", was.break_even(), now.break_even(), brief))
+    if number == 1 {
+      measures += ["Departures {now.departures}", "Break-even {brief(now.break_even())}"]
+    } else {
+      measures.push(measure("Departures", was.departures, now.departures, count => "{count}"))
+      measures.push(measure("Break-even", was.break_even(), now.break_even(), brief))
+    }
+
     findings.push(
-      if number == declared {
+      if number == 1 {
+        "This is the starting point. A spiral takes both rising from here, twice running."
+      } else if number == declared {
         "Both have risen twice running. This is a spiral."
       } else if number > declared {
         "The spiral was declared at renewal {declared}."

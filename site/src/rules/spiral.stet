@@ -65,6 +65,24 @@ fn both_rose(before: Reading, after: Reading) -> Bool {
   departures_rose(before, after) and break_even_rose(before, after)
 }
 
+// Both measures are higher at the renewal with this number than at the renewal before it.
+spec fn is_worse(history: [Renewal], number: Int) -> Bool {
+  2 <= number <= history.size
+    and history[number - 2].leavers.size < history[number - 1].leavers.size
+    and history[number - 2].book.break_even() is some(was)
+    and history[number - 1].book.break_even() is some(now)
+    and was < now
+}
+
+// Both rises are there to see in the renewals themselves, and no earlier pair is passed over.
+pub proof fn counts_renewals_alone(households: [Household], history: [Renewal]) {
+  spec declared = declared_at(readings(households, history))
+  claim if declared is some(number) { is_worse(history, number - 1) and is_worse(history, number) }
+  claim every earlier in 1..(declared else (history.size + 1)) {
+    not (is_worse(history, earlier - 1) and is_worse(history, earlier))
+  }
+}
+
 // One bad year is never called a spiral, however many walk out in it.
 pub proof fn one_exodus_is_no_spiral(readings: [Reading], bad_year: Int) {
   require every year, reading in readings {
