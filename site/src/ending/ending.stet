@@ -73,8 +73,9 @@ view SmallPrint() {
     </p>
     <p>
       <b>"A spiral has a test. "</b>
-      "At two renewals running, more households have to leave than did the year before, and the "
-      "break-even price has to rise. The count starts from the old scheme, which nobody left."
+      "It takes three renewals in a row, with more departures and a higher break-even price at the "
+      "second than at the first, and at the third than at the second. The old scheme's year doesn't "
+      "count, since nobody could leave."
     </p>
   </section>
 }

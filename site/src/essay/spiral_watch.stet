@@ -3,6 +3,17 @@ import ../rules/money { dollars }
 import ../rules/spiral { Reading }
 import ../state/one_price
 
+// The first renewal has no earlier one to be compared with.
+pub view StartingPoint(reading: Reading) {
+  <div class="controls watch">
+    <p class="measure"><span>"Departures "</span> <b>{reading.departures}</b></p>
+    <p class="measure"><span>"Break-even "</span> <b>{price(reading)}</b></p>
+    <p class="finding">
+      "This is the starting point. A spiral takes both rising from here, twice running."
+    </p>
+  </div>
+}
+
 pub view SpiralWatch(number: Int, before: Reading, after: Reading) {
   live departures_rose = spiral.departures_rose(before, after)
   live break_even_rose = spiral.break_even_rose(before, after)

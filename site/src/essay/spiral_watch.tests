@@ -78,7 +78,7 @@ fn expect_verdict(tab: BrowserTab, years: [Year]) {
   } else {
     (
       "A stampede, but not a spiral",
-      "So many left at once that departures never rose twice running. The ending is no better.",
+      "So many left so early that departures never rose twice running. The ending is no better.",
       "See a spiral, starting from $800",
       List<Text>(),
     )

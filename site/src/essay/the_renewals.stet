@@ -6,7 +6,7 @@ import ../state/one_price
 import ./guessing { GuessResult }
 import ./passage { Passage }
 import ./renewal_text
-import ./spiral_watch { SpiralWatch }
+import ./spiral_watch { SpiralWatch, StartingPoint }
 
 pub view TheRenewals() {
   for i, renewal in one_price.history key i {
@@ -33,16 +33,18 @@ view RenewalPassage(renewal: Renewal, before: Book) {
     if renewal_text.farewell(renewal.leavers) is some(farewell) {
       <p class="hint farewell">{farewell}</p>
     }
-    <SpiralWatch
-      number={renewal.number}
-      before={one_price.readings[renewal.number - 1]}
-      after={one_price.readings[renewal.number]}
-    />
     if renewal.number == 1 {
+      <StartingPoint reading={one_price.readings[0]}/>
       <p class="hint">
         "The break-even price would just cover the claims of those who stayed. After a loss, it's "
         "what you'll charge next year."
       </p>
+    } else {
+      <SpiralWatch
+        number={renewal.number}
+        before={one_price.readings[renewal.number - 2]}
+        after={one_price.readings[renewal.number - 1]}
+      />
     }
   </Passage>
 }

@@ -23,7 +23,7 @@ pub view Verdict() {
       if one_price.spiral_at is some(number) {
         "By renewal {number}, each price rise was causing the next. "
       } else {
-        "So many left at once that departures never rose twice running. The ending is no better. "
+        "So many left so early that departures never rose twice running. The ending is no better. "
       }
       "You lost {dollars(@total_loss)} on the way, and {town.size - @last.book.policies} of "
       "the {town.size} households are uninsured. Actuaries call the cause "

@@ -7,17 +7,22 @@ with test_tabs
 
 test "a spiral is declared at the second rise running, and not before" {
   tab = open_tab("/")
+  expect tab.texts(css("#step-renewal-1 .measure")) == ["Departures 6", "Break-even $861.82"]
   expect tab.texts(css("#step-renewal-2 .measure"))
     == ["Departures 6 → 9 ▲ Rose", "Break-even $861.82 → $1,009.53 ▲ Rose"]
+  expect tab.texts(css("#step-renewal-3 .measure"))
+    == ["Departures 9 → 16 ▲ Rose", "Break-even $1,009.53 → $1,499.88 ▲ Rose"]
 
   expect tab.texts(css("#step-renewal-4 .measure"))[0] == "Departures 16 → 7 Didn't rise"
-  expect tab.texts(css(".finding"))[..3] == [
+  expect tab.texts(css(".finding"))[..4] == [
+    "This is the starting point. A spiral takes both rising from here, twice running.",
     "Both rose, but once isn't a spiral.",
     "Both have risen twice running. This is a spiral.",
-    "The spiral was declared at renewal 2.",
+    "The spiral was declared at renewal 3.",
   ]
 
   expect tab.texts(css("#step-verdict h2")) == ["That was a spiral"]
+  expect tab.has_text(css("#step-verdict"), "By renewal 3, ")
   expect tab.has_text(css("#step-verdict"), "You lost $21,628.05 on the way, and 42 of the 48")
 }
 
@@ -33,7 +38,7 @@ test "a dip in departures puts off the declaration" {
   tab = open_tab("/")
   tab.type("Your premium", "600")  // Departures then go 0, 5, 2, 8, 16.
   expect tab.texts(css(".finding"))[..5] == [
-    "No spiral: that takes both rising, twice running.",
+    "This is the starting point. A spiral takes both rising from here, twice running.",
     "Both rose, but once isn't a spiral.",
     "No spiral: that takes both rising, twice running.",
     "Both rose, but once isn't a spiral.",
@@ -71,12 +76,14 @@ test "the small charts show the renewals so far, and keep the rest back" {
   }
 }
 
-// The verdict without a spiral blames the first renewal, so that has to be true of any premium.
-test "whenever there's no spiral, the first renewal had the most departures" {
+// The verdict without a spiral says that many left early, so that has to be true of any premium.
+test "whenever there's no spiral, departures peak and most of the town has left by renewal 2" {
   for premium in one_price.lowest..=one_price.highest by one_price.notch {
-    readings = spiral.readings(town.households, renewals.play_out(town.households, Usd(premium)))
+    readings = spiral.readings(renewals.play_out(town.households, Usd(premium)))
     if spiral.declared_at(readings) is none {
-      expect readings.all(it => it.departures <= readings[1].departures)
+      peak = readings[if premium <= 920 { 1 } else { 0 }]
+      expect readings.all(it => it.departures <= peak.departures)
+      expect readings[..2].sum(it => it.departures) > town.size / 2
     }
   }
 }

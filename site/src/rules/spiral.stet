@@ -8,18 +8,15 @@ import ./renewals { Renewal }
 // isn't a rise. There's no break-even price once the pool is empty.
 pub data Reading { departures: Int, break_even: Usd? }
 
-// Reading 0 is from before the first renewal, so each of the others has its renewal's number.
-pub fn readings(households: [Household], history: [Renewal]) -> List<Reading> {
-  claim result.size == history.size + 1 and result[0].departures == 0
-  claim renewals.is_break_even(result[0].break_even, households)
+// There's one for each renewal, and none for the old scheme's year, when nobody could leave.
+pub fn readings(history: [Renewal]) -> List<Reading> {
+  claim result.size == history.size
   claim every i, renewal in history {
-    result[i + 1].departures == renewal.leavers.size
-      and result[i + 1].break_even == renewal.book.break_even()
+    result[i].departures == renewal.leavers.size
+      and result[i].break_even == renewal.book.break_even()
   }
 
-  start = Reading { departures: 0, break_even: renewals.break_even_for_all(households) }
-  [start]
-    + history.map(it => Reading { departures: it.leavers.size, break_even: it.book.break_even() })
+  history.map(it => Reading { departures: it.leavers.size, break_even: it.book.break_even() })
 }
 
 pub fn departures_rose(before: Reading, after: Reading) -> Bool {
@@ -47,14 +44,17 @@ spec fn is_spiral_at(readings: [Reading], at: Int) -> Bool {
     and first < second < third
 }
 
-// The first renewal at which departures and the break-even price have both risen twice running.
+// The number of the first renewal at which departures and the break-even price have both risen
+// twice running.
 pub fn declared_at(readings: [Reading]) -> Int? {
-  claim if result is some(at) { is_spiral_at(readings, at) }
-  claim every earlier in 0..(result else readings.size) { not is_spiral_at(readings, earlier) }
+  claim if result is some(number) { is_spiral_at(readings, number - 1) }
+  claim every earlier in 1..(result else (readings.size + 1)) {
+    not is_spiral_at(readings, earlier - 1)
+  }
 
   for at in 2..readings.size {
     if both_rose(readings[at - 2], readings[at - 1]) and both_rose(readings[at - 1], readings[at]) {
-      return at
+      return at + 1
     }
   }
 
@@ -75,8 +75,8 @@ spec fn is_worse(history: [Renewal], number: Int) -> Bool {
 }
 
 // Both rises are there to see in the renewals themselves, and no earlier pair is passed over.
-pub proof fn counts_renewals_alone(households: [Household], history: [Renewal]) {
-  spec declared = declared_at(readings(households, history))
+pub proof fn counts_renewals_alone(history: [Renewal]) {
+  spec declared = declared_at(readings(history))
   claim if declared is some(number) { is_worse(history, number - 1) and is_worse(history, number) }
   claim every earlier in 1..(declared else (history.size + 1)) {
     not (is_worse(history, earlier - 1) and is_worse(history, earlier))
@@ -93,20 +93,23 @@ pub proof fn one_exodus_is_no_spiral(readings: [Reading], bad_year: Int) {
 }
 
 // A spiral is never a false alarm. At the renewal that's named, the book has shrunk twice running,
-// by more the second time, and a price that was put up after a loss is still losing money.
+// by more each time than the time before, and a price that was put up after a loss is still losing
+// money.
 pub proof fn is_no_false_alarm(households: [Household], first_premium: Usd) {
   spec history = renewals.play_out(households, first_premium)
-  claim if declared_at(readings(households, history)) is some(number) {
-    (last_year, now) = (history[number - 2], history[number - 1])
-    started_with = if number == 2 { households.size } else { history[number - 3].book.policies }
+  claim if declared_at(readings(history)) is some(number) {
+    (first, last_year, now) = (history[number - 3], history[number - 2], history[number - 1])
+    started_with = if number == 3 { households.size } else { history[number - 4].book.policies }
     now.number == number
-      and 0 < started_with - last_year.book.policies < last_year.book.policies - now.book.policies
+      and 0 <= started_with - first.book.policies < first.book.policies - last_year.book.policies
+      and first.book.policies - last_year.book.policies
+        < last_year.book.policies - now.book.policies
       and last_year.book.profit < 0
       and last_year.premium < now.premium
       and now.book.profit < 0
   }
 
-  if declared_at(readings(households, history)) is some(number) {
+  if declared_at(readings(history)) is some(number) {
     loses_below_break_even(history[number - 1].book, history[number - 1].premium)
   }
 }

@@ -5,7 +5,7 @@ fn verdict(years: [(Int, Int)]) -> Int? {
 }
 
 test "it takes two rises running, in both measures" {
-  expect verdict([(0, 700), (3, 750), (5, 800)]) == 2
+  expect verdict([(0, 700), (3, 750), (5, 800)]) == 3
   expect verdict([(0, 700), (3, 750)]) is none
   expect verdict([]) is none
 }
@@ -13,7 +13,7 @@ test "it takes two rises running, in both measures" {
 test "a tie or a fall in either measure starts the count again" {
   expect verdict([(0, 700), (3, 750), (3, 800), (4, 900)]) is none
   expect verdict([(0, 700), (3, 750), (5, 750), (6, 900)]) is none
-  expect verdict([(0, 700), (3, 750), (2, 800), (4, 900), (6, 950), (9, 999)]) == 4
+  expect verdict([(0, 700), (3, 750), (2, 800), (4, 900), (6, 950), (9, 999)]) == 5
 }
 
 test "a pool that has emptied has no break-even price to rise" {
@@ -24,8 +24,8 @@ test "a pool that has emptied has no break-even price to rise" {
   ]) is none
 }
 
-test "the first rise is counted from the whole town's break-even price" {
-  // Birch leaves first, for want of money, and that lowers the price. Departures go 0, 1, 2.
+test "the readings begin with the first renewal" {
+  // Birch leaves first, for want of money.
   households = [
     Household { id: 1, name: "Ames", chance: 200, peace_of_mind: 300 },  // $230, up to $530
     Household { id: 2, name: "Amis", chance: 200, peace_of_mind: 300 },
@@ -33,9 +33,8 @@ test "the first rise is counted from the whole town's break-even price" {
     Household { id: 4, name: "Cole", chance: 1_200, peace_of_mind: 300 },                // $1,380
   ]
 
-  measured = readings(households, renewals.play_out(households, 500))
+  measured = readings(renewals.play_out(households, 500))
   expect measured == [
-    Reading { departures: 0, break_even: 1_035 },
     Reading { departures: 1, break_even: 613.34 },
     Reading { departures: 2, break_even: 1_380 },
     Reading { departures: 0, break_even: 1_380 },
@@ -45,8 +44,8 @@ test "the first rise is counted from the whole town's break-even price" {
 }
 
 test "in the town, a modest price spirals and a high one empties the pool too fast" {
-  for (premium, expected) in [(600, some(5)), (800, some(2)), (920, some(2)), (1_000, none)] {
+  for (premium, expected) in [(600, some(5)), (800, some(3)), (920, none), (1_000, none)] {
     history = renewals.play_out(town.households, Usd(premium))
-    expect declared_at(readings(town.households, history)) == expected
+    expect declared_at(readings(history)) == expected
   }
 }

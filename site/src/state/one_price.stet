@@ -34,7 +34,7 @@ pub live guess = @chosen.value.guess
 pub live trial_premium = Usd(@chosen.value.trial_premium)
 
 pub live history = renewals.play_out(town.households, @premium)
-pub live readings = spiral.readings(town.households, @history)
+pub live readings = spiral.readings(@history)
 pub live spiral_at = spiral.declared_at(@readings)
 
 // A new premium can end the story before the renewal that's being read, and then this is the last.
