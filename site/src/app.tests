@@ -1,5 +1,5 @@
-import test_tabs { BrowserTab, css, open_blank_tab, open_tab, wait }
-import ./helpers { drag_across, read }
+import test_tabs { BrowserTab, css, open_tab, wait }
+import ./helpers { drag_across, open_phone, read }
 
 with test_tabs
 
@@ -137,15 +137,6 @@ test "on a phone, held either way, the chart is beside or above the text and not
 
     tab.close()
   }
-}
-
-// A touch screen makes the text of the controls and tables larger.
-fn open_phone(width: Int, height: Int) -> BrowserTab {
-  tab = open_blank_tab()
-  tab.add_touch_screen()
-  tab.resize(width, height)
-  tab.visit("/")
-  tab
 }
 
 test "a narrow phone doesn't cut off the text, or the cents of a renewal's profit" {

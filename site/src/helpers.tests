@@ -1,11 +1,27 @@
 // Ways for the page tests to move through the essay and read the chart.
-import test_tabs { BrowserTab, css, wait }
+import test_tabs { BrowserTab, css, open_blank_tab, wait }
 
 // Scrolls until a passage is in the middle of the window.
 pub fn read(tab: BrowserTab, step: Str) {
   passage = tab.bounding_box(css("#step-{step} > .passage"))
   tab.scroll_by(css("html"), 0.0, passage.y + passage.height / 2.0 - 400.0)
   wait(100ms)
+}
+
+// The same for a window of any height, where the chart may be above the text.
+pub fn scroll_to(tab: BrowserTab, step: Str, height: Int) {
+  top = tab.bounding_box(css("#step-{step} > .passage")).y
+  tab.scroll_by(css("html"), 0.0, top - F64(height) * 0.55)
+  wait(1s)
+}
+
+// A touch screen makes the text of the controls and tables larger.
+pub fn open_phone(width: Int, height: Int) -> BrowserTab {
+  tab = open_blank_tab()
+  tab.add_touch_screen()
+  tab.resize(width, height)
+  tab.visit("/")
+  tab
 }
 
 // The number in one of an element's inline styles, such as 25.0 for "height: 25%".
@@ -29,6 +45,16 @@ pub fn drawn_dollars(tab: BrowserTab, selector: Str, property: Str) -> Text {
 // Which of the 48 places in the line an element starts at.
 pub fn drawn_place(tab: BrowserTab, selector: Str) -> Int {
   (style_number(tab, selector, "left") * 0.48).round().to_int() else panic("it's on the chart")
+}
+
+// The boundaries that the chart shows.
+pub fn cuts(tab: BrowserTab) -> List<Int> {
+  var drawn = List<Int>()
+  for i in 1..=tab.count(css(".cut")) {
+    drawn.push(drawn_place(tab, ".cut:nth-child({i} of .cut)"))
+  }
+
+  drawn
 }
 
 pub fn column(house: Int) -> Text { ".column[data-house='{house}']" }

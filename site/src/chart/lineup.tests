@@ -1,12 +1,7 @@
 import test_tabs { BrowserTab, css, open_tab, role, wait }
+import ../helpers { scroll_to }
 
 with test_tabs
-
-fn scroll_to(tab: BrowserTab, step: Str, height: Int) {
-  top = tab.bounding_box(css("#step-{step} > .passage")).y
-  tab.scroll_by(css("html"), 0.0, top - F64(height) * 0.55)
-  wait(1s)
-}
 
 fn tip_in_place(tab: BrowserTab, place: Int) -> Text? {
   tab.attribute(css(".lot[style*='--place: {place};']"), "data-tip")

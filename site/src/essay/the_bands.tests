@@ -1,6 +1,6 @@
 import test_tabs { BrowserTab, css, open_tab }
 import ../helpers {
-  drag_across, drawn_dollars, drawn_place, houses_on, plot_point, point_in_plot, read, sums,
+  cuts, drag_across, drawn_dollars, drawn_place, houses_on, plot_point, point_in_plot, read, sums,
 }
 
 with test_tabs
@@ -9,15 +9,6 @@ fn open_bands() -> BrowserTab {
   tab = open_tab("/")
   read(tab, "bands")
   tab
-}
-
-fn cuts(tab: BrowserTab) -> List<Int> {
-  var drawn = List<Int>()
-  for i in 1..=tab.count(css(".cut")) {
-    drawn.push(drawn_place(tab, ".cut:nth-child({i} of .cut)"))
-  }
-
-  drawn
 }
 
 test "each band is drawn at its own price, and the books add up" {
