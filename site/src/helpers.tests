@@ -57,6 +57,11 @@ pub fn cuts(tab: BrowserTab) -> List<Int> {
   drawn
 }
 
+// What pointing at the house in this place shows.
+pub fn tip_in_place(tab: BrowserTab, place: Int) -> Text? {
+  tab.attribute(css(".lot[style*='--place: {place};']"), "data-tip")
+}
+
 pub fn column(house: Int) -> Text { ".column[data-house='{house}']" }
 
 // Premiums, expected claims and expected profit, as they're shown above the chart.

@@ -1,11 +1,7 @@
-import test_tabs { BrowserTab, css, open_tab, role, wait }
-import ../helpers { scroll_to }
+import test_tabs { css, open_tab, role, wait }
+import ../helpers { scroll_to, tip_in_place }
 
 with test_tabs
-
-fn tip_in_place(tab: BrowserTab, place: Int) -> Text? {
-  tab.attribute(css(".lot[style*='--place: {place};']"), "data-tip")
-}
 
 test "in every picture, the keys show each house's tooltip without losing the reader's place" {
   set_time_limit(120s)

@@ -1,19 +1,35 @@
 // Looking up a household by pressing the rows of houses.
-import test_tabs { css, role, wait }
-import ../helpers { cuts, open_phone, scroll_to }
+import test_tabs { BrowserTab, css, open_tab, role, wait }
+import ../helpers { cuts, houses_on, open_phone, plot_point, read, scroll_to, tip_in_place }
 
 with test_tabs
+
+// Puts a finger on a point of the window. Naming a part of the chart instead would have the test's
+// browser scroll to it first, which changes the passage.
+fn touch(tab: BrowserTab, x: F64, y: F64) {
+  tab.finger_down(css("html"), x, y - tab.bounding_box(css("html")).y)
+}
+
+// Taps at these shares of the way across and down an element.
+fn tap_on(tab: BrowserTab, selector: Str, across: F64 = 0.5, down: F64 = 0.5) {
+  box = tab.bounding_box(css(selector))
+  touch(tab, box.x + box.width * across, box.y + box.height * down)
+  tab.finger_up()
+  wait(500ms)
+}
+
+fn tap_rows(tab: BrowserTab, place: Int, down: F64 = 0.5) {
+  tap_on(tab, ".streets", across: (F64(place) + 0.5) / 48.0, down: down)
+}
 
 test "a tap on a house shows who lives there" {
   tab = open_phone(390, 800)
   scroll_to(tab, "limits", 800)
-  tab.tap(css("#house-30"))
-  wait(1s)
+  tap_on(tab, "#house-30")
   expect tab.texts(role(:tooltip))
     == ["No. 30, Thorne. Expected claims $641.70. Will pay up to $1,006.70."]
 
-  tab.tap(css("#house-48"))
-  wait(1s)
+  tap_on(tab, "#house-48")
   expect tab.texts(role(:tooltip))
     == ["No. 48, Marsh. Expected claims $2,687.55. Will pay up to $2,907.55."]
   tip = tab.bounding_box(css(".floating-panel"))
@@ -27,11 +43,137 @@ test "a tap or a click on a house leaves the bands alone" {
   halves = css("#step-deductible button", text: "Halves")
   tab.click(halves)
   wait(1s)
-  if is_finger { tab.tap(css("#house-10")) } else { tab.click(css("#house-10")) }
+  if is_finger { tap_on(tab, "#house-10") } else { tab.click(css("#house-10")) }
   wait(1s)
   expect cuts(tab) == [24]
   expect tab.attribute(halves, "aria-pressed") == "true"
   expect tab.has_text(role(:tooltip), "No. 10, Kowalski.")
   tab.click(css("#step-deductible button", text: "Your own"))
   expect cuts(tab) == [24, 36, 42]
+}
+
+test "in every picture, a tap anywhere in the rows shows that column's household on the screen" {
+  set_time_limit(120s)
+  (width, height) = each((320, 568), (640, 360))
+  tab = open_phone(width, height)
+  for step in [
+    "claims", "limits", "by_limit", "premium", "renewal-1", "renewal-2", "verdict", "any_price",
+    "bands", "rival", "deductible", "who_pays",
+  ] {
+    scroll_to(tab, step, height)
+    expect tab.texts(role(:tooltip)) == []
+    passage = tab.bounding_box(css("#step-{step}"))
+    for (place, down) in [(0, 0.95), (20, 0.05), (47, 0.5)] {
+      tap_rows(tab, place, down: down)
+      expect tab.texts(role(:tooltip)) == [tip_in_place(tab, place) else panic("it has a tip")]
+      tip = tab.bounding_box(css(".floating-panel"))
+      expect 0.0 <= tip.x <= F64(width) - tip.width and 0.0 <= tip.y <= F64(height) - tip.height
+    }
+
+    expect tab.bounding_box(css("#step-{step}.current")) == passage
+    expect tab.stored_keys(:session) == []
+  }
+}
+
+test "no press that begins below the plot changes the bands, wherever it ends" {
+  set_time_limit(120s)
+  is_finger = each(false, true)
+  tab = open_tab("/")
+  for (step, preset) in [("bands", "One band"), ("rival", "Sixths"), ("deductible", "Halves")] {
+    tab.click(css("#step-bands button", text: preset))
+    read(tab, step)
+    before = (cuts(tab), tab.stored(:session, "design"))
+    for part in [css(".streets"), css(".ends")] {
+      // A press on a boundary and one beside it, a drag along, and a drag up into the plot.
+      for (from, to, y) in [
+        (24.0, 24.0, 2.0), (9.5, 9.5, 2.0), (24.0, 30.0, 2.0), (12.0, 20.0, -30.0),
+      ] {
+        (start, end) = (plot_point(tab, from, 0.0).0, plot_point(tab, to, 0.0).0)
+        if is_finger {
+          tab.finger_down(part, start, 2.0)
+          tab.finger_move(part, end, y)
+          tab.finger_up()
+        } else {
+          tab.point_at(part, start, 2.0)
+          tab.pointer_down()
+          tab.point_at(part, end, y)
+          tab.pointer_up()
+        }
+
+        expect (cuts(tab), tab.stored(:session, "design")) == before
+      }
+    }
+  }
+}
+
+test "a finger that scrolls from the rows neither opens a tooltip nor closes one" {
+  tab = open_phone(390, 800)
+  scroll_to(tab, "deductible", 800)
+  for tips in [0, 1] {
+    before = tab.bounding_box(css(".text")).y
+    rows = tab.bounding_box(css(".streets"))
+    touch(tab, rows.x + 200.0, rows.y + 80.0)
+    tab.finger_move(css(".streets"), 200.0, 20.0)
+    tab.finger_up()
+    wait(1s)
+    expect tab.bounding_box(css(".text")).y < before
+    expect tab.texts(role(:tooltip)).size == tips
+    tap_rows(tab, 9)
+  }
+}
+
+test "a tap anywhere else closes the tooltip" {
+  tab = open_phone(390, 800)
+  scroll_to(tab, "limits", 800)
+  for elsewhere in ["#step-limits h2", "figcaption", ".plot", ".ends", ".floating-panel"] {
+    for _ in 0..2 {
+      tap_rows(tab, 9)
+      expect tab.has_text(role(:tooltip), "Kowalski")
+    }
+
+    tap_on(tab, elsewhere)
+    expect tab.texts(role(:tooltip)) == []
+  }
+}
+
+test "a tap on the tooltip doesn't reach the plot or the cross under it" {
+  tab = open_phone(320, 568)
+  scroll_to(tab, "deductible", 568)
+  cross = tab.bounding_box("Remove the boundary after No. 24")
+  for (x, y) in [(cross.x + 8.0, cross.y + 8.0), (cross.x - 50.0, cross.y + 50.0)] {
+    tap_rows(tab, 38)
+    tip = tab.bounding_box(css(".floating-panel"))
+    expect tip.x < x < tip.x + tip.width and tip.y < y < tip.y + tip.height
+    touch(tab, x, y)
+    tab.finger_up()
+    wait(1s)
+    expect tab.texts(role(:tooltip)) == [] and cuts(tab) == [24, 36, 42]
+  }
+}
+
+test "a tapped tooltip gives way to the mouse's or the keys', and doesn't outstay the chart" {
+  tab = open_tab("/")
+  read(tab, "who_pays")
+  tap_on(tab, "#house-10")
+  tab.press("right")
+  wait(1s)
+  expect tab.texts(role(:tooltip)).map(it => it.cut(',').0) == ["No. 11"]
+
+  tap_on(tab, "#house-10")
+  tab.hover(css("#house-30"))
+  wait(1s)
+  expect tab.texts(role(:tooltip)).map(it => it.cut(',').0) == ["No. 30"]
+
+  tap_on(tab, "#house-10")
+  expect tab.texts(role(:tooltip)).map(it => it.cut(',').0) == ["No. 10"]
+  tab.scroll_by(css("html"), 0.0, 2000.0)
+  wait(1s)
+  expect tab.texts(role(:tooltip)) == []
+}
+
+test "while she's guessing, a tap in the rows only changes the guess" {
+  tab = open_phone(390, 800)
+  scroll_to(tab, "guess", 800)
+  tap_rows(tab, 9, down: 0.9)
+  expect houses_on(tab, "will_leave") == [10] and tab.texts(role(:tooltip)) == []
 }
