@@ -188,6 +188,12 @@
 :is(.on-will_leave, .on-uninsured) .house rect { fill: var(--rule) }
 .surprise::before { content: ""; position: absolute; inset: -3px 0 0; border-radius: 4px 4px 0 0; background: var(--surprise); z-index: -1 }
 
+.looked-up { position: absolute; inset-block: 0; width: var(--lot); background: color-mix(in srgb, var(--ink) 18%, transparent) }
+#house-tip { padding: 0; pointer-events: auto }
+#house-tip [role="tooltip"] { padding: 0.25rem 0.5rem }
+/* A mouse that's resting on the chart doesn't add its tooltip to a finger's. */
+body:has(#house-tip) .floating-panel:not(#house-tip) { visibility: hidden }
+
 .ends { display: flex; justify-content: space-between; margin: 0.5em 0 0 var(--axis); color: var(--faint-ink) }
 
 /* A small window gets smaller type, whichever way the page is laid out. */

@@ -91,7 +91,7 @@ pub fn place_after(key: KeyEvent, current: Size) -> Size? {
 }
 
 // Tab stops at one of the houses, and the arrow keys move among them to show their tooltips.
-pub view Streets(scene: Scene) {
+pub view Streets(scene: Scene, looked_up: Int?) {
   var current_id = 1
 
   fn move_from(figure: Figure, key: KeyEvent) {
@@ -101,6 +101,7 @@ pub view Streets(scene: Scene) {
   }
 
   <div class="streets" role="group" aria-label="The houses">
+    if looked_up is some(place) { <i class="looked-up" style.left="{scale.width(place)}%"></i> }
     for street in scene.streets key street.name {
       <p class="street on-{street.name}">
         "{street.label} " <b>{scene.figures.count(figure => figure.street == street)}</b>

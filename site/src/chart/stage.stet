@@ -1,10 +1,12 @@
 // The chart that stays in view while the text scrolls past.
 import ../state/design
+import ../state/lookup
 import ../state/one_price
 import ../state/outcomes
 import ../state/reading
 import ./bills { Bills, Tally }
 import ./cuts { Cuts }
+import ./house_tip { HouseTip }
 import ./lineup { Columns, Grid, Prices, Streets }
 import ./market_scenes
 import ./price_scenes
@@ -55,8 +57,11 @@ pub view Stage() {
           <Trends history={one_price.history} reached={@renewal}/>
         }
       </div>
-      <Streets scene={@shown}/>
+      <Streets scene={@shown} looked_up={lookup.place}/>
     </Surface>
+    for figure in @shown.figures if figure.place == lookup.place {
+      <HouseTip description={figure.description}/>
+    }
   </figure>
 }
 

@@ -18,7 +18,7 @@ pub view TheBands() {
       "own average claims, plus your margin."
     </p>
     <p>
-      <strong>"Press the chart to draw a boundary, or drag one."</strong>
+      <strong>"Press above the houses to draw a boundary, or drag one."</strong>
       " Every band is a small pool, and if it's too wide its good risks still leave."
     </p>
     <div class="controls">

@@ -22,7 +22,8 @@ pub view TheTown() {
       "for the {riskiest.name} family, at the water's edge."
     </p>
     <p class="hint">
-      "Point at any bar to see who lives there, or tab to the houses and use the arrow keys."
+      "Point at a bar or tap a house to see who lives there, or tab to the houses and use the "
+      "arrow keys."
     </p>
   </Passage>
   <Passage step={:limits} title="Everyone has a limit">

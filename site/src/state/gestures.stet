@@ -1,9 +1,11 @@
-// Pressing and dragging on the chart. What a drag does depends on the passage that it began in.
+// Pressing and dragging on the chart. What a drag does depends on the passage, and on the part of
+// the chart that it began in.
 import ../rules/bands { Bands }
 import ../rules/guess { Guess }
 import ../rules/money { Usd }
 import ../rules/town
 import ./design
+import ./lookup
 import ./one_price
 import ./reading
 
@@ -11,14 +13,18 @@ import ./reading
 // `reach` is how many households away something can be and still be under the pointer.
 pub data Point { across: F64, dollars: Int, reach: F64 }
 
-fn Point.place(self) -> Int { @across.floor().to_int_clamped(0, town.size - 1) }
+pub fn Point.place(self) -> Int { @across.floor().to_int_clamped(0, town.size - 1) }
 
-// Each case keeps what there was before the drag, to put back if it's interrupted.
+// From top to bottom: the plot, the rows of houses, and the words under their two ends.
+pub type Area = plot | streets | ends
+
+// A drag that changes something keeps what there was before, to put back if it's interrupted.
 type Purpose =
   | pricing(before: Usd)
   | guessing(before: Guess, from: Int)
   // `others` are the bands without the cut that's held, and `offset` is from the pointer to it.
   | cutting(before: Bands, others: Bands, offset: F64)
+  | looking_up(place: Int)
 
 data Drag { pointer: Int, purpose: Purpose }
 
@@ -26,17 +32,18 @@ var drag: Drag? = none
 
 pub live is_dragging = @drag is not none
 
-pub fn begin(pointer: Int, start: Point) {
+pub fn begin(pointer: Int, area: Area, start: Point) {
   if @is_dragging { return }
-  purpose = purpose_at(start) else return
+  purpose = purpose_at(area, start) else return
   @drag = Drag { pointer, purpose }
 }
 
-fn purpose_at(start: Point) -> Purpose? {
-  match reading.step {
-    :premium if start.dollars >= 0 => :pricing(one_price.premium)
-    :guess => :guessing(one_price.guess, start.place())
-    step if step.has_bands() and 0.5 <= start.across < F64(town.size) - 0.5 =>
+fn purpose_at(area: Area, start: Point) -> Purpose? {
+  match (reading.step, area) {
+    (:guess, _) => :guessing(one_price.guess, start.place())
+    (_, :streets) if 0.0 <= start.across <= F64(town.size) => :looking_up(start.place())
+    (:premium, :plot) => :pricing(one_price.premium)
+    (step, :plot) if step.has_bands() and 0.5 <= start.across < F64(town.size) - 0.5 =>
       take_cut(design.bands, start)
     else => none
   }
@@ -60,6 +67,7 @@ pub fn move(pointer: Int, to: Point) {
     :cutting(_, others, offset) => {
       design.try_bands(others.with_cut((to.across + offset).round().to_int_clamped(0, town.size)))
     }
+    :looking_up(_) => {}
   }
 }
 
@@ -72,6 +80,8 @@ pub fn finish(pointer: Int, at: Point) {
     design.draw_bands(design.bands)
   }
 
+  if purpose is :looking_up(place) { lookup.show(place) }
+
   @drag = none
 }
 
@@ -82,6 +92,7 @@ pub fn cancel(pointer: Int) {
     :pricing(before) => one_price.pick(before.to_int(:down))
     :guessing(before, _) => one_price.set_guess(before)
     :cutting(before, _, _) => design.try_bands(before)
+    :looking_up(_) => {}
   }
 
   @drag = none
