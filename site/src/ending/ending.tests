@@ -1,5 +1,5 @@
 import test_tabs { css, open_tab }
-import ../helpers { read }
+import ../helpers { drag_across, read }
 
 with test_tabs
 
@@ -15,6 +15,18 @@ test "the comparison follows the reader's choices" {
   read(tab, "rival")
   tab.type("The rival's margin", "25")
   expect tab.texts(css(".comparison tbody tr"))[2] == "Rival 36 7 5 29 −$454.30"
+}
+
+test "the comparison counts those who pay exactly the old levy" {
+  tab = open_tab("/")
+  read(tab, "bands")
+  tab.click(css("#step-bands button", text: "One band"))
+  drag_across(tab, 44.0, 44.0)
+  tab.type(css("#step-bands [aria-label='Your margin']"), "24")
+  expect tab.texts(css(".comparison tbody tr"))[1] == "Bands 0 38 0 10 38 $3,691.25"
+  expect tab.texts(css(".comparison tbody tr"))[2].starts_with("Rival 30 14 0 4 ")
+  expect tab.texts(css(".comparison thead th"))[1..5]
+    == ["Pay less", "Pay the same", "Pay more", "Uninsured"]
 }
 
 test "the ledger has each household once, and its last column adds up to the profit" {
