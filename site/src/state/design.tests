@@ -123,11 +123,26 @@ fn expect_ending(tab: BrowserTab, label: Str, lines: [Line]) {
   expect tab.texts(css(".ledger .sums dd")) == your_sums(lines)
 
   less = lines.count(it => it.policy is some(held) and held.premium < 80_000)
+  same = lines.count(it => it.premium() == 80_000)
   more = lines.count(it => it.premium() > 80_000)
   uninsured = lines.count(it => it.policy is none)
   customers = lines.count(it => it.is_yours())
   expect tab.texts(css(".comparison tbody tr")).filter(row => row.starts_with(label))
-    == ["{label} {less} {more} {uninsured} {customers} {your_sums(lines)[2]}"]
+    == ["{label} {less} {same} {more} {uninsured} {customers} {your_sums(lines)[2]}"]
+}
+
+// This goes by the table's own headings and figures, and not by the model.
+fn expect_nobody_lost(tab: BrowserTab) {
+  headings = tab.texts(css(".comparison thead th"))
+  var totals = [0; 4]
+  for i, cell in tab.texts(css(".comparison tbody tr > *")) {
+    heading = headings[i % headings.size]
+    if heading.starts_with("Pay ") or heading == "Uninsured" {
+      totals[i / headings.size] += cell.to_int() else panic("that's a count")
+    }
+  }
+
+  expect totals == [48; 4]
 }
 
 fn expect_takings(tab: BrowserTab, before: [Line], after: [Line]) {
@@ -159,6 +174,7 @@ fn expect_markets(all_settings: [Settings]) {
   tab.click(css(".ledger th button", text: "No."))
   for settings in all_settings {
     set_up(tab, settings)
+    expect_nobody_lost(tab)
     alone = Design { cuts: settings.cuts, margin: settings.margin }
     with_rival = Design { ..alone, rival_margin: settings.rival_margin }
     before = if settings.keeps_rival { with_rival } else { alone }
@@ -189,6 +205,13 @@ test "the page agrees with the plain model at the ends of each control" {
     },
     // No. 4 is quoted $253 by you and by the rival, and a tie is yours.
     Settings { cuts: [3, 4], margin: 0, rival_margin: 0, deductible: 6_000, discount: 0 },
+  ])
+}
+
+test "the page agrees with the plain model when a band costs exactly the old levy" {
+  set_time_limit(120s)
+  expect_markets([
+    Settings { cuts: [44], margin: 24, rival_margin: 15, deductible: 4_000, discount: 10 },
   ])
 }
 
