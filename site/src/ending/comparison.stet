@@ -10,6 +10,7 @@ import ../state/outcomes { Outcome }
 data Row {
   market: Text,
   pay_less: Int,
+  pay_same: Int,
   pay_more: Int,
   uninsured: Int,
   customers: Int,
@@ -25,6 +26,7 @@ fn Row.of(outcome: Outcome) -> Row {
   Row {
     market: outcome.label,
     pay_less: impact.pay_less,
+    pay_same: impact.pay_same,
     pay_more: impact.pay_more,
     uninsured: impact.uninsured,
     customers: book.policies,
@@ -36,6 +38,7 @@ pub view Comparison() {
   live columns = [
     column("market", "Market", sortable: false),
     column("pay_less", "Pay less", sortable: false),
+    column("pay_same", "Pay the same", sortable: false),
     column("pay_more", "Pay more", sortable: false),
     column("uninsured", "Uninsured", sortable: false),
     column("customers", "Your customers", sortable: false),

@@ -32,7 +32,8 @@ pub view Ending() {
     <section>
       <h2>"Your four markets"</h2>
       <p>
-        "These follow your choices above. One price is shown after its last renewal, and less and " "more are against the old levy."
+        "These follow your choices above. One price is shown after its last renewal, and less, the "
+        "same and more are against the old levy."
       </p>
       <Comparison/>
     </section>

@@ -1,20 +1,20 @@
 import test_tabs { css, open_tab }
-import ../helpers { drag_across, read }
+import ../helpers { drag_across, open_phone, read }
 
 with test_tabs
 
 test "the comparison follows the reader's choices" {
   tab = open_tab("/")
   expect tab.texts(css(".comparison tbody tr")) == [
-    "One price 0 6 42 6 $0.00",
-    "Bands 36 5 7 41 $1,448.65",
-    "Rival 36 8 4 24 −$837.00",
-    "Deductible 36 10 2 26 −$719.05",
+    "One price 0 0 6 42 6 $0.00",
+    "Bands 36 0 5 7 41 $1,448.65",
+    "Rival 36 0 8 4 24 −$837.00",
+    "Deductible 36 0 10 2 26 −$719.05",
   ]
 
   read(tab, "rival")
   tab.type("The rival's margin", "25")
-  expect tab.texts(css(".comparison tbody tr"))[2] == "Rival 36 7 5 29 −$454.30"
+  expect tab.texts(css(".comparison tbody tr"))[2] == "Rival 36 0 7 5 29 −$454.30"
 }
 
 test "the comparison counts those who pay exactly the old levy" {
@@ -27,6 +27,18 @@ test "the comparison counts those who pay exactly the old levy" {
   expect tab.texts(css(".comparison tbody tr"))[2].starts_with("Rival 30 14 0 4 ")
   expect tab.texts(css(".comparison thead th"))[1..5]
     == ["Pay less", "Pay the same", "Pay more", "Uninsured"]
+}
+
+test "a phone shows all of the comparison, whether it's held upright or on its side" {
+  tab = open_phone(320, 568)
+  for (width, height) in [
+    (320, 568), (390, 800), (640, 360), (641, 360), (667, 375), (740, 360), (844, 390),
+  ] {
+    tab.resize(width, height)
+    cells = tab.bounding_boxes(css(".comparison tbody tr > *"))
+    expect cells.size == 4 * 7 and cells.all(it => it.x + it.width <= F64(width))
+    expect not tab.overflows_horizontally(css("html, .comparison, .comparison td"))
+  }
 }
 
 test "the ledger has each household once, and its last column adds up to the profit" {
