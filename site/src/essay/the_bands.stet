@@ -24,10 +24,7 @@ pub view TheBands() {
     <div class="controls">
       <BandPresets/>
       <MarginSlider/>
-      <details>
-        <summary>"Set the boundaries with sliders"</summary>
-        <BoundarySliders/>
-      </details>
+      <BoundarySliders/>
     </div>
     <Challenge is_met={@book.policies >= target and @book.profit > 0}>
       "insure at least {target} households, and make a profit."
@@ -69,25 +66,28 @@ pub view MarginSlider() {
 }
 
 // These do what the pointer does in the chart, for someone who's using the keys.
-view BoundarySliders() {
-  for i, cut in design.bands.cuts key i {
-    <Slider
-      label="Boundary {i + 1}"
-      shown="After No. {cut}"
-      setting={cut}
-      low={1}
-      high={town.size - 1}
-      on.slide={design.draw_bands(design.bands.nudged(i, value))}
-    />
-  }
-  <div class="row">
-    <button class="small" disabled={design.bands.is_full()} on.click={split_widest()}>
-      "Add a boundary"
-    </button>
-    <button class="small" disabled={design.bands.cuts.is_empty()} on.click={remove_last()}>
-      "Remove the last"
-    </button>
-  </div>
+pub view BoundarySliders() {
+  <details>
+    <summary>"Set the boundaries with sliders"</summary>
+    for i, cut in design.bands.cuts key i {
+      <Slider
+        label="Boundary {i + 1}"
+        shown="After No. {cut}"
+        setting={cut}
+        low={1}
+        high={town.size - 1}
+        on.slide={design.draw_bands(design.bands.nudged(i, value))}
+      />
+    }
+    <div class="row">
+      <button class="small" disabled={design.bands.is_full()} on.click={split_widest()}>
+        "Add a boundary"
+      </button>
+      <button class="small" disabled={design.bands.cuts.is_empty()} on.click={remove_last()}>
+        "Remove the last"
+      </button>
+    </div>
+  </details>
 }
 
 fn split_widest() {

@@ -1,6 +1,7 @@
-import test_tabs { BrowserTab, css, open_tab }
+import test_tabs { BrowserTab, css, open_tab, wait }
 import ../helpers {
-  cuts, drag_across, drawn_dollars, drawn_place, houses_on, plot_point, point_in_plot, read, sums,
+  cuts, drag_across, drawn_dollars, drawn_place, houses_on, plot_point, point_in_plot, read,
+  scroll_to, sums,
 }
 
 with test_tabs
@@ -149,17 +150,56 @@ test "a second finger can't take over a drag, or lose the boundary that's held" 
   expect cuts(tab) == [24, 36, 42]
 }
 
+fn slider(step: Str, number: Int) -> Text { css("#step-{step} [aria-label='Boundary {number}']") }
+
+fn button(step: Str, label: Str) -> Text { css("#step-{step} button", text: label) }
+
+test "the keys alone can redraw the bands against the rival" {
+  tab = open_tab("/")
+  tab.press_in("The rival's margin", "tab")
+  expect sums(tab)[2] == "−$837.00"
+  for key in ["tab", "enter", "tab", "left"] { tab.press(key) }
+  wait(1s)
+  expect sums(tab)[2] == "−$897.60"
+
+  tab.press_in(css("#step-bands summary"), "enter")
+  expect tab.value(slider("bands", 1)) == "23"
+}
+
+test "each chapter with bands has the sliders folded away, and keeps its chart while they're used" {
+  set_time_limit(120s)
+  step = each("bands", "rival", "deductible")
+  (width, height) = each((1280, 800), (320, 568))
+  tab = open_tab("/")
+  tab.resize(width, height)
+  scroll_to(tab, step, height)
+  expect not tab.is_visible(slider(step, 1))
+  tab.press_in(css("#step-{step} summary"), "enter")
+  for (keys, expected) in [
+    ("tab right", [25, 36, 42].list()),
+    ("tab tab tab enter", [12, 25, 36, 42].list()),
+    ("tab enter", [12, 25, 36].list()),
+  ] {
+    for key in keys.words() { tab.press(key) }
+    wait(1s)
+    expect cuts(tab) == expected and tab.count(css(".at-{step}")) == 1
+  }
+
+  expect tab.attribute(button("bands", "Your own"), "aria-pressed") == "true"
+  expect not tab.overflows_horizontally(css("html, .controls"))
+}
+
 test "the sliders stop at a neighbor, and can meet the challenge" {
   tab = open_bands()
-  tab.click("Set the boundaries with sliders")
-  tab.type("Boundary 1", "47")
-  expect cuts(tab) == [35, 36, 42] and tab.value("Boundary 1") == "35"
-  tab.click("Remove the last")
-  for _ in 0..3 { tab.click("Add a boundary") }
-  expect cuts(tab) == [8, 17, 26, 35, 36] and tab.is_disabled("Add a boundary")
+  tab.click(css("#step-bands summary", text: "Set the boundaries with sliders"))
+  tab.type(slider("bands", 1), "47")
+  expect cuts(tab) == [35, 36, 42] and tab.value(slider("bands", 1)) == "35"
+  tab.click(button("bands", "Remove the last"))
+  for _ in 0..3 { tab.click(button("bands", "Add a boundary")) }
+  expect cuts(tab) == [8, 17, 26, 35, 36] and tab.is_disabled(button("bands", "Add a boundary"))
 
   expect tab.count(css("#step-bands .met")) == 0
-  for i, cut in reverse [8, 17, 26, 37, 40] { tab.type("Boundary {i + 1}", "{cut}") }
+  for i, cut in reverse [8, 17, 26, 37, 40] { tab.type(slider("bands", i + 1), "{cut}") }
   tab.type(css("#step-bands [aria-label='Your margin']"), "7")
   expect tab.texts(css(".street")) == ["Insured with you 45", "Uninsured 3"]
   expect tab.count(css("#step-bands .met")) == 1

@@ -7,7 +7,7 @@ import ../state/design
 import ./challenge { Challenge }
 import ./passage { Passage }
 import ./slider { Slider }
-import ./the_bands { BandPresets }
+import ./the_bands { BandPresets, BoundarySliders }
 
 pub view TheDeductible() {
   live before = design.before_deductible.choices()
@@ -42,6 +42,7 @@ pub view TheDeductible() {
         />
         "The rival is in town"
       </label>
+      <BoundarySliders/>
     </div>
     <p class="uptake">
       "{uptake(@before, @after)} "

@@ -6,7 +6,7 @@ import ../state/design
 import ./challenge { Challenge }
 import ./passage { Passage }
 import ./slider { Slider }
-import ./the_bands { MarginSlider }
+import ./the_bands { BoundarySliders, MarginSlider }
 
 pub view TheRival() {
   live alone = Book.of(design.banded.choices(), :you)
@@ -32,6 +32,7 @@ pub view TheRival() {
         />
       </div>
       <MarginSlider/>
+      <BoundarySliders/>
     </div>
     <p class="takings">
       "It signs up {@theirs.policies.with_noun("household", "households")} and makes {dollars(@theirs.profit)}. "
