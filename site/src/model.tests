@@ -69,7 +69,7 @@ pub fn Design.band_price(self, house: Int) -> Int {
   (band.sum(it => it.claims()) * (100 + @margin)).ceil_div(band.size * 10_000) * 100
 }
 
-pub fn Design.policy(self, family: Family) -> Policy? {
+pub fn Design.offers(self, family: Family) -> List<Policy> {
   price = @band_price(family.house)
   var offers: List<Policy> = [Policy { premium: price }]
   if @lean is some((deductible, discount)) {
@@ -81,8 +81,12 @@ pub fn Design.policy(self, family: Family) -> Policy? {
     offers.push(Policy { is_rivals: true, premium })
   }
 
-  // The sort is stable, so a tie goes to the earlier offer.
   offers
+}
+
+pub fn Design.policy(self, family: Family) -> Policy? {
+  // The sort is stable, so a tie goes to the earlier offer.
+  @offers(family)
     .filter(it => it.premium <= family.limit(it.deductible))
     .sorted_by(it => it.premium - family.worth(it.deductible))
     .first()

@@ -12,7 +12,7 @@ pub fn of(market: Market) -> Scene {
 
   Scene {
     title: title(market),
-    figures: choices.map(Figure.after),
+    figures: choices.map(choice => Figure.after(choice, shows_offers: true)),
     streets: streets(market),
     prices,
     lean_prices: prices.filter_map(line => {

@@ -75,11 +75,12 @@ pub fn Figure.of(
   }
 }
 
-pub fn Figure.after(choice: Choice) -> Figure {
+pub fn Figure.after(choice: Choice, shows_offers: Bool = false) -> Figure {
   lean_offer = choice.offers.first_where(offer => offer.deductible != :standard)
   lean_limit = lean_offer.map(offer => choice.household.limit(offer.deductible))
   var figure = Figure.of(choice.household, Street.of(choice.policy), lean_limit: lean_limit)
   figure.rival_quote = choice.offers.first_where(offer => offer.insurer == :rival)?.premium
+  if shows_offers { figure.description.add(" Offered {listed(choice.offers.map(quoted))}.") }
   figure.description.add(" {outcome(choice)}")
   if choice.policy is some(held) and held.insurer == :you {
     figure.pays = held.premium
@@ -98,6 +99,18 @@ pub fn Street.of(policy: Offer?) -> Street {
   } else {
     :lean
   }
+}
+
+fn quoted(offer: Offer) -> Text {
+  price = dollars(offer.premium)
+  if offer.insurer == :rival { return "the rival's {price}" }
+  if offer.deductible == :standard { "your {price}" } else { "your discounted {price}" }
+}
+
+// Writes "a, b and c".
+fn listed(items: [Text]) -> Text {
+  if items.size <= 2 { return items.join(" and ") }
+  "{items[..items.size - 1].join(", ")} and {items[items.size - 1]}"
 }
 
 fn outcome(choice: Choice) -> Text {

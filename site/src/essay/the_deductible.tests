@@ -65,7 +65,8 @@ test "the chart shows why an uninsured household turns down the discounted price
   expect drawn_dollars(tab, ".lean-price:nth-child(4 of .lean-price)", "bottom") == "1700.30"
   expect tab.attribute(css(column(45)), "data-tip")
     == "No. 45, Zielinski. Expected claims $2,095.30. Will pay up to $2,315.30, or $1,653.40 with "
-      + "the higher deductible. Uninsured."
+      + "the higher deductible. Offered your $2,429, your discounted $1,700.30 and the rival's "
+      + "$2,409.60. Uninsured."
   expect tab.is_visible(css("{column(45)} .dot.lean"))
   expect drawn_dollars(tab, "{column(45)} .dot.lean", "bottom") == "1653.40"
 }

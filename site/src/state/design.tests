@@ -45,7 +45,7 @@ fn Line.in_ledger(self) -> Text {
     + "{exact(@claims())} {profit}"
 }
 
-// It has the household's limit for each policy on offer, so that a reader can check its choice.
+// It has the household's limit and price for each policy, so that a reader can check its choice.
 fn Line.tooltip(self, design: Design) -> Text {
   lean = if design.lean is some((deductible, _)) {
     ", or {brief(@family.limit(deductible))} with the higher deductible"
@@ -54,7 +54,17 @@ fn Line.tooltip(self, design: Design) -> Text {
   }
 
   "No. {@family.house}, {@family.name}. Expected claims {brief(@family.claims())}. "
-    + "Will pay up to {brief(@family.limit())}{lean}. {@outcome()}"
+    + "Will pay up to {brief(@family.limit())}{lean}. Offered {@offered(design)}. {@outcome()}"
+}
+
+fn Line.offered(self, design: Design) -> Text {
+  match design.offers(@family).map(it => brief(it.premium)) {
+    [yours] => "your {yours}"
+    [yours, rivals] if design.lean is none => "your {yours} and the rival's {rivals}"
+    [yours, lean] => "your {yours} and your discounted {lean}"
+    [yours, lean, rivals] => "your {yours}, your discounted {lean} and the rival's {rivals}"
+    else => panic("there are one to three offers")
+  }
 }
 
 fn Line.outcome(self) -> Text {
@@ -95,7 +105,7 @@ fn expect_chart(tab: BrowserTab, design: Design, lines: [Line]) {
 
   // Each house is drawn once, on the street of the policy that it holds, and says what it pays.
   lots = lines.map(it => {
-    ".lot.on-{it.street().0}[data-house='{it.family.house}'][data-tip='{it.tooltip(design)}']"
+    ".lot.on-{it.street().0}[data-house='{it.family.house}'][data-tip=\"{it.tooltip(design)}\"]"
   })
 
   expect (tab.count(css(".lot")), tab.count(css(lots.join(", ")))) == (48, 48)
