@@ -1,6 +1,7 @@
 // Every price on the chart can be read.
-import test_tabs { BrowserTab, css, open_tab }
-import ../helpers { read }
+import random
+import test_tabs { BoundingBox, BrowserTab, css, open_tab, wait }
+import ../helpers { open_phone, read, scroll_to }
 
 with test_tabs
 
@@ -25,4 +26,75 @@ test "the axis leaves out the label that the first band's price would cut into" 
   read(tab, "deductible")
   expect tab.texts(css(".gridline span"))
     == ["$0", "$1,000", "$1,500", "$2,000", "$2,500", "$3,000", "$3,500"]
+}
+
+const screens = [(1280, 800), (390, 800), (320, 568), (640, 360)]
+
+fn middle(box: BoundingBox) -> F64 { box.y + box.height / 2.0 }
+
+// Each tag is on the screen, level with its own line, and clear of all else that has to be read or
+// pressed. A label of the axis is only left out for a tag that's at its height.
+fn expect_readable(tab: BrowserTab, width: Int) {
+  tags = tab.bounding_boxes(css(".price span"))
+  lines = tab.bounding_boxes(css(".price"))
+  others = tab.bounding_boxes(css(".grip, .cut button, .gridline span, .legend"))
+  for i, tag in tags {
+    expect 0.0 <= tag.x <= F64(width) - tag.width
+    expect (middle(tag) - middle(lines[i])).abs() < 1.0
+    expect (others + tags[..i]).filter(it => it.overlaps(tag)) == []
+  }
+
+  labels = tab.texts(css(".gridline span"))
+  gridlines = tab.bounding_boxes(css(".gridline:not(.minor)"))
+  for i, label in ["$0", "$1,000", "$2,000", "$3,000"] {
+    line = gridlines[i]
+    expect labels.has(label)
+      or tags.any(it => it.x < line.x and (middle(it) - line.y).abs() < it.height + 1.0)
+  }
+}
+
+test "whatever the bands and the screen, every price can be read" {
+  set_time_limit(120s)
+  var settings: List<(List<Int>, Int)> = [
+    ([24, 36, 42], 10),
+    ([43, 44, 45, 46, 47], 30),
+    ([1, 2, 3, 4, 5], 0),
+    ([20, 29, 38, 46, 47], 30),
+  ]
+
+  var rng = random.new(5)
+  for count in 2..=5 {
+    var places = List.filled_by(47, i => Int(i) + 1)
+    rng.shuffle(edit places)
+    settings.push((places[..count].sorted(), rng.below(31)))
+  }
+
+  (width, height) = screens[each(0..screens.size)]
+  tab = open_phone(width, height)
+  for (cuts, margin) in settings {
+    load_bands(tab, cuts, margin)
+    for step in ["bands", "deductible"] {
+      scroll_to(tab, step, height)
+      expect tab.count(css(".at-{step} .price")) == cuts.size + 1
+      expect_readable(tab, width)
+    }
+  }
+}
+
+test "one price for everyone can be read too, as the price and the window change" {
+  set_time_limit(120s)
+  tab = open_tab("/")
+  for (width, height) in screens {
+    tab.resize(width, height)
+    for step in ["premium", "renewal-3", "renewal-5", "who_pays", "any_price"] {
+      scroll_to(tab, step, height)
+      expect_readable(tab, width)
+    }
+
+    for price in ["2950", "1000"] {
+      tab.type("Try any price", price)
+      wait(1s)
+      expect_readable(tab, width)
+    }
+  }
 }
