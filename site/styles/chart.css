@@ -58,6 +58,7 @@
 
 .gridline { position: absolute; inset-inline: 0; border-top: 1px solid var(--rule) }
 .gridline span { position: absolute; right: calc(100% + 0.6em); translate: 0 -50%; color: var(--faint-ink); font-size: 0.92em }
+.gridline .left-out { visibility: hidden }
 
 .columns-of-town, .bills { position: absolute; inset: 0 }
 .column { position: absolute; inset-block: 0; width: var(--lot); transition: left 1s ease-in-out }
@@ -98,15 +99,20 @@
 
 .earlier-price { position: absolute; inset-inline: 0; border-top: 1px dashed var(--you); opacity: 0.35; pointer-events: none }
 
-.price { position: absolute; border-top: 2px solid var(--you); translate: 0 50%; pointer-events: none; transition: bottom var(--glide) }
+.price { position: absolute; border-top: 2px solid var(--you); margin-bottom: -1px; pointer-events: none; transition: bottom var(--glide) }
+
+/* Dots lead to a tag that has had to move away from the start of its line. */
+.price::before { content: ""; position: absolute; top: -2px; left: min(var(--shift), 0px); width: max(var(--shift), -1 * var(--shift)); border-top: 2px dotted var(--you); opacity: 0.6 }
 
 .price span {
   position: absolute;
-  right: calc(100% - 1px);
+  z-index: 1;
+  right: calc(100% - var(--shift));
   padding: 0.15em 0.45em;
   translate: 0 calc(-50% - 1px);
   border-radius: 4px;
   background: var(--you);
+  box-shadow: -1px 0 var(--background);
   color: var(--background);
   font-weight: 700;
 }
@@ -132,7 +138,7 @@
 
 .change { background: var(--tone) }
 .on-uninsured .change::before { content: "✕"; position: absolute; bottom: 0.1em; left: 50%; translate: -50%; font-size: 0.95em; font-style: normal; font-weight: 700; color: var(--loss-ink) }
-.levy { --you: var(--ink); inset-inline: 0 }
+.at-who_pays .price { --you: var(--ink); transition: none }
 .tally dd { font-weight: 700 }
 
 .trends {

@@ -24,9 +24,6 @@ pub view Bills(choices: List<Choice>) {
         ></i>
       </div>
     }
-    <div class="price levy" style.bottom="{scale.height(town.old_premium)}%">
-      <span>{dollars(town.old_premium)}</span>
-    </div>
   </div>
 }
 

@@ -6,14 +6,14 @@ import ../rules/town
 import ./scale
 import ./scene { Figure, PriceLine, Scene }
 
-pub view Grid() {
-  for amount in 0..=scale.ceiling by 500 {
+pub view Grid(left_out: List<Int>) {
+  for amount in 0..=scale.ceiling by scale.grid_step {
     <div
       class="gridline"
       class.minor={amount % 1000 != 0}
       style.bottom="{scale.height(Usd(amount))}%"
     >
-      <span>{dollars(Usd(amount))}</span>
+      <span class.left-out={left_out.has(amount)}>{dollars(Usd(amount))}</span>
     </div>
   }
 }
@@ -62,12 +62,15 @@ view Column(figure: Figure, shows_limit: Bool) {
   </div>
 }
 
-pub view Prices(scene: Scene) {
+pub view Prices(scene: Scene, shifts: List<Int>) {
   for i, premium in scene.earlier_prices key i {
     <div class="earlier-price" style.bottom="{scale.height(premium)}%"></div>
   }
   for i, line in scene.lean_prices key i { <Line line={line} class="lean-price"/> }
-  for i, line in scene.prices key i { <Line line={line} class="price"/> }
+  for i, line in scene.prices key i {
+    // A new tag is drawn once before it can be measured.
+    <Line line={line} class="price" style.--shift="{shifts.get(i) else 0}px"/>
+  }
 }
 
 view Line(line: PriceLine, ...div) {

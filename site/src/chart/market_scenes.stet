@@ -2,6 +2,7 @@
 import ../rules/book { Book }
 import ../rules/choice { Choice }
 import ../rules/market { Market }
+import ../rules/town
 import ./scene { Figure, PriceLine, Scene, Street }
 
 pub fn of(market: Market) -> Scene {
@@ -22,12 +23,13 @@ pub fn of(market: Market) -> Scene {
   }
 }
 
-// This has the streets alone, since the plot above them is taken over by the bills.
+// This has just the streets and the old levy, since the rest of the plot is taken over by the bills.
 pub fn who_pays(phrase: Str, choices: [Choice]) -> Scene {
   Scene {
     title: "What each household pays {phrase}",
     figures: choices.map(Figure.after),
     streets: [:insured, :lean, :rival, :uninsured],
+    prices: [PriceLine { premium: town.old_premium }],
   }
 }
 

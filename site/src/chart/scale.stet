@@ -2,8 +2,9 @@
 import ../rules/money { Usd }
 import ../rules/town
 
-// The top of the chart, in dollars.
+// The top of the chart, and the distance between its gridlines, in dollars.
 pub const ceiling = 3_500
+pub const grid_step = 500
 
 pub fn height(amount: Usd) -> F64 { F64(amount.units) / F64(ceiling) }
 

@@ -7,6 +7,7 @@ import ../state/reading
 import ./bills { Bills, Tally }
 import ./cuts { Cuts }
 import ./house_tip { HouseTip }
+import ./labels { Labels }
 import ./lineup { Columns, Grid, Prices, Streets }
 import ./market_scenes
 import ./price_scenes
@@ -35,6 +36,18 @@ live shown = match reading.step {
 }
 
 pub view Stage() {
+  var labels = Labels {}
+
+  task find_room_for_labels {
+    restart on @shown
+
+    loop {
+      await next_draw()
+      @labels = Labels.measure(@shown.prices)
+      await Window.wait_for(["resize"])
+    }
+  }
+
   <figure class="stage at-{reading.step.name}" class.with-bands={reading.step.has_bands()}>
     <figcaption>{@shown.title}</figcaption>
     if @shown.book is some(book) { <Sums book={book}/> }
@@ -45,13 +58,13 @@ pub view Stage() {
     }
     <Surface>
       <div class="plot">
-        <Grid/>
+        <Grid left_out={@labels.left_out}/>
         if reading.step == :who_pays {
           <Bills choices={outcomes.selected_choices}/>
         } else {
           <Columns scene={@shown}/>
         }
-        <Prices scene={@shown}/>
+        <Prices scene={@shown} shifts={@labels.shifts}/>
         if reading.step.has_bands() { <Cuts/> }
         if reading.step is :renewal(_) | :verdict {
           <Trends history={one_price.history} reached={@renewal}/>

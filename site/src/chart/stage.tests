@@ -33,7 +33,7 @@ const screens = [(1280, 800), (390, 800), (320, 568), (640, 360)]
 fn middle(box: BoundingBox) -> F64 { box.y + box.height / 2.0 }
 
 // Each tag is on the screen, level with its own line, and clear of all else that has to be read or
-// pressed. A label of the axis is only left out for a tag that's at its height.
+// pressed. A label of the axis is only left out for a tag that touches it.
 fn expect_readable(tab: BrowserTab, width: Int) {
   tags = tab.bounding_boxes(css(".price span"))
   lines = tab.bounding_boxes(css(".price"))
@@ -49,7 +49,7 @@ fn expect_readable(tab: BrowserTab, width: Int) {
   for i, label in ["$0", "$1,000", "$2,000", "$3,000"] {
     line = gridlines[i]
     expect labels.has(label)
-      or tags.any(it => it.x < line.x and (middle(it) - line.y).abs() < it.height + 1.0)
+      or tags.any(it => it.x < line.x and (middle(it) - line.y).abs() <= it.height + line.height)
   }
 }
 
