@@ -15,16 +15,17 @@ pub view HouseTip(description: Str) {
 
   task close_once_out_of_sight {
     await page.watch_rect(".streets", found => {
-      if found is some(rows) and not (-rows.height < rows.y < F64(Window.size().1)) { lookup.close() }
+      if found is some(rows) and not (-rows.height < rows.y < F64(Window.size().1)) {
+        lookup.close()
+      }
     })
   }
 
-  <floating.Panel
-    id="house-tip"
-    anchor={:element(".looked-up")}
-    placement={above_the_rows}
-  >
+  <floating.Panel id="house-tip" anchor={:element(".looked-up")} placement={above_the_rows}>
     // It stays until the click, which would otherwise land on any cross that it covers.
-    <div role="tooltip" on.pointerup={event.stop_propagation()} on.click={lookup.close()}>{description}</div>
+    // allow(a11y): any key closes it too.
+    <div role="tooltip" on.pointerup={event.stop_propagation()} on.click={lookup.close()}>
+      {description}
+    </div>
   </floating.Panel>
 }

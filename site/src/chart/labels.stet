@@ -18,7 +18,8 @@ pub fn Labels.measure(prices: [PriceLine]) -> Labels {
   var tags = parts(".price", "span")
   for i, edit tag in tags {
     tag.x = plot.x + plot.width * scale.width(prices[i].from) / 100.0 - tag.width
-    tag.y = plot.y + plot.height * (1.0 - scale.height(prices[i].premium) / 100.0) - tag.height / 2.0
+    tag.y =
+      plot.y + plot.height * (1.0 - scale.height(prices[i].premium) / 100.0) - tag.height / 2.0
   }
 
   wanted = tags.map(it => patch(it, plot))
@@ -51,7 +52,14 @@ fn parts(element: Str, part: Str) -> List<Rect> {
 fn patch(rect: Rect, plot: Rect) -> Patch {
   (x, y) = (rect.x - plot.x, rect.y - plot.y)
   (left, top) = (whole(x.floor()), whole(y.floor()))
-  Patch { left, top, width: whole((x + rect.width).ceil()) - left, height: whole((y + rect.height).ceil()) - top }
+  Patch {
+    left,
+    top,
+    width: whole((x + rect.width).ceil()) - left,
+    height: whole((y + rect.height).ceil()) - top,
+  }
 }
 
-fn whole(pixels: F64) -> Int { pixels.to_int() else panic("a position on the screen is finite") }
+fn whole(pixels: F64) -> Int {
+  pixels.to_int() else panic("a position on the screen is finite")
+}

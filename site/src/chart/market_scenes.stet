@@ -23,7 +23,8 @@ pub fn of(market: Market) -> Scene {
   }
 }
 
-// This has just the streets and the old levy, since the rest of the plot is taken over by the bills.
+// This has just the streets and the old levy, since the rest of the plot is taken over by the
+// bills.
 pub fn who_pays(phrase: Str, choices: [Choice]) -> Scene {
   Scene {
     title: "What each household pays {phrase}",

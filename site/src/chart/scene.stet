@@ -80,7 +80,10 @@ pub fn Figure.after(choice: Choice, shows_offers: Bool = false) -> Figure {
   lean_limit = lean_offer.map(offer => choice.household.limit(offer.deductible))
   var figure = Figure.of(choice.household, Street.of(choice.policy), lean_limit: lean_limit)
   figure.rival_quote = choice.offers.first_where(offer => offer.insurer == :rival)?.premium
-  if shows_offers { figure.description.add(" Offered {listed(choice.offers.map(quoted))}.") }
+  if shows_offers {
+    figure.description.add(" Offered {listed(choice.offers.map(quoted))}.")
+  }
+
   figure.description.add(" {outcome(choice)}")
   if choice.policy is some(held) and held.insurer == :you {
     figure.pays = held.premium
