@@ -107,14 +107,14 @@ test "no press that begins below the plot changes the bands, wherever it ends" {
   }
 }
 
-test "a finger that scrolls from the rows neither opens a tooltip nor closes one" {
+test "a finger that scrolls from the rows or the tooltip neither opens it nor closes it" {
   tab = open_phone(390, 800)
   scroll_to(tab, "deductible", 800)
-  for tips in [0, 1] {
+  for (start, tips) in [(".streets", 0), (".streets", 1), ("#house-tip", 1)] {
     before = tab.bounding_box(css(".text")).y
-    rows = tab.bounding_box(css(".streets"))
-    touch(tab, rows.x + 200.0, rows.y + 80.0)
-    tab.finger_move(css(".streets"), 200.0, 20.0)
+    box = tab.bounding_box(css(start))
+    touch(tab, box.x + 200.0, box.y + 80.0)
+    tab.finger_move(css(start), 200.0, 20.0)
     tab.finger_up()
     wait(1s)
     expect tab.bounding_box(css(".text")).y < before
