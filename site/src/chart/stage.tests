@@ -1,7 +1,7 @@
-// Every price on the chart can be read.
+// Every figure on the chart can be read.
 import random
 import test_tabs { BoundingBox, BrowserTab, css, open_tab, wait }
-import ../helpers { open_phone, read, scroll_to }
+import ../helpers { open_phone, read, scroll_to, sums }
 
 with test_tabs
 
@@ -97,4 +97,13 @@ test "one price for everyone can be read too, as the price and the window change
       expect_readable(tab, width)
     }
   }
+}
+
+test "a large loss keeps its minus sign beside it, on a small phone on its side" {
+  tab = open_phone(640, 360)
+  load_bands(tab, [1, 2, 3, 4, 5], 0)
+  scroll_to(tab, "deductible", 360)
+  expect sums(tab)[2] == "−$11,419.00"
+  amounts = tab.bounding_boxes(css(".stage .sums dd"))
+  expect amounts[2].height == amounts[0].height
 }
