@@ -107,3 +107,18 @@ test "a large loss keeps its minus sign beside it, on a small phone on its side"
   amounts = tab.bounding_boxes(css(".stage .sums dd"))
   expect amounts[2].height == amounts[0].height
 }
+
+test "on each screen, the longest sums stay on one line, in the chart and in the ledger" {
+  tab = open_phone(320, 568)
+  load_bands(tab, [1, 2, 3, 4, 5], 0)
+  for (width, height) in screens {
+    tab.resize(width, height)
+    scroll_to(tab, "deductible", height)
+    for part in [".stage", ".ledger"] {
+      amounts = tab.bounding_boxes(css("{part} .sums dd"))
+      expect amounts.all(it => (it.y, it.height) == (amounts[0].y, amounts[0].height))
+    }
+
+    expect not tab.overflows_horizontally(css(".sums"))
+  }
+}
