@@ -44,7 +44,7 @@
 .sums { display: flex; gap: 2.6em; margin: 0.6em 0 0.3em }
 .sums div { position: relative; display: block }
 .sums dt { font-size: 1em; font-weight: 400; color: var(--faint-ink) }
-.sums dd { margin: 0; font-size: 1.7em; line-height: 1.2 }
+.sums dd { margin: 0; font-size: 1.7em; line-height: 1.2; white-space: nowrap }
 .sums .equals dd { font-weight: 700 }
 .sums .minus::before, .sums .equals::before { position: absolute; bottom: 0; left: -1.05em; font-size: 1.5em; line-height: 1.35; color: var(--faint-ink) }
 .sums .minus::before { content: "−" }
@@ -206,7 +206,8 @@ body:has(#house-tip) .floating-panel:not(#house-tip) { visibility: hidden }
 @media (max-width: 56rem), (max-height: 32rem) {
   .stage { --axis: 2.5rem; --street: 1.65rem; padding: 0.6rem 0 0.4rem; font-size: 0.6875rem }
   .stage figcaption { font-size: 0.8125rem }
-  .sums { margin: 0.2em 0 0 }
+  .sums { gap: 1.8em; margin: 0.2em 0 0 }
+  .sums .minus::before, .sums .equals::before { left: -0.9em }
   .sums dd { font-size: 1.35em }
   .gridline.minor span, .with-bands .ends { display: none }
   .column .dot { width: 76%; border-width: 1px }
