@@ -17,6 +17,7 @@
 .passage h2 { margin: 0; font: 600 1.9rem/1.12 var(--serif); letter-spacing: -0.01em; text-wrap: balance }
 
 .passage > .hint { font: 0.875rem/1.45 var(--font-sans); color: var(--faint-ink) }
+.amount { white-space: nowrap }
 
 .controls { display: grid; gap: 0.9rem; padding: 1rem; border: 1px solid var(--rule); border-radius: 10px; background: var(--paper) }
 .slider { display: flex; flex-wrap: wrap; justify-content: space-between; align-items: baseline; gap: 0.2rem }

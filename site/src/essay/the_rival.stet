@@ -1,6 +1,6 @@
 // The fifth chapter, in which a competitor arrives.
 import ../rules/book { Book }
-import ../rules/money { dollars }
+import ../rules/money { Usd, dollars }
 import ../rules/town
 import ../state/design
 import ./challenge { Challenge }
@@ -38,9 +38,10 @@ pub view TheRival() {
       "It signs up {@theirs.policies.with_noun("household", "households")} and makes {dollars(@theirs.profit)}. "
       <strong>
         if @yours.profit == @alone.profit {
-          "Your profit stays at {dollars(@yours.profit)}."
+          "Your profit stays at " <Amount amount={@yours.profit}/> "."
         } else {
-          "Your profit goes from {dollars(@alone.profit)} to {dollars(@yours.profit)}."
+          "Your profit goes from " <Amount amount={@alone.profit}/> " to "
+          <Amount amount={@yours.profit}/> "."
         }
       </strong>
     </p>
@@ -48,4 +49,9 @@ pub view TheRival() {
       "redraw your bands to keep half the town, and make a profit."
     </Challenge>
   </Passage>
+}
+
+// A browser is otherwise free to end a line between a minus sign and a dollar sign.
+view Amount(amount: Usd) {
+  <span class="amount">{dollars(amount)}</span>
 }

@@ -38,3 +38,16 @@ test "the challenge can be met just by redrawing the bands" {
 
   expect tab.count(css("#step-rival .met")) == 1
 }
+
+test "at any width, a loss stays on the same line as its minus sign" {
+  set_time_limit(120s)
+  tab = open_tab("/")
+  tab.click(css("#step-bands button", text: "One band"))
+  expect tab.texts(css(".takings .amount")) == ["−$4,670.35", "−$11,131.65"]
+  for width in 320..=600 by 8 {
+    tab.resize(width, 568)
+
+    // An amount that was split would be two lines high.
+    expect tab.bounding_boxes(css(".takings .amount")).all(it => it.height < 30.0)
+  }
+}
