@@ -76,7 +76,19 @@ fn uptake(before: [Choice], after: [Choice]) -> Text {
 
   newcomers = takers.count(choice => before[choice.household.id - 1].policy is none)
   including = if newcomers == 0 { "" } else { ", including {newcomers} who had no insurance" }
-  "{takers.size.with_noun("household takes", "households take")} it{including}."
+  "{takers.size.with_noun("household takes", "households take")} it{including}.{priced_out(takers)}"
+}
+
+fn priced_out(takers: [Choice]) -> Text {
+  count = takers.count(is_priced_out)
+  if count == 0 { return "" }
+  who = if takers.size == 1 { "That household" } else { "{count} of the {takers.size}" }
+  " {who} can't afford the standard policy."
+}
+
+fn is_priced_out(choice: Choice) -> Bool {
+  budget = choice.household.budget else return false
+  choice.offers.any(it => it.insurer == :you and it.deductible == :standard and budget < it.premium)
 }
 
 fn effect(change: Usd) -> Text {

@@ -14,8 +14,10 @@ test "a higher deductible brings some of the uninsured back, with smaller claims
   expect houses_on(tab, "lean") == [39, 41, 46]
   expect houses_on(tab, "uninsured") == [37, 45]
   expect sums(tab) == ["$21,067.10", "$21,786.15", "−$719.05"]
-  expect tab.texts(css(".uptake"))
-    == ["3 households take it, including 2 who had no insurance. You're $117.95 better off."]
+  expect tab.texts(css(".uptake")) == [
+    "3 households take it, including 2 who had no insurance. 2 of the 3 can't afford the standard "
+      + "policy. You're $117.95 better off.",
+  ]
 
   // No. 39 pays 70% of $1,512, and is expected to claim 11.32% of $8,000.
   expect drawn_dollars(tab, ".lean-price:nth-child(3 of .lean-price)", "bottom") == "1058.40"
@@ -69,4 +71,32 @@ test "the chart shows why an uninsured household turns down the discounted price
       + "$2,409.60. Uninsured."
   expect tab.is_visible(css("{column(45)} .dot.lean"))
   expect drawn_dollars(tab, "{column(45)} .dot.lean", "bottom") == "1653.40"
+}
+
+test "it says how many takers can't afford the standard policy, only when there are any" {
+  tab = open_deductible()
+  tab.type("Discount", "22")
+  expect houses_on(tab, "lean") == [41]
+  expect tab.has_text(css(".uptake"), ". That household can't afford the standard policy. ")
+
+  // No. 37 is short of money too, but it isn't a taker.
+  tab.type("Discount", "32")
+  expect tab.has_text(css(".uptake"), ". 2 of the 6 can't afford the standard policy. ")
+
+  tab.click(css("#step-deductible button", text: "One band"))
+  tab.click("The rival is in town")
+  expect houses_on(tab, "lean") != [] and not tab.has_text(css(".uptake"), "afford")
+}
+
+test "a taker whose budget is just the standard price can afford it" {
+  tab = open_deductible()
+  tab.click(css("#step-deductible button", text: "One band"))
+  for cut in [33.0, 42.0] { drag_across(tab, cut, cut) }
+  tab.type(css("#step-bands [aria-label='Your margin']"), "22")
+  tab.type("Discount", "40")
+
+  // These three have $1,000, $1,100 and $1,500.
+  expect tab.texts(css(".price"))[1] == "$1,500"
+  expect [37, 39, 41].all(house => houses_on(tab, "lean").has(house))
+  expect tab.has_text(css(".uptake"), ". 2 of the 12 can't afford the standard policy. ")
 }
