@@ -40,6 +40,14 @@ pub fn Market.price(self, band: Band) -> Usd {
   Usd((claims.units * (100 + @margin)).ceil_div(members.size * 100 * 100))
 }
 
+// The bands' prices, from left to right.
+pub fn Market.prices(self) -> List<Usd> {
+  claim result.size == @bands.list().size
+  claim every i, band in @bands.list() { result[i] == @price(band) }
+
+  @bands.list().map(band => @price(band))
+}
+
 pub fn rival_price(household: Household, margin: Percent) -> Usd {
   // It's the household's expected claims plus the margin, rounded up to a cent.
   spec wanted = household.expected_claims().units * (100 + margin)
@@ -76,9 +84,8 @@ fn Market.offers(self, household: Household, band_price: Usd) -> List<Offer> {
   offers
 }
 
-// What a household in this band has to choose from, in the order that settles a tie.
-spec fn is_menu(offers: [Offer], market: Market, household: Household, band: Band) -> Bool {
-  price = market.price(band)
+// What a household has to choose from if its band has this price, in the order that settles a tie.
+spec fn is_menu(offers: [Offer], market: Market, household: Household, price: Usd) -> Bool {
   standard = [Offer { insurer: :you, premium: price, deductible: :standard }]
   lean = if market.lean_policy is some(policy) {
     [Offer { insurer: :you, premium: policy.price(price), deductible: policy.deductible }]
@@ -95,48 +102,61 @@ spec fn is_menu(offers: [Offer], market: Market, household: Household, band: Ban
   offers == standard + lean + rivals
 }
 
+// Each household in the town has chosen exactly once. It was offered its own band's prices, the
+// rival's price for its own house, and nothing else.
+pub spec fn is_town_at(choices: [Choice], market: Market, prices: [Usd]) -> Bool {
+  choices.size == town.size
+    and prices.size == market.bands.list().size
+    and every place, choice in choices { choice.household == town.households[place] }
+    and every i, band in market.bands.list() {
+      every place in band.from..band.to {
+        is_menu(choices[place].offers, market, town.households[place], prices[i])
+      }
+    }
+}
+
+// No offer that the rival really makes is below the claims that it would have to pay.
+spec fn covers_rivals_claims(choice: Choice) -> Bool {
+  every offer in choice.offers {
+    offer.insurer != :rival or offer.premium >= choice.household.expected_claims(offer.deductible)
+  }
+}
+
 pub fn Market.choices(self) -> List<Choice> {
   // Those two overflow only on a price of trillions, but the proof can't see that from there.
   claim never panics except [LeanPolicy.price, choice.gain]
+  claim is_town_at(result, self, @prices())
+  claim every choice in result { covers_rivals_claims(choice) }
 
-  // Each household in the town chooses exactly once.
-  claim result.size == town.size
-  claim every place, choice in result { choice.household == town.households[place] }
+  @choices_at(@prices())
+}
 
-  // It's offered its own band's prices, the rival's price for its own house, and nothing else.
-  claim every band in @bands.list() {
-    every place in band.from..band.to {
-      is_menu(result[place].offers, self, town.households[place], band)
-    }
-  }
-
-  // No offer that the rival really makes is below the claims that it would have to pay.
-  claim every choice in result {
-    every offer in choice.offers {
-      offer.insurer != :rival or offer.premium >= choice.household.expected_claims(offer.deductible)
-    }
-  }
+// The same market, with these prices for its bands in place of those that the margin gives.
+pub fn Market.choices_at(self, prices: [Usd]) -> List<Choice> {
+  require prices.size == @bands.list().size
+  claim never panics except [LeanPolicy.price, choice.gain]
+  claim is_town_at(result, self, prices)
+  claim every choice in result { covers_rivals_claims(choice) }
 
   var choices = List<Choice>()
   list = @bands.list()
   for i, band in list {
     // Everyone to the left of this band has chosen, each from the menu of its own band.
     invariant choices.size == if i == 0 { 0 } else { list[i - 1].to }
-    invariant every done in list[..i] {
+    invariant every j, done in list[..i] {
       done.to <= choices.size and every at in done.from..done.to {
-        is_menu(choices[at].offers, self, town.households[at], done)
+        is_menu(choices[at].offers, self, town.households[at], prices[j])
       }
     }
 
-    price = @price(band)
     for place in band.from..band.to {
       invariant choices.size == place
       invariant every at in band.from..place {
-        is_menu(choices[at].offers, self, town.households[at], band)
+        is_menu(choices[at].offers, self, town.households[at], prices[i])
       }
 
       household = town.households[place]
-      choices.push(choose(household, @offers(household, price)))
+      choices.push(choose(household, @offers(household, prices[i])))
     }
   }
 
@@ -159,8 +179,8 @@ pub proof fn more_offers_uninsure_nobody(before: Market, after: Market, place: I
 
   spec band = band_of(before.bands, place, 0)
   prove before.price(band) == after.price(band)
-  prove is_menu(before.choices()[place].offers, before, town.households[place], band)
-  prove is_menu(after.choices()[place].offers, after, town.households[place], band)
+  prove is_menu(before.choices()[place].offers, before, town.households[place], before.price(band))
+  prove is_menu(after.choices()[place].offers, after, town.households[place], after.price(band))
   prove every offer in before.choices()[place].offers { after.choices()[place].offers.has(offer) }
 }
 

@@ -75,3 +75,17 @@ test "every household holds the policy that the plain model gives it" (
 
   expect held == model.families().map(family => design.policy(family))
 }
+
+test "at other prices the discount comes off those, and the rival's stay as they were" {
+  market = Market {
+    ..banded,
+    rival_margin: 15,
+    lean_policy: LeanPolicy { deductible: :high, discount: 30 },
+  }
+
+  expect market.prices() == [362, 777, 1512, 2429]
+  choices = market.choices_at([381, 816, 1588, 2551])
+  expect choices[0].offers.map(it => it.premium) == [381, 266.70, 277.73]
+  expect choices[44].offers.map(it => it.premium) == [2551, 1785.70, 2409.60]
+  expect Book.of(choices, :you).profit == -261.70
+}
