@@ -1,0 +1,48 @@
+import ./choice { Offer, choose }
+import ./household { Household }
+
+// Its expected claims are $1,150, or $800 on the higher deductible, and those policies are worth
+// $1,650 and $1,245 to it.
+const ames = Household { id: 1, name: "Ames", chance: 1_000, peace_of_mind: 500 }
+
+fn facing(standard: Usd, lean: Usd, rivals: Usd = 9_000) -> Choice {
+  choose(ames, [
+    Offer { insurer: :you, premium: standard },
+    Offer { insurer: :you, premium: lean, deductible: :high },
+    Offer { insurer: :rival, premium: rivals },
+  ])
+}
+
+const on_standard = facing(1_200, 1_000)
+const on_lean = facing(1_500, 900)
+const with_rival = facing(1_400, 1_100, rivals: 1_160)
+const uninsured = facing(1_700, 1_300)
+
+test "each kind of move, worked by hand" {
+  (before, after, move, plan, amount) = each(
+    (on_standard, facing(1_260, 1_050), Move.unmoved, 110, 0),
+    (on_lean, facing(1_500, 950), Move.unmoved, 150, 0),
+    (with_rival, uninsured, Move.unmoved, 0, 0),
+    (on_standard, with_rival, Move.left, 250, -250),
+    (on_lean, uninsured, Move.left, 500, -500),
+    (with_rival, on_standard, Move.joined, 0, 50),
+    (uninsured, on_lean, Move.joined, 0, 100),
+    (on_standard, on_lean, Move.switched, 350, -250),
+    (on_lean, on_standard, Move.switched, 200, -150),
+  )
+
+  bridge = Bridge.between([before], [after])
+  expect (bridge.moves, bridge.plan) == ([move], Usd(plan))
+  for (kind, step) in [
+    (Move.left, bridge.leavers),
+    (Move.joined, bridge.joiners),
+    (Move.switched, bridge.switchers),
+  ] {
+    expect step == if kind == move { Step { households: 1, amount: Usd(amount) } } else { Step {} }
+  }
+}
+
+test "losing a customer who was planned at a loss is a step up" {
+  bridge = Bridge.between([on_standard], [facing(1_100, 1_000, rivals: 1_050)])
+  expect (bridge.plan, bridge.leavers.amount) == (-50, 50)
+}
