@@ -59,6 +59,8 @@ pub data Design {
   margin: Int,
   rival_margin: Int? = none,
   lean: (Int, Int)? = none,
+  // The rate changes so far: a list for each year from year 2, with a percentage for each band.
+  changes: List<List<Int>> = [],
 }
 
 pub data Policy { is_rivals: Bool = false, premium: Int, deductible: Int = 500 }
@@ -66,7 +68,13 @@ pub data Policy { is_rivals: Bool = false, premium: Int, deductible: Int = 500 }
 // A cut at 12 falls between Nos. 12 and 13.
 pub fn Design.band_price(self, house: Int) -> Int {
   band = families().filter(it => @cuts.all(cut => (it.house <= cut) == (house <= cut)))
-  (band.sum(it => it.claims()) * (100 + @margin)).ceil_div(band.size * 10_000) * 100
+  var dollars = (band.sum(it => it.claims()) * (100 + @margin)).ceil_div(band.size * 10_000)
+  for year in @changes {
+    dollars += (dollars * year[@cuts.count(cut => cut < house)]).ceil_div(100)
+    if dollars > 3_500 { dollars = 3_500 }
+  }
+
+  dollars * 100
 }
 
 pub fn Design.offers(self, family: Family) -> List<Policy> {
@@ -90,6 +98,77 @@ pub fn Design.policy(self, family: Family) -> Policy? {
     .filter(it => it.premium <= family.limit(it.deductible))
     .sorted_by(it => it.premium - family.worth(it.deductible))
     .first()
+}
+
+// A year of the rate review. Each step has its houses' numbers, and its amount.
+pub data Reviewed {
+  design: Design,
+  customers: Int = 0,
+  uninsured: Int = 0,
+  claims: Int = 0,
+  profit: Int = 0,
+  plan: Int = 0,
+  leavers: (List<Int>, Int) = ([], 0),
+  joiners: (List<Int>, Int) = ([], 0),
+  switchers: (List<Int>, Int) = ([], 0),
+}
+
+pub fn Reviewed.departures(self) -> Int {
+  if @design.changes.is_empty() { 48 - @customers } else { @leavers.0.size }
+}
+
+pub fn Reviewed.break_even(self) -> Int? {
+  if @customers == 0 { none } else { @claims.ceil_div(@customers) }
+}
+
+fn Design.your_policy(self, family: Family) -> Policy? {
+  held = try @policy(family)
+  if held.is_rivals { none } else { held }
+}
+
+pub fn Design.in_year(self, number: Int) -> Reviewed {
+  design = Design { ..self, changes: @changes[..number - 1] }
+  last_year = Design { ..self, changes: @changes[..max(number - 2, 0)] }
+  var year = Reviewed { design }
+  for family in families() {
+    (was, now) = (last_year.your_policy(family), design.your_policy(family))
+    var planned = 0, profit = 0
+    if was is some(held) {
+      planned = design.offers(family)[if held.deductible == 500 { 0 } else { 1 }].premium
+        - family.claims(held.deductible)
+    }
+
+    if now is some(held) {
+      profit = held.premium - family.claims(held.deductible)
+      year.customers += 1
+      year.claims += family.claims(held.deductible)
+    }
+
+    if design.policy(family) is none { year.uninsured += 1 }
+    year.plan += planned
+    year.profit += profit
+    if was?.deductible == now?.deductible { continue }
+    edit step = if now is none { year.leavers } else if was is none { year.joiners } else { year.switchers }
+    step.0.push(family.house)
+    step.1 += profit - planned
+  }
+
+  year
+}
+
+// The year in which a spiral is declared, given all five.
+pub fn spiral_in(review: [Reviewed]) -> Int? {
+  for number in 3..=5 {
+    run = review[number - 3..number]
+    prices = run.filter_map(it => it.break_even())
+    if prices.size == 3
+      and prices[0] < prices[1] < prices[2]
+      and run[0].departures() < run[1].departures() < run[2].departures() {
+      return number
+    }
+  }
+
+  none
 }
 
 // Writes "−$1,234.50".

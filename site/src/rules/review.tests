@@ -1,0 +1,83 @@
+import ../model { Design }
+import ./bands { Bands }
+import ./bridge { Move, Step }
+import ./household { Deductible }
+import ./market { LeanPolicy, Percent }
+import ./rates { Change }
+
+const first_market = Market {
+  bands: Bands.at([24, 36, 42]),
+  margin: 10,
+  rival_margin: 15,
+  lean_policy: LeanPolicy { deductible: :high, discount: 30 },
+}
+
+// These are the owner's figures.
+test "5% on every band turns a profit by year 3, on a book that keeps shrinking" {
+  history = years(first_market, Rates())
+  expect history.map(it => it.departures()) == [22, 5, 2, 5, 5]
+  expect history.map(it => it.book.profit) == [-719.05, -261.70, 353.50, 283, 246.75]
+  expect history[0].bridge is none and history[1].bridge?.plan == 349.75
+  expect spiral.declared_at(readings(history)) is none
+}
+
+test "joiners don't make up for departures, and a spiral can come while the loss shrinks" {
+  var rates = Rates()
+  rates.set(2, 0, 1, -10)
+  rates.set(2, 1, 2, 15)
+  history = years(Market { ..first_market, bands: Bands.at([24]) }, rates)
+  expect history.map(it => it.book.policies) == [24, 27, 24, 20, 17]
+  expect history.map(it => it.departures()) == [24, 2, 3, 4, 3]
+  expect spiral.declared_at(readings(history)) == 4
+  expect history[3].book.profit > history[2].book.profit
+}
+
+type Cut = Int where 0 <= it <= 48
+type Higher = Deductible where it != :standard
+
+fn as_modeled(bridge: Bridge, move: Move, step: Step) -> (List<Int>, Int) {
+  houses = town.households.map(it => it.id).filter(id => bridge.moves[id - 1] == move)
+  expect step.households == houses.size
+  (houses, step.amount.units)
+}
+
+test "every year agrees with the plain model" (
+  cuts: List<Cut>,
+  margin: Percent,
+  rival_margin: Percent?,
+  deductible: Higher,
+  discount: Percent,
+  changes: [[Change; 6]; 4],
+) {
+  set_time_limit(120s)
+  var rates = Rates()
+  for i, row in changes {
+    for band, change in row { rates.set(i + 2, band, band + 1, change) }
+  }
+
+  bands = Bands.at(cuts.map(cut => Int(cut)))
+  lean_policy = LeanPolicy { deductible, discount }
+  history = years(Market { bands, margin, rival_margin, lean_policy }, rates)
+  design = Design {
+    cuts: bands.cuts,
+    margin,
+    rival_margin: rival_margin.map(it => Int(it)),
+    lean: (deductible.amount, Int(discount)),
+    changes: changes.map(row => row.map(it => Int(it))),
+  }
+
+  modeled = history.map(it => design.in_year(it.number))
+  expect spiral.declared_at(readings(history)) == model.spiral_in(modeled)
+  for i, year in history {
+    expected = modeled[i]
+    expect year.prices.map(it => it.units)
+      == bands.list().map(it => expected.design.band_price(it.to))
+    expect (year.book.policies, year.book.profit.units) == (expected.customers, expected.profit)
+    expect year.departures() == expected.departures()
+    bridge = year.bridge else continue
+    expect bridge.plan.units == expected.plan
+    expect as_modeled(bridge, :left, bridge.leavers) == expected.leavers
+    expect as_modeled(bridge, :joined, bridge.joiners) == expected.joiners
+    expect as_modeled(bridge, :switched, bridge.switchers) == expected.switchers
+  }
+}
