@@ -8,6 +8,7 @@ import ./essay/guessing { GuessWhoStays }
 import ./essay/the_bands { TheBands }
 import ./essay/the_deductible { TheDeductible }
 import ./essay/the_renewals { TheRenewals }
+import ./essay/the_review { TheReview }
 import ./essay/the_rival { TheRival }
 import ./essay/the_town { TheTown }
 import ./essay/verdict { Verdict }
@@ -29,6 +30,7 @@ view Page() {
         <TheBands/>
         <TheRival/>
         <TheDeductible/>
+        <TheReview/>
         <WhoPays/>
       </div>
     </div>

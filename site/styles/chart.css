@@ -37,6 +37,8 @@
 .key-gain::before { background: var(--gain) }
 .key-loss::before { background: var(--loss) }
 .key-surprise::before { background: var(--surprise) }
+.key-left::before, .lot.left::before { background: var(--loss-ink); clip-path: polygon(0 0, 100% 0, 50% 100%) }
+.key-joined::before, .lot.joined::before { background: var(--gain-ink); clip-path: polygon(50% 0, 100% 100%, 0 100%) }
 .key-uninsured::before { content: "✕"; width: auto; color: var(--loss-ink) }
 .key-lean::before { width: 1em; height: 0; border-top: 2px dashed var(--deductible); vertical-align: middle }
 .key-quote::before { width: 0.8em; height: 3px; vertical-align: middle; background: var(--rival) }
@@ -94,8 +96,8 @@
 .column.on-uninsured .dot { background: var(--background) }
 
 /* Once there are several prices to compare, a limit only stands out if it left someone uninsured. */
-:is(.at-rival, .at-deductible) .stem { opacity: 0 }
-:is(.at-rival, .at-deductible) .column:not(.on-uninsured) .dot { opacity: 0.25 }
+:is(.at-rival, .at-deductible, .at-review) .stem { opacity: 0 }
+:is(.at-rival, .at-deductible, .at-review) .column:not(.on-uninsured) .dot { opacity: 0.25 }
 
 .earlier-price { position: absolute; inset-inline: 0; border-top: 1px dashed var(--you); opacity: 0.35; pointer-events: none }
 
@@ -127,10 +129,10 @@
 .at-premium .plot { cursor: ns-resize }
 .at-premium .price::after { content: ""; position: absolute; inset: -1rem 0 -1rem -3rem; pointer-events: auto; touch-action: none }
 
-.with-bands .surface { cursor: copy }
-.with-bands .plot { margin-top: 1.9em }
+.editing-bands .surface { cursor: copy }
+.editing-bands .plot { margin-top: 1.9em }
 .cut { position: absolute; inset-block: 0; border-left: 1px solid var(--ink); translate: -0.5px }
-.cut::before { content: ""; position: absolute; inset: 0 -9px; cursor: ew-resize }
+.editing-bands .cut::before { content: ""; position: absolute; inset: 0 -9px; cursor: ew-resize }
 .cut > * { position: absolute; left: -0.5px; translate: -50%; border: 1px solid var(--ink); background: var(--paper) }
 .cut button { bottom: 100%; width: 1.6em; min-width: 0; height: 1.6em; min-height: 0; padding: 0; border-radius: 50%; font-size: 1em; line-height: 1; text-align: center }
 .cut button:hover { background: var(--ink); color: var(--paper) }
@@ -193,6 +195,7 @@
 :is(.on-will_leave, .on-uninsured) .house path { fill: transparent }
 :is(.on-will_leave, .on-uninsured) .house rect { fill: var(--rule) }
 .surprise::before { content: ""; position: absolute; inset: -3px 0 0; border-radius: 4px 4px 0 0; background: var(--surprise); z-index: -1 }
+.lot:is(.left, .joined)::before { content: ""; position: absolute; bottom: calc(100% + 1px); left: 50%; width: min(100%, 0.6rem); aspect-ratio: 6 / 5; translate: -50% }
 
 .looked-up { position: absolute; inset-block: 0; width: var(--lot); background: color-mix(in srgb, var(--ink) 18%, transparent) }
 #house-tip { padding: 0; pointer-events: auto }

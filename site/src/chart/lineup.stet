@@ -119,6 +119,8 @@ pub view Streets(scene: Scene, looked_up: Int?) {
         aria-label="No. {figure.id}"
         tabindex={if figure.id == @current_id { 0 } else { -1 }}
         class.surprise={figure.is_surprise}
+        class.left={figure.move == :left}
+        class.joined={figure.move == :joined}
         data-house={figure.id}
         data-tip={figure.description}
         style.left="{scale.width(figure.place)}%"

@@ -1,18 +1,41 @@
 // The pictures of the market that the reader designs.
 import ../rules/book { Book }
+import ../rules/bridge { Move }
 import ../rules/choice { Choice }
 import ../rules/market { Market }
+import ../rules/money { Usd }
+import ../rules/review { Year }
 import ../rules/town
 import ./scene { Figure, PriceLine, Scene, Street }
 
-pub fn of(market: Market) -> Scene {
-  choices = market.choices()
-  prices = market.bands.list().map(band => {
-    PriceLine { from: band.from, to: band.to, premium: market.price(band) }
+pub fn of(market: Market) -> Scene { priced(title(market), market, market.prices(), market.choices()) }
+
+pub fn in_year(market: Market, year: Year) -> Scene {
+  var scene = priced("Your book in year {year.number}", market, year.prices, year.choices)
+  bridge = year.bridge else return scene
+  for place, move in bridge.moves {
+    scene.figures[place].move = move
+    scene.figures[place].description.add(news(move))
+  }
+
+  scene
+}
+
+table news(move: Move) -> Str {
+  :unmoved  => ""
+  :left     => " Has just left you."
+  :joined   => " Has just joined you."
+  :switched => " Has just switched policies."
+}
+
+fn priced(caption: Str, market: Market, premiums: [Usd], choices: [Choice]) -> Scene {
+  bands = market.bands.list()
+  prices = List.filled_by(bands.size, i => {
+    PriceLine { from: bands[i].from, to: bands[i].to, premium: premiums[i] }
   })
 
   Scene {
-    title: title(market),
+    title: caption,
     figures: choices.map(choice => Figure.after(choice, shows_offers: true)),
     streets: streets(market),
     prices,

@@ -1,6 +1,7 @@
 // What the chart should show, as plain data. Every step of the essay is drawn from one of these,
 // so the same houses glide from each picture to the next.
 import ../rules/book { Book }
+import ../rules/bridge { Move }
 import ../rules/choice { Choice, Offer }
 import ../rules/household { Household }
 import ../rules/money { Usd, dollars }
@@ -31,6 +32,8 @@ pub data Figure {
   pays: Usd? = none,
   rival_quote: Usd? = none,
   is_surprise: Bool = false,
+  // What it has done since last year, if the picture has a last year.
+  move: Move? = none,
   description: Text,
 }
 

@@ -3,6 +3,7 @@ import ../state/design
 import ../state/lookup
 import ../state/one_price
 import ../state/outcomes
+import ../state/rate_review
 import ../state/reading
 import ./bills { Bills, Tally }
 import ./cuts { Cuts }
@@ -32,6 +33,7 @@ live shown = match reading.step {
   :bands => market_scenes.of(design.banded)
   :rival => market_scenes.of(design.contested)
   :deductible => market_scenes.of(design.with_deductible)
+  :review => market_scenes.in_year(design.with_deductible, rate_review.picked)
   :who_pays => market_scenes.who_pays(outcomes.selected.phrase, outcomes.selected_choices)
 }
 
@@ -48,7 +50,7 @@ pub view Stage() {
     }
   }
 
-  <figure class="stage at-{reading.step.name}" class.with-bands={reading.step.has_bands()}>
+  <figure class="stage at-{reading.step.name}" class.with-bands={reading.step.has_bands()} class.editing-bands={reading.step.edits_bands()}>
     <figcaption>{@shown.title}</figcaption>
     if @shown.book is some(book) { <Sums book={book}/> }
     if reading.step == :who_pays {
@@ -65,7 +67,7 @@ pub view Stage() {
           <Columns scene={@shown}/>
         }
         <Prices scene={@shown} shifts={@labels.shifts}/>
-        if reading.step.has_bands() { <Cuts/> }
+        if reading.step.has_bands() { <Cuts is_editable={reading.step.edits_bands()}/> }
         if reading.step is :renewal(_) | :verdict {
           <Trends history={one_price.history} reached={@renewal}/>
         }
@@ -92,5 +94,9 @@ view Legend(scene: Scene) {
     if scene.streets.has(:lean) { <li class="key-lean">"Discounted price"</li> }
     if scene.streets.has(:rival) { <li class="key-quote">"Rival's price"</li> }
     if scene.figures.any(it => it.is_surprise) { <li class="key-surprise">"You guessed wrong"</li> }
+    if scene.figures.any(it => it.move is not none) {
+      <li class="key-left">"Left"</li>
+      <li class="key-joined">"Joined"</li>
+    }
   </ul>
 }

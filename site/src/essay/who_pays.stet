@@ -9,7 +9,7 @@ import ./passage { Passage }
 const most_names = 7
 
 pub view WhoPays() {
-  <Passage step={:who_pays} chapter="7 · The bill" title="Who pays more, and who goes without">
+  <Passage step={:who_pays} chapter="8 · The bill" title="Who pays more, and who goes without">
     <p>
       "None of this made the river any safer. One price asked the hill to pay for the riverside, "
       "and the hill left. Sharper prices bring it back, and hand the riverside its own bill."

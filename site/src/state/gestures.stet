@@ -43,7 +43,7 @@ fn purpose_at(area: Area, start: Point) -> Purpose? {
     (:guess, _) => :guessing(one_price.guess, start.place())
     (_, :streets) if 0.0 <= start.across <= F64(town.size) => :looking_up(start.place())
     (:premium, :plot) => :pricing(one_price.premium)
-    (step, :plot) if step.has_bands() and 0.5 <= start.across < F64(town.size) - 0.5 =>
+    (step, :plot) if step.edits_bands() and 0.5 <= start.across < F64(town.size) - 0.5 =>
       take_cut(design.bands, start)
     else => none
   }

@@ -14,12 +14,13 @@ pub type Step =
   | bands
   | rival
   | deductible
+  | review
   | who_pays
 
 pub var step = Step.claims
 
 const before_renewals: List<Step> = [:claims, :limits, :by_limit, :premium, :guess]
-const after_renewals: List<Step> = [:verdict, :any_price, :bands, :rival, :deductible, :who_pays]
+const after_renewals: List<Step> = [:verdict, :any_price, :bands, :rival, :deductible, :review, :who_pays]
 
 live steps = before_renewals + one_price.history.map(it => Step.renewal(it.number)) + after_renewals
 
@@ -27,7 +28,9 @@ pub fn Step.id(self) -> HtmlName {
   if self is :renewal(number) { "step-renewal-{number}" } else { "step-{@name}" }
 }
 
-pub fn Step.has_bands(self) -> Bool { self is :bands | :rival | :deductible }
+pub fn Step.edits_bands(self) -> Bool { self is :bands | :rival | :deductible }
+
+pub fn Step.has_bands(self) -> Bool { @edits_bands() or self == :review }
 
 pub fn show(next: Step) { @step = next }
 
