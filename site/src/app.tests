@@ -55,6 +55,7 @@ test "whatever she has set with any control is still there after a reload" {
     ("The rival's margin", "30"),
     (css("#step-bands [aria-label='Your margin']"), "0"),
     ("Discount", "60"),
+    ("Band 2", "-20"),
   ] {
     tab.type(slider, setting)
   }
@@ -65,6 +66,7 @@ test "whatever she has set with any control is still there after a reload" {
   tab.click(css("#step-bands button", text: "Halves"))
   tab.click(css("#step-deductible button", text: "$6,000"))
   tab.click("The rival is in town")
+  tab.click("Year 3")
   read(tab, "who_pays")
   tab.click(css("#step-who_pays button", text: "Rival"))
 
@@ -80,6 +82,12 @@ test "whatever she has set with any control is still there after a reload" {
   expect before != fresh and settings(open_tab("/")) == fresh
 }
 
+// The rate review as it's saved, with this change for every band in every year.
+fn saved_changes(percent: Int) -> Text {
+  year = "[{List.filled(6, "{percent}").join(",")}]"
+  `{"rates": {"changes": [` + List.filled(4, year).join(",") + `]}}`
+}
+
 test "saved settings that no control could make are ignored" {
   tab = open_tab("/")
   fresh = settings(tab)
@@ -91,12 +99,21 @@ test "saved settings that no control could make are ignored" {
     ("design", `{"margin": 31}`),
     ("design", `{"deductible": "standard", "discount": 5}`),
     ("outcome", "nonsense"),
+    ("rate_review", `{"year": 6}`),
+    ("rate_review", `{"rates": {"changes": [[9, 9, 9, 9, 9, 9]]}}`),
+    ("rate_review", saved_changes(31)),
+    ("rate_review", saved_changes(-21)),
   ] {
     tab.store(:session, key, saved)
     tab.reload()
     expect settings(tab) == fresh
   }
 
+  tab.store(:session, "rate_review", saved_changes(30))
+  tab.reload()
+  expect settings(tab) != fresh
+
+  tab.store(:session, "rate_review", none)
   tab.store(:session, "design", `{"bands": {"cuts": [10, 30]}, "deductible": "steep"}`)
   tab.reload()
   expect settings(tab) != fresh

@@ -16,7 +16,7 @@
 .passage > p { margin: 0; font: 1.125rem/1.5 var(--serif) }
 .passage h2 { margin: 0; font: 600 1.9rem/1.12 var(--serif); letter-spacing: -0.01em; text-wrap: balance }
 
-.passage > .hint { font: 0.875rem/1.45 var(--font-sans); color: var(--faint-ink) }
+.passage .hint { margin: 0; font: 0.875rem/1.45 var(--font-sans); color: var(--faint-ink) }
 .amount { white-space: nowrap }
 
 .controls { display: grid; gap: 0.9rem; padding: 1rem; border: 1px solid var(--rule); border-radius: 10px; background: var(--paper) }
@@ -31,6 +31,12 @@
 .controls summary { padding: 0; font-size: 0.8125rem; font-weight: 400; color: var(--faint-ink) }
 .controls details > :not(summary) { margin: 0.5rem 0 0 }
 .controls details b { font-size: 0.875rem }
+
+.rates { gap: 0.45rem }
+.rates .slider { gap: 0 }
+.rates .slider b { font-size: 0.9375rem }
+.rates > button { justify-self: start }
+.rates .stopped { color: var(--loss-ink) }
 
 .passage > .challenge { display: flex; gap: 0.5rem; font: 0.875rem/1.4 var(--font-sans) }
 .challenge svg { flex: none; width: 1.2rem; height: 1.2rem; color: var(--loss-ink) }

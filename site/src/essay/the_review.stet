@@ -1,6 +1,10 @@
 // The seventh chapter, in which the reader changes her rates over five years.
+import ../rules/money { dollars }
+import ../rules/rates { first_change, highest_change, highest_price, lowest_change }
+import ../rules/review { Year }
 import ../state/rate_review
 import ./passage { Passage }
+import ./slider { Slider }
 
 pub view TheReview() {
   <Passage step={:review} chapter="7 · The rate review" title="Put 5% on every band">
@@ -8,8 +12,16 @@ pub view TheReview() {
       "“Then we're back in profit,” says the plan. Try it for five years. The rival's prices stay "
       "put, and every household chooses afresh each year."
     </p>
-    <div class="controls">
+    <div class="controls rates">
       <YearPicker/>
+      if rate_review.picked.number == 1 {
+        <p class="hint">"Year 1 is chapter 6's market, as you left it. Its rates are set there."</p>
+      } else {
+        <RateSliders year={rate_review.picked}/>
+      }
+      <button class="small" on.click={rate_review.restore_changes()}>
+        "Reset every year to {signed(first_change)}"
+      </button>
     </div>
   </Passage>
 }
@@ -29,4 +41,37 @@ view YearPicker() {
       }
     </div>
   </div>
+}
+
+view RateSliders(year: Year) {
+  live changes = rate_review.changes(year.number)
+  live average = @changes.sum(it => Int(it)) / @changes.size
+
+  <Slider
+    label="All bands"
+    shown={if @changes.all(it => it == @average) { signed(@average) } else { "Mixed" }}
+    setting={@average}
+    low={lowest_change}
+    high={highest_change}
+    on.slide={rate_review.set_present_bands(year.number, value)}
+  />
+  for band, price in year.prices key band {
+    <Slider
+      label="Band {band + 1}"
+      shown="{signed(@changes[band])} · {dollars(price)}"
+      setting={@changes[band]}
+      low={lowest_change}
+      high={highest_change}
+      on.slide={rate_review.set_change(year.number, band, value)}
+    />
+    if price == highest_price {
+      <p class="hint stopped" role="status">
+        "Band {band + 1} has stopped at {dollars(price)}, the highest price."
+      </p>
+    }
+  }
+}
+
+fn signed(percent: Int) -> Text {
+  if percent > 0 { "+{percent}%" } else if percent < 0 { "−{-percent}%" } else { "0%" }
 }

@@ -1,5 +1,5 @@
 // The figures here are the owner's, unless a comment works one out.
-import test_tabs { BrowserTab, css, open_tab }
+import test_tabs { BrowserTab, css, open_tab, wait }
 import ../helpers { column, cuts, drag_across, drawn_dollars, houses_on, read, sums }
 
 with test_tabs
@@ -59,4 +59,82 @@ test "a press or a drag on the plot draws no boundary, and there's no cross or g
   expect tab.count(css(".grip, .cut button")) == 0
   read(tab, "deductible")
   expect tab.count(css(".grip, .cut button")) == 6
+}
+
+fn set_changes(tab: BrowserTab, year: Int, changes: [Int]) {
+  tab.click("Year {year}")
+  for i, change in changes { tab.type("Band {i + 1}", "{change}") }
+}
+
+fn set_all(tab: BrowserTab, year: Int, change: Int) {
+  tab.click("Year {year}")
+  tab.type("All bands", "{change}")
+}
+
+// What's beside each slider, starting with the one for all the bands.
+fn settings(tab: BrowserTab) -> List<Text> { tab.texts(css(".rates .slider b")) }
+
+fn pick_bands(tab: BrowserTab, preset: Str) {
+  tab.click(css("#step-deductible button", text: preset))
+  read(tab, "review")
+}
+
+test "each band has its own change, which alters no earlier year or chapter" {
+  tab = open_review()
+  expect settings(tab) == ["+5%", "+5% · $381", "+5% · $816", "+5% · $1,588", "+5% · $2,551"]
+  for slider in ["All bands", "Band 4"] {
+    expect ["min", "max", "step"].map(name => tab.attribute(slider, name) else "")
+      == ["-20", "30", "1"]
+  }
+
+  earlier = css(".step:has(~ #step-review)")
+  before = tab.texts(earlier)
+  set_changes(tab, 2, [-10, 15, 0, 0])
+  set_all(tab, 3, 30)
+  tab.click("Year 2")
+  expect settings(tab) == ["Mixed", "−10% · $326", "+15% · $894", "0% · $1,512", "0% · $2,429"]
+  expect prices(tab) == ["$326", "$894", "$1,512", "$2,429"] and sums(tab)[2] == "−$638.45"
+  expect (marked(tab, "left"), marked(tab, "joined")) == ([31, 32], [7, 8, 9, 10, 11])
+  expect (tab.attribute(css(column(7)), "data-tip") else "").ends_with("$326. Has just joined you.")
+
+  tab.click("Year 1")
+  expect settings(tab) == [] and sums(tab)[2] == "−$719.05"
+  read(tab, "deductible")
+  expect sums(tab)[2] == "−$719.05" and tab.texts(earlier) == before
+}
+
+test "a price stops at $3,500, the page says so, and a later cut starts from there" {
+  tab = open_review()
+  for (year, price) in [(2, "$3,158"), (3, "$3,500"), (4, "$3,500"), (5, "$3,500")] {
+    set_all(tab, year, 30)
+    expect prices(tab)[3] == price and tab.count(css(".stopped")) == [0, 1, 1, 2][year - 2]
+  }
+
+  expect tab.texts(css(".stopped")) == [
+    "Band 3 has stopped at $3,500, the highest price.",
+    "Band 4 has stopped at $3,500, the highest price.",
+  ]
+
+  set_all(tab, 5, -20)
+  expect prices(tab)[3] == "$2,800" and tab.count(css(".stopped")) == 0
+}
+
+test "a band that's gone keeps its change, until the button restores them all" {
+  tab = open_review()
+  set_changes(tab, 2, [1, 2, 3, 4])
+  set_all(tab, 5, -20)
+  pick_bands(tab, "Halves")
+  set_all(tab, 2, 9)
+  tab.reload()
+  wait(1s)
+  pick_bands(tab, "Sixths")
+  expect settings(tab)[1..].map(it => it.cut(' ').0) == ["+9%", "+9%", "+3%", "+4%", "+5%", "+5%"]
+
+  pick_bands(tab, "One band")
+  tab.click("Reset every year to +5%")
+  pick_bands(tab, "Sixths")
+  for year in 2..=5 {
+    tab.click("Year {year}")
+    expect settings(tab).map(it => it.cut(' ').0) == List.filled(7, "+5%")
+  }
 }

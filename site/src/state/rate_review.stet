@@ -1,7 +1,7 @@
 // What the reader has chosen in the rate review. The other chapters' markets never read it.
 import json { Json }
 import storage
-import ../rules/rates { Rates, YearNumber }
+import ../rules/rates { Change, Rates, YearNumber }
 import ../rules/review
 import ./design
 
@@ -15,3 +15,21 @@ pub live years = review.years(design.with_deductible, @chosen.value.rates)
 pub live picked = @years[@chosen.value.year - 1]
 
 pub fn pick(year: YearNumber) { @chosen.change(it => it.year = year) }
+
+// A year's changes, for the bands that there are now.
+pub fn changes(year: Int) -> List<Change> {
+  saved = @chosen.value.rates
+  List.filled_by(design.bands.list().size, band => saved.change(year, band))
+}
+
+pub fn set_change(year: Int, band: Int, change: Change) {
+  @chosen.change(it => it.rates.set(year, band, band + 1, change))
+}
+
+// A band that doesn't exist for now keeps its change.
+pub fn set_present_bands(year: Int, change: Change) {
+  count = design.bands.list().size
+  @chosen.change(it => it.rates.set(year, 0, count, change))
+}
+
+pub fn restore_changes() { @chosen.change(it => it.rates = Rates()) }
