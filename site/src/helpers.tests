@@ -1,5 +1,5 @@
 // Ways for the page tests to move through the essay and read the chart.
-import test_tabs { BrowserTab, css, open_blank_tab, wait }
+import test_tabs { BrowserTab, css, open_blank_tab, open_tab, wait }
 
 // Scrolls until a passage is in the middle of the window.
 pub fn read(tab: BrowserTab, step: Str) {
@@ -93,4 +93,27 @@ pub fn drag_across(tab: BrowserTab, from: F64, to: F64) {
   tab.pointer_down()
   point_in_plot(tab, to, 2000.0)
   tab.pointer_up()
+}
+
+pub fn open_review() -> BrowserTab {
+  tab = open_tab("/")
+  read(tab, "review")
+  tab
+}
+
+// Picks a year of the rate review, and sets its bands' changes from the hill down.
+pub fn set_changes(tab: BrowserTab, year: Int, changes: [Int]) {
+  tab.click("Year {year}")
+  for i, change in changes { tab.type("Band {i + 1}", "{change}") }
+}
+
+pub fn set_all(tab: BrowserTab, year: Int, change: Int) {
+  tab.click("Year {year}")
+  tab.type("All bands", "{change}")
+}
+
+// Presses one of chapter 6's buttons for bands, and comes back to the rate review.
+pub fn pick_bands(tab: BrowserTab, preset: Str) {
+  tab.click(css("#step-deductible button", text: preset))
+  read(tab, "review")
 }

@@ -38,6 +38,18 @@
 .rates > button { justify-self: start }
 .rates .stopped { color: var(--loss-ink) }
 
+.waterfall { grid-template-columns: max-content 1fr max-content; gap: 0 0.6rem; margin: 0; padding-block: 0.7rem; list-style: none; font-size: 0.8125rem; font-variant-numeric: tabular-nums }
+.waterfall li { display: grid; grid-column: 1 / -1; grid-template-columns: subgrid; margin: 0; line-height: 1.5rem }
+.waterfall li > :first-child { min-width: 6.25rem; color: var(--ink) }
+.waterfall .total { font-weight: 700 }
+.waterfall .amount { min-width: 4.5rem; text-align: right }
+.track { position: relative }
+.track::before { content: ""; position: absolute; inset-block: 0; left: var(--zero); border-left: 1px solid var(--claims) }
+.track i { position: absolute; inset-block: 0.3rem; min-width: 1px; background: var(--faint-ink) }
+.gain > .track i { background: var(--gain) }
+.loss > .track i { background: var(--loss) }
+.total > .track i { background: var(--you) }
+
 .passage > .challenge { display: flex; gap: 0.5rem; font: 0.875rem/1.4 var(--font-sans) }
 .challenge svg { flex: none; width: 1.2rem; height: 1.2rem; color: var(--loss-ink) }
 .challenge.met, .challenge.met svg { color: var(--gain-ink) }

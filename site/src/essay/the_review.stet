@@ -4,9 +4,12 @@ import ../rules/rates { first_change, highest_change, highest_price, lowest_chan
 import ../rules/review { Year }
 import ../state/rate_review
 import ./passage { Passage }
+import ./plan_and_outcome { PlanAndOutcome }
 import ./slider { Slider }
 
 pub view TheReview() {
+  live year = rate_review.picked
+
   <Passage step={:review} chapter="7 · The rate review" title="Put 5% on every band">
     <p>
       "“Then we're back in profit,” says the plan. Try it for five years. The rival's prices stay "
@@ -14,15 +17,24 @@ pub view TheReview() {
     </p>
     <div class="controls rates">
       <YearPicker/>
-      if rate_review.picked.number == 1 {
-        <p class="hint">"Year 1 is chapter 6's market, as you left it. Its rates are set there."</p>
+      if @year.number == 1 {
+        <p class="hint">
+          "Year 1 is chapter 6's market, as you set it. It has no rate changes, and no plan."
+        </p>
       } else {
-        <RateSliders year={rate_review.picked}/>
+        <RateSliders year={@year}/>
       }
       <button class="small" on.click={rate_review.restore_changes()}>
         "Reset every year to {signed(first_change)}"
       </button>
     </div>
+    if @year.bridge is some(bridge) {
+      <PlanAndOutcome
+        bridge={bridge}
+        before={rate_review.years[@year.number - 2].book}
+        after={@year.book}
+      />
+    }
   </Passage>
 }
 

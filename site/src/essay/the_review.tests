@@ -1,14 +1,11 @@
 // The figures here are the owner's, unless a comment works one out.
-import test_tabs { BrowserTab, css, open_tab, wait }
-import ../helpers { column, cuts, drag_across, drawn_dollars, houses_on, read, sums }
+import test_tabs { BrowserTab, css, wait }
+import ../helpers {
+  column, cuts, drag_across, drawn_dollars, houses_on, open_review, pick_bands, read, set_all,
+  set_changes, sums,
+}
 
 with test_tabs
-
-fn open_review() -> BrowserTab {
-  tab = open_tab("/")
-  read(tab, "review")
-  tab
-}
 
 fn prices(tab: BrowserTab) -> List<Text> { tab.texts(css(".price")) }
 
@@ -61,23 +58,8 @@ test "a press or a drag on the plot draws no boundary, and there's no cross or g
   expect tab.count(css(".grip, .cut button")) == 6
 }
 
-fn set_changes(tab: BrowserTab, year: Int, changes: [Int]) {
-  tab.click("Year {year}")
-  for i, change in changes { tab.type("Band {i + 1}", "{change}") }
-}
-
-fn set_all(tab: BrowserTab, year: Int, change: Int) {
-  tab.click("Year {year}")
-  tab.type("All bands", "{change}")
-}
-
 // What's beside each slider, starting with the one for all the bands.
 fn settings(tab: BrowserTab) -> List<Text> { tab.texts(css(".rates .slider b")) }
-
-fn pick_bands(tab: BrowserTab, preset: Str) {
-  tab.click(css("#step-deductible button", text: preset))
-  read(tab, "review")
-}
 
 test "each band has its own change, which alters no earlier year or chapter" {
   tab = open_review()
