@@ -148,7 +148,14 @@ pub fn Design.in_year(self, number: Int) -> Reviewed {
     year.plan += planned
     year.profit += profit
     if was?.deductible == now?.deductible { continue }
-    edit step = if now is none { year.leavers } else if was is none { year.joiners } else { year.switchers }
+    edit step = if now is none {
+      year.leavers
+    } else if was is none {
+      year.joiners
+    } else {
+      year.switchers
+    }
+
     step.0.push(family.house)
     step.1 += profit - planned
   }
@@ -162,8 +169,8 @@ pub fn spiral_in(review: [Reviewed]) -> Int? {
     run = review[number - 3..number]
     prices = run.filter_map(it => it.break_even())
     if prices.size == 3
-      and prices[0] < prices[1] < prices[2]
-      and run[0].departures() < run[1].departures() < run[2].departures() {
+        and prices[0] < prices[1] < prices[2]
+        and run[0].departures() < run[1].departures() < run[2].departures() {
       return number
     }
   }

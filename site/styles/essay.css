@@ -40,7 +40,7 @@
 
 .waterfall { grid-template-columns: max-content 1fr max-content; gap: 0 0.6rem; margin: 0; padding-block: 0.7rem; list-style: none; font-size: 0.8125rem; font-variant-numeric: tabular-nums }
 .waterfall li { display: grid; grid-column: 1 / -1; grid-template-columns: subgrid; margin: 0; line-height: 1.5rem }
-.waterfall li > :first-child { min-width: 6.25rem; color: var(--ink) }
+.waterfall li > :first-child { min-width: 5.25rem; color: var(--ink) }
 .waterfall .total { font-weight: 700 }
 .waterfall .amount { min-width: 4.5rem; text-align: right }
 .track { position: relative }
@@ -74,17 +74,31 @@
 .measure { display: grid; grid-template-columns: 5.5rem 1fr auto; gap: 0.25rem }
 .measure span:not(.loss) { color: var(--faint-ink) }
 .watch .finding { margin-top: 0.3rem; padding-top: 0.6rem; border-top: 1px solid var(--rule) }
-.declared { border-color: var(--loss); box-shadow: 0 0 0 3px color-mix(in srgb, var(--loss) 22%, transparent) }
-.declared .finding { font-weight: 700; color: var(--loss-ink) }
+.declared, .spiral { border-color: var(--loss); box-shadow: 0 0 0 3px color-mix(in srgb, var(--loss) 22%, transparent) }
+.declared .finding, .spiral b { font-weight: 700; color: var(--loss-ink) }
 
 .passage > button { justify-self: start }
 .record { font-size: 0.8125rem }
 .record :is(th, td) { height: auto; padding: 0.3rem 0.45rem }
 
+/* Seven columns only fit beside the chart if the counts' headings stand on end. */
+.five-years { min-width: 0; font-size: 0.8125rem; font-variant-numeric: tabular-nums }
+.five-years .record :is(th, th *, td) { font-size: inherit }
+.five-years thead :is(th, th *) { vertical-align: bottom; line-height: 1.1; white-space: normal }
+.five-years thead th:nth-child(-n + 4) { width: 7% }
+.five-years thead th:nth-child(-n + 4) > * { writing-mode: vertical-rl; rotate: 180deg }
+.five-years .total { display: flex; justify-content: space-between; gap: 0.5rem; margin: 0; padding: 0.3rem 0.45rem; border-top: 1px solid var(--rule) }
+.passage > .spiral-test { font: 0.875rem/1.45 var(--font-sans) }
+
 /* A touch screen's larger type doesn't fit a narrow column. */
 @container (width < 21rem) {
   .controls .segmented button, .choice, .record :is(th, th *, td) { font-size: 0.8125rem }
   .record :is(th, td) { padding-inline: 0.25rem }
+}
+
+@container (width < 24rem) {
+  .five-years .record { font-size: 0.75rem }
+  .five-years :is(.record :is(th, td), .total) { padding-inline: 0.125rem }
 }
 
 p.chapter, .passage > .chapter {

@@ -8,7 +8,9 @@ import ../rules/review { Year }
 import ../rules/town
 import ./scene { Figure, PriceLine, Scene, Street }
 
-pub fn of(market: Market) -> Scene { priced(title(market), market, market.prices(), market.choices()) }
+pub fn of(market: Market) -> Scene {
+  priced(title(market), market, market.prices(), market.choices())
+}
 
 pub fn in_year(market: Market, year: Year) -> Scene {
   var scene = priced("Your book in year {year.number}", market, year.prices, year.choices)

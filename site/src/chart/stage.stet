@@ -50,7 +50,11 @@ pub view Stage() {
     }
   }
 
-  <figure class="stage at-{reading.step.name}" class.with-bands={reading.step.has_bands()} class.editing-bands={reading.step.edits_bands()}>
+  <figure
+    class="stage at-{reading.step.name}"
+    class.with-bands={reading.step.has_bands()}
+    class.editing-bands={reading.step.edits_bands()}
+  >
     <figcaption>{@shown.title}</figcaption>
     if @shown.book is some(book) { <Sums book={book}/> }
     if reading.step == :who_pays {

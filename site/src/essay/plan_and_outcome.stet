@@ -4,24 +4,26 @@ import ../rules/bridge { Bridge }
 import ../rules/money { Usd, dollars, to_the_cent }
 
 // A total's bar starts at zero, and a step's starts where the bar above it ended.
-data Bar { label: Text, from: Usd = 0, amount: Usd, is_total: Bool = false }
+data Bar { label: Text, households: Int, from: Usd = 0, amount: Usd, is_total: Bool = false }
+
+fn Bar.total(label: Str, book: Book, amount: Usd) -> Bar {
+  Bar { label, households: book.policies, amount, is_total: true }
+}
 
 fn Bar.to(self) -> Usd { @from + @amount }
 
 fn bars_of(bridge: Bridge, before: Book, after: Book) -> List<Bar> {
-  var bars: List<Bar> = [
-    Bar { label: "Plan for {before.policies}", amount: bridge.plan, is_total: true },
-  ]
-  for (noun, step) in [
-    ("leaver", bridge.leavers),
-    ("joiner", bridge.joiners),
-    ("switcher", bridge.switchers),
+  var bars: List<Bar> = [Bar.total("Plan", before, bridge.plan)]
+  for (label, step) in [
+    ("Leavers", bridge.leavers),
+    ("Joiners", bridge.joiners),
+    ("Switchers", bridge.switchers),
   ] {
-    label = step.households.with_noun(noun, "{noun}s")
-    bars.push(Bar { label, from: bars[bars.size - 1].to(), amount: step.amount })
+    from = bars[bars.size - 1].to()
+    bars.push(Bar { label, households: step.households, from, amount: step.amount })
   }
 
-  bars + [Bar { label: "Outcome for {after.policies}", amount: after.profit, is_total: true }]
+  bars + [Bar.total("Outcome", after, after.profit)]
 }
 
 // `before` is last year's book, and `after` is this year's.
@@ -39,13 +41,13 @@ pub view PlanAndOutcome(bridge: Bridge, before: Book, after: Book) {
 
   <p class="hint">
     "The plan is your profit if last year's customers all kept their policies at the new prices, "
-    "and nobody joined."
+    "and nobody joined. Each line has its number of households."
   </p>
   <ol class="controls waterfall" aria-label="From plan to outcome">
     for i, bar in @bars key i {
       (left, right) = (across(min(bar.from, bar.to())), across(max(bar.from, bar.to())))
       <li class.total={bar.is_total} class.gain={bar.amount > 0} class.loss={bar.amount < 0}>
-        <span>"{bar.label} "</span>
+        <span>"{bar.label} ({bar.households}) "</span>
         <span class="track" style.--zero="{across(0)}%">
           <i style.left="{left}%" style.width="{right - left}%"></i>
         </span>

@@ -11,11 +11,11 @@ fn sentence(tab: BrowserTab) -> Text { tab.texts(css(".against-plan")).join("") 
 test "the first plan is a profit, and its leavers and switcher make it a loss" {
   tab = open_review()
   expect steps(tab) == [
-    "Plan for 26 $349.75",
-    "5 leavers −$582.55",
-    "0 joiners $0.00",
-    "1 switcher −$28.90",
-    "Outcome for 21 −$261.70",
+    "Plan (26) $349.75",
+    "Leavers (5) −$582.55",
+    "Joiners (0) $0.00",
+    "Switchers (1) −$28.90",
+    "Outcome (21) −$261.70",
   ]
 
   expect sentence(tab)
@@ -35,11 +35,11 @@ test "mixed changes bring joiners as well as leavers" {
   tab = open_review()
   set_changes(tab, 2, [-10, 15, 0, 0])
   expect steps(tab) == [
-    "Plan for 26 −$485.05",
-    "2 leavers −$297.60",
-    "5 joiners $144.20",
-    "0 switchers $0.00",
-    "Outcome for 29 −$638.45",
+    "Plan (26) −$485.05",
+    "Leavers (2) −$297.60",
+    "Joiners (5) $144.20",
+    "Switchers (0) $0.00",
+    "Outcome (29) −$638.45",
   ]
 
   expect sentence(tab)
@@ -60,7 +60,7 @@ test "with no change nobody moves, and the outcome is the plan" {
   set_changes(tab, 2, [0, 14, 3, 3])
   for year in 3..=5 {
     set_all(tab, year, 0)
-    expect steps(tab)[1..4] == ["0 leavers $0.00", "0 joiners $0.00", "0 switchers $0.00"]
+    expect steps(tab)[1..4] == ["Leavers (0) $0.00", "Joiners (0) $0.00", "Switchers (0) $0.00"]
     expect sentence(tab)
       == "You make $122.35, which is the same as the plan and the same as last year."
   }
@@ -71,18 +71,18 @@ test "a large planned profit can come out as a larger loss" {
   tab.click("The rival is in town")
   pick_bands(tab, "One band")
   tab.click("Year 4")
-  expect (steps(tab)[0], steps(tab)[4]) == ("Plan for 42 $1,648.15", "Outcome for 35 −$1,761.85")
+  expect (steps(tab)[0], steps(tab)[4]) == ("Plan (42) $1,648.15", "Outcome (35) −$1,761.85")
 }
 
 test "a book can empty, stay empty and fill again" {
   tab = open_review()
   for year in 2..=3 { set_all(tab, year, 30) }
   expect steps(tab) == [
-    "Plan for 4 $992.50",
-    "4 leavers −$992.50",
-    "0 joiners $0.00",
-    "0 switchers $0.00",
-    "Outcome for 0 $0.00",
+    "Plan (4) $992.50",
+    "Leavers (4) −$992.50",
+    "Joiners (0) $0.00",
+    "Switchers (0) $0.00",
+    "Outcome (0) $0.00",
   ]
 
   expect sentence(tab)

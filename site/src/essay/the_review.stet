@@ -2,17 +2,21 @@
 import ../rules/money { dollars }
 import ../rules/rates { first_change, highest_change, highest_price, lowest_change }
 import ../rules/review { Year }
+import ../rules/town
 import ../state/rate_review
+import ./challenge { Challenge }
+import ./five_years { FiveYears }
 import ./passage { Passage }
 import ./plan_and_outcome { PlanAndOutcome }
 import ./slider { Slider }
 
 pub view TheReview() {
   live year = rate_review.picked
+  live last_book = rate_review.last.book
 
   <Passage step={:review} chapter="7 · The rate review" title="Put 5% on every band">
     <p>
-      "“Then we're back in profit,” says the plan. Try it for five years. The rival's prices stay "
+      "“Then we're back in profit,” says the plan. Try it for five years. Any rival's prices stay "
       "put, and every household chooses afresh each year."
     </p>
     <div class="controls rates">
@@ -35,6 +39,10 @@ pub view TheReview() {
         after={@year.book}
       />
     }
+    <FiveYears years={rate_review.years}/>
+    <Challenge is_met={@last_book.policies >= town.size / 2 and @last_book.profit > 0}>
+      "keep half the town in year 5, and make a profit that year."
+    </Challenge>
   </Passage>
 }
 

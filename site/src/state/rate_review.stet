@@ -1,7 +1,7 @@
 // What the reader has chosen in the rate review. The other chapters' markets never read it.
 import json { Json }
 import storage
-import ../rules/rates { Change, Rates, YearNumber }
+import ../rules/rates { Change, Rates, YearNumber, last_year }
 import ../rules/review
 import ./design
 
@@ -13,6 +13,7 @@ live chosen = storage.slot("rate_review", Chosen {}, area: :session)
 
 pub live years = review.years(design.with_deductible, @chosen.value.rates)
 pub live picked = @years[@chosen.value.year - 1]
+pub live last = @years[last_year - 1]
 
 pub fn pick(year: YearNumber) { @chosen.change(it => it.year = year) }
 

@@ -20,7 +20,10 @@ pub type Step =
 pub var step = Step.claims
 
 const before_renewals: List<Step> = [:claims, :limits, :by_limit, :premium, :guess]
-const after_renewals: List<Step> = [:verdict, :any_price, :bands, :rival, :deductible, :review, :who_pays]
+
+const after_renewals: List<Step> = [
+  :verdict, :any_price, :bands, :rival, :deductible, :review, :who_pays,
+]
 
 live steps = before_renewals + one_price.history.map(it => Step.renewal(it.number)) + after_renewals
 
