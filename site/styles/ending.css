@@ -10,7 +10,7 @@
 .lessons p { margin: 0; font: 1.125rem/1.5 var(--serif) }
 
 .ledger { display: grid; grid-template-columns: minmax(0, 1fr); gap: 1rem; container-type: inline-size }
-.ledger .controls { grid-template-columns: repeat(auto-fit, minmax(min(100%, 22rem), 1fr)); align-items: center; gap: 1rem 3rem }
+.ledger .controls { grid-template-columns: repeat(auto-fit, minmax(min(100%, 26rem), 1fr)); align-items: center; gap: 1rem 3rem }
 .ledger .lines { max-height: 27.5rem; padding-inline: 1rem; border: 1px solid var(--rule); border-radius: 10px }
 .ledger .sums { margin: 0; font-size: clamp(0.625rem, 2.7vw, 0.8125rem) }
 

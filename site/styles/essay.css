@@ -26,6 +26,7 @@
 
 .controls .segmented { display: flex; width: 100% }
 .controls .segmented button { flex: 1; padding-inline: 0.3rem; white-space: nowrap }
+.controls .markets { flex-wrap: wrap; height: auto }
 .choice { display: grid; grid-template-columns: auto 1fr; align-items: center; gap: 1rem }
 .controls details { margin: 0; padding: 0; border: 0 }
 .controls summary { padding: 0; font-size: 0.8125rem; font-weight: 400; color: var(--faint-ink) }

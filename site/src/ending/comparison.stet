@@ -1,4 +1,4 @@
-// The four markets side by side.
+// The five markets side by side.
 import fields
 import extra/data_table { column }
 import ../rules/book { Book }
@@ -48,5 +48,5 @@ pub view Comparison() {
   live table =
     data_table.table(Outcome.all.map(outcome => Row.of(outcome)), row => row.market, @columns)
 
-  <data_table.Table table={@table} label="The four markets" class="comparison"/>
+  <data_table.Table table={@table} label="The five markets" class="comparison"/>
 }

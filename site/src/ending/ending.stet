@@ -1,6 +1,7 @@
 // What comes after the scrolling story: its lessons, its figures and its small print.
 import ../rules/household { Deductible }
 import ../rules/money { Usd, dollars }
+import ../rules/rates { highest_price }
 import ./comparison { Comparison }
 import ./ledger { Ledger }
 
@@ -30,10 +31,10 @@ pub view Ending() {
       </ol>
     </section>
     <section>
-      <h2>"Your four markets"</h2>
+      <h2>"Your five markets"</h2>
       <p>
-        "These follow your choices above. One price is shown after its last renewal, and less, the "
-        "same and more are against the old levy."
+        "These follow your choices above. One price is shown after its last renewal, and the rate "
+        "review in year 5. Less, the same and more are against the old levy."
       </p>
       <Comparison/>
     </section>
@@ -66,17 +67,25 @@ view SmallPrint() {
       <b>"Each household holds one policy or none. "</b>
       "A policy is worth its expected claims plus peace of mind. A higher deductible leaves less "
       "of both, and of the peace of mind it keeps {@comforts}. The household takes the offer whose "
-      "worth beats its price by the most, among those it can afford. In a tie it stays with you."
+      "worth beats its price by the most, among those it can afford. In a tie it picks you."
     </p>
     <p>
       <b>"Profit is premiums minus expected claims, to the cent. "</b>
       "Only prices are rounded: break-even and the rival's up to a cent, and a band's up to a dollar."
     </p>
     <p>
+      <b>"The rate review starts from chapter 6's market. "</b>
+      "Each year's change applies to last year's price, which is rounded up again and stops at "
+      "{dollars(highest_price)}. The discount comes off that, and the rival's prices don't move. The "
+      "plan and its three steps add up to the year's profit, and no household is in two steps."
+    </p>
+    <p>
       <b>"A spiral has a test. "</b>
       "It takes three renewals in a row, with more departures and a higher break-even price at the "
       "second than at the first, and at the third than at the second. The old scheme's year doesn't "
-      "count, since nobody could leave."
+      "count, since nobody could leave. The rate review's years take the same test, with the whole "
+      "book's break-even price. There, departures are last year's customers who hold neither of your "
+      "policies, with nothing taken off for joiners, and in year 1 all who don't insure with you."
     </p>
   </section>
 }

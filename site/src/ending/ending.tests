@@ -1,5 +1,5 @@
 import test_tabs { css, open_tab }
-import ../helpers { drag_across, open_phone, read }
+import ../helpers { drag_across, open_phone, read, set_all }
 
 with test_tabs
 
@@ -10,6 +10,7 @@ test "the comparison follows the reader's choices" {
     "Bands 36 0 5 7 41 $1,448.65",
     "Rival 36 0 8 4 24 −$837.00",
     "Deductible 36 0 10 2 26 −$719.05",
+    "Rate review 30 0 11 7 9 $246.75",
   ]
 
   read(tab, "rival")
@@ -36,7 +37,7 @@ test "a phone shows all of the comparison, whether it's held upright or on its s
   ] {
     tab.resize(width, height)
     cells = tab.bounding_boxes(css(".comparison tbody tr > *"))
-    expect cells.size == 4 * 7 and cells.all(it => it.x + it.width <= F64(width))
+    expect cells.size == 5 * 7 and cells.all(it => it.x + it.width <= F64(width))
     expect not tab.overflows_horizontally(css("html, .comparison, .comparison td"))
   }
 }
@@ -68,4 +69,33 @@ test "the ledger follows the market that's picked, with your best customers firs
   rows = tab.texts(css(".ledger tbody tr"))
   expect rows[0] == "25 Petrov Insured with you $1,006.45 $777.00 $486.45 $290.55"
   expect rows[40] == "48 Marsh Insured with you $2,907.55 $2,429.00 $2,687.55 −$258.55"
+}
+
+test "the rate review is year 5 in the comparison and the ledger, whichever year is picked" {
+  tab = open_tab("/")
+  tab.click(css(".ledger button", text: "Rate review"))
+  for year in 1..=5 {
+    tab.click("Year {year}")
+    expect tab.texts(css(".comparison tbody tr"))[4] == "Rate review 30 0 11 7 9 $246.75"
+    expect tab.texts(css(".ledger .sums dd"))[2] == "$246.75"
+  }
+
+  // No. 42 pays 70% of $1,840, and is expected to claim 14.75% of $8,000.
+  expect tab.texts(css(".ledger tbody tr"))[0]
+    == "42 Sorensen With you, on the higher deductible $1,313.50 $1,288.00 $1,180.00 $108.00"
+
+  // With no change in year 5, it's the same as year 4.
+  set_all(tab, 5, 0)
+  expect tab.texts(css(".comparison tbody tr"))[4].ends_with(" 6 14 $283.00")
+}
+
+test "the five markets' buttons and the ledger's largest loss fit each touch screen" {
+  tab = open_phone(320, 568)
+  tab.click(css("#step-deductible button", text: "One band"))
+  for year in 2..=5 { set_all(tab, year, -20) }
+  tab.click(css(".ledger button", text: "Rate review"))
+  for (width, height) in [(320, 568), (390, 800), (640, 360), (900, 700), (1180, 820)] {
+    tab.resize(width, height)
+    expect not tab.overflows_horizontally(css("html, .controls, .markets, .markets button"))
+  }
 }

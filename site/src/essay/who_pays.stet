@@ -19,7 +19,7 @@ pub view WhoPays() {
       "{biggest_rise(outcomes.selected_choices)} "
       <strong>{left_out(outcomes.selected_choices)}</strong>
     </p>
-    if outcomes.selected == :deductible {
+    if outcomes.selected is :deductible | :rate_review {
       <p class="hint">
         "These are premiums alone. A higher deductible also costs more when the flood comes."
       </p>
@@ -28,7 +28,7 @@ pub view WhoPays() {
 }
 
 pub view OutcomePicker() {
-  <div class="segmented" role="group" aria-label="Market">
+  <div class="segmented markets" role="group" aria-label="Market">
     for outcome in Outcome.all {
       <button aria-pressed={outcomes.selected == outcome} on.click={outcomes.select(outcome)}>
         {outcome.label}

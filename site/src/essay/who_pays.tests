@@ -48,3 +48,15 @@ test "those who pay exactly the old levy are counted apart" {
   expect tab.texts(css(".tally div"))
     == ["Pay less 0", "Pay the same 38", "Pay more 0", "Uninsured 10"]
 }
+
+test "the rate review's bill is year 5's" {
+  tab = open_tab("/")
+  read(tab, "who_pays")
+  tab.click(css("#step-who_pays button", text: "Rate review"))
+  expect tab.texts(css("figcaption")) == ["What each household pays in year 5"]
+  expect tab.texts(css(".tally div")) == ["Pay less 30", "Pay more 11", "Uninsured 7"]
+  expect tab.has_text(css("#step-who_pays .hint"), "These are premiums alone.")
+
+  // No. 36 pays you $945.
+  expect drawn_dollars(tab, "{column(36)}.on-insured .change", "height") == "145.00"
+}

@@ -45,7 +45,7 @@ pub live keeps_rival = @chosen.value.keeps_rival
 pub live banded = Market { bands: @bands, margin: @margin }
 pub live contested = Market { ..@banded, rival_margin: @rival_margin }
 
-// The last chapter's market, before and after the higher deductible is offered.
+// Chapter 6's market, before and after the higher deductible is offered.
 pub live before_deductible = if @keeps_rival { @contested } else { @banded }
 pub live with_deductible = Market { ..@before_deductible, lean_policy: @lean_policy }
 

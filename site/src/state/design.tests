@@ -144,7 +144,7 @@ fn expect_ending(tab: BrowserTab, label: Str, lines: [Line]) {
 // This goes by the table's own headings and figures, and not by the model.
 fn expect_nobody_lost(tab: BrowserTab) {
   headings = tab.texts(css(".comparison thead th"))
-  var totals = [0; 4]
+  var totals = [0; 5]
   for i, cell in tab.texts(css(".comparison tbody tr > *")) {
     heading = headings[i % headings.size]
     if heading.starts_with("Pay ") or heading == "Uninsured" {
@@ -152,7 +152,7 @@ fn expect_nobody_lost(tab: BrowserTab) {
     }
   }
 
-  expect totals == [48; 4]
+  expect totals == [48; 5]
 }
 
 fn expect_takings(tab: BrowserTab, before: [Line], after: [Line]) {

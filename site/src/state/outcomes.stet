@@ -1,16 +1,18 @@
-// The four markets that the essay has been through, for comparing at the end.
+// The five markets that the essay has been through, for comparing at the end.
 import json { Json }
 import storage
 import ../rules/choice { Choice }
 import ./design
 import ./one_price
+import ./rate_review
 
 // `phrase` finishes a sentence such as "What each household pays".
-pub table Outcome | label: Str   | phrase: Str {
-  one_price       | "One price"  | "after the last renewal"
-  bands           | "Bands"      | "with your bands"
-  rival           | "Rival"      | "once the rival has come"
-  deductible      | "Deductible" | "with two deductibles"
+pub table Outcome | label: Str    | phrase: Str {
+  one_price       | "One price"   | "after the last renewal"
+  bands           | "Bands"       | "with your bands"
+  rival           | "Rival"       | "once the rival has come"
+  deductible      | "Deductible"  | "with two deductibles"
+  rate_review     | "Rate review" | "in year 5"
 }
 
 Outcome is Json
@@ -26,6 +28,7 @@ pub fn choices(outcome: Outcome) -> List<Choice> {
     :bands => design.banded.choices()
     :rival => design.contested.choices()
     :deductible => design.with_deductible.choices()
+    :rate_review => rate_review.last.choices
   }
 }
 
