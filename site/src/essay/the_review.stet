@@ -19,7 +19,11 @@ pub view TheReview() {
       "“Then we're back in profit,” says the plan. Try it for five years. Any rival's prices stay "
       "put, and every household chooses afresh each year."
     </p>
-    <div class="controls rates">
+    <div
+      class="controls rates"
+      on.pointerdown={rate_review.begin_press()}
+      on.pointercancel={rate_review.cancel_press()}
+    >
       <YearPicker/>
       if @year.number == 1 {
         <p class="hint">

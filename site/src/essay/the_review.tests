@@ -1,8 +1,8 @@
 // The figures here are the owner's, unless a comment works one out.
 import test_tabs { BrowserTab, css, wait }
 import ../helpers {
-  column, cuts, drag_across, drawn_dollars, houses_on, open_review, pick_bands, read, set_all,
-  set_changes, sums,
+  column, cuts, drag_across, drawn_dollars, houses_on, open_phone, open_review, scroll_to,
+  pick_bands, read, set_all, set_changes, sums,
 }
 
 with test_tabs
@@ -102,6 +102,7 @@ test "a price stops at $3,500, the page says so, and a later cut starts from the
 }
 
 test "a band that's gone keeps its change, until the button restores them all" {
+  set_time_limit(120s)
   tab = open_review()
   set_changes(tab, 2, [1, 2, 3, 4])
   set_all(tab, 5, -20)
@@ -118,5 +119,49 @@ test "a band that's gone keeps its change, until the button restores them all" {
   for year in 2..=5 {
     tab.click("Year {year}")
     expect settings(tab).map(it => it.cut(' ').0) == List.filled(7, "+5%")
+  }
+}
+
+test "the keys alone work every control, and the chart stays with them" {
+  set_time_limit(120s)
+  (width, height) = each((1280, 800), (320, 568), (640, 360))
+  tab = open_phone(width, height)
+  tab.press_in(css("#step-deductible summary"), "tab")
+  for (keys, expected) in [
+    ("tab tab enter", "$401 $857 $1,668 $2,679"),
+    ("tab tab tab home", "$305 $653 $1,271 $2,041"),
+    ("tab tab tab tab end left", "$305 $653 $1,271 $3,291"),
+    ("tab space", "$401 $857 $1,668 $2,679"),
+  ] {
+    for key in keys.words() { tab.press(key) }
+    wait(1s)
+    expect prices(tab).join(" ") == expected
+
+    // The control that she's using isn't hidden under the chart.
+    expect not tab.bounding_box(css(":focus")).overlaps(tab.bounding_box(css(".stage")))
+  }
+}
+
+test "a finger can pick a year and slide a rate, and scrolling over the sliders changes none" {
+  set_time_limit(120s)
+  (width, height) = each((320, 568), (640, 360))
+  tab = open_phone(width, height)
+  scroll_to(tab, "review", height)
+  tab.tap("Year 3")
+  track = tab.bounding_box("Band 1").width
+  tab.finger_down("Band 1", track / 2.0, 10.0)
+  tab.finger_move("Band 1", track, 10.0)
+  tab.finger_up()
+  wait(1s)
+  expect prices(tab) == ["$496", "$857", "$1,668", "$2,679"]  // That's 30% on $381.
+
+  for slider in ["All bands", "Band 1"] {
+    tab.finger_down(slider, 20.0, 10.0)
+    top = tab.bounding_box(slider).y
+    tab.finger_move(slider, 20.0, -40.0)
+    tab.finger_up()
+    wait(1s)
+    expect tab.bounding_box(slider).y < top
+    expect prices(tab) == ["$496", "$857", "$1,668", "$2,679"] and tab.value("Band 1") == "30"
   }
 }
