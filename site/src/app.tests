@@ -89,6 +89,7 @@ fn saved_changes(percent: Int) -> Text {
 }
 
 test "saved settings that no control could make are ignored" {
+  set_time_limit(120s)
   tab = open_tab("/")
   fresh = settings(tab)
   for (key, saved) in [
@@ -142,7 +143,7 @@ test "on a phone, held either way, the chart is beside or above the text and not
   for (width, height) in [(360, 740), (844, 390)] {
     tab = open_tab("/")
     tab.resize(width, height)
-    for step in ["renewal-3", "verdict", "deductible"] {
+    for step in ["renewal-3", "verdict", "deductible", "review"] {
       top = tab.bounding_box(css("#step-{step} > .passage")).y
       tab.scroll_by(css("html"), 0.0, top - F64(height) * 0.55)
       wait(1s)

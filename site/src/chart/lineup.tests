@@ -9,7 +9,7 @@ test "in every picture, the keys show each house's tooltip without losing the re
   tab = open_tab("/")
   tab.resize(width, height)
   tab.press_in("Meet the town ↓", "tab")
-  for step in ["by_limit", "guess", "renewal-3", "any_price", "deductible", "who_pays"] {
+  for step in ["by_limit", "guess", "renewal-3", "any_price", "deductible", "review", "who_pays"] {
     scroll_to(tab, step, height)
     passage = tab.bounding_box(css("#step-{step}"))
     for (key, place) in [("end", 47), ("right", 47), ("left", 46), ("home", 0), ("right", 1)] {

@@ -1,7 +1,7 @@
 // Every figure on the chart can be read.
 import random
 import test_tabs { BoundingBox, BrowserTab, css, open_tab, wait }
-import ../helpers { open_phone, read, scroll_to, sums }
+import ../helpers { open_phone, read, scroll_to, set_all, sums }
 
 with test_tabs
 
@@ -78,6 +78,27 @@ test "whatever the bands and the screen, every price can be read" {
       expect tab.count(css(".at-{step} .price")) == cuts.size + 1
       expect_readable(tab, width)
     }
+  }
+}
+
+test "the rate review's prices can be read, from the lowest to several at $3,500" {
+  set_time_limit(120s)
+  (cuts, margin, change) = each(
+    ([1, 2, 3, 4, 5].list(), 0, -20),
+    ([43, 44, 45, 46, 47].list(), 30, 30),
+    ([8, 16, 24, 32, 40].list(), 30, 30),
+    (List<Int>(), 30, 30),
+  )
+
+  tab = open_phone(320, 568)
+  load_bands(tab, cuts, margin)
+  for year in 2..=5 { set_all(tab, year, change) }
+  for (width, height) in screens {
+    tab.resize(width, height)
+    scroll_to(tab, "review", height)
+    expect tab.count(css(".at-review .price")) == cuts.size + 1
+    expect tab.bounding_box(css(".plot")).height >= 70.0
+    expect_readable(tab, width)
   }
 }
 

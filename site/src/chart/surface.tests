@@ -58,7 +58,7 @@ test "in every picture, a tap anywhere in the rows shows that column's household
   tab = open_phone(width, height)
   for step in [
     "claims", "limits", "by_limit", "premium", "renewal-1", "renewal-2", "verdict", "any_price",
-    "bands", "rival", "deductible", "who_pays",
+    "bands", "rival", "deductible", "review", "who_pays",
   ] {
     // Scrolling only as far as the first passage would leave the houses below the window.
     if step == "claims" { tab.tap("Meet the town ↓") } else { scroll_to(tab, step, height) }

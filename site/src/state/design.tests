@@ -2,8 +2,8 @@
 // chart, the text, the comparison and the ledger all have to agree with the plain model.
 import random
 import test_tabs { BrowserTab, css, open_tab }
-import ../helpers { column, drag_across, drawn_dollars, read, sums }
-import ../model { Design, Family, Policy, brief, exact }
+import ../helpers { column, drag_across, drawn_dollars, read, set_changes, sums }
+import ../model { Design, Family, Policy, Reviewed, brief, exact }
 
 with test_tabs
 
@@ -98,14 +98,16 @@ fn set_up(tab: BrowserTab, settings: Settings) {
   }
 }
 
-fn expect_chart(tab: BrowserTab, design: Design, lines: [Line]) {
+// `news` gives the end of a house's tooltip, from its number.
+fn expect_chart(tab: BrowserTab, design: Design, lines: [Line], news: Map<Int, Text> = Map()) {
   prices = (design.cuts.sorted() + [48]).map(last => design.band_price(last))
   expect tab.texts(css(".price")) == prices.map(brief)
   expect sums(tab) == your_sums(lines)
 
   // Each house is drawn once, on the street of the policy that it holds, and says what it pays.
   lots = lines.map(it => {
-    ".lot.on-{it.street().0}[data-house='{it.family.house}'][data-tip=\"{it.tooltip(design)}\"]"
+    tip = it.tooltip(design) + (news.get(it.family.house) else "")
+    ".lot.on-{it.street().0}[data-house='{it.family.house}'][data-tip=\"{tip}\"]"
   })
 
   expect (tab.count(css(".lot")), tab.count(css(lots.join(", ")))) == (48, 48)
@@ -243,4 +245,75 @@ test "the page agrees with the plain model on markets drawn at random" {
   }
 
   expect_markets(drawn)
+}
+
+fn expect_year(tab: BrowserTab, last: Reviewed, year: Reviewed) {
+  var news = Map<Int, Text>(), steps: List<Text> = ["Plan ({last.customers}) {exact(year.plan)}"]
+  for (label, (houses, amount), deed) in [
+    ("Leavers", year.leavers, "left you"),
+    ("Joiners", year.joiners, "joined you"),
+    ("Switchers", year.switchers, "switched policies"),
+  ] {
+    for house in houses { news[house] = " Has just {deed}." }
+    steps.push("{label} ({houses.size}) {exact(amount)}")
+  }
+
+  expect_chart(tab, year.design, lines_of(year.design), news: news)
+  expect tab.texts(css(".waterfall li"))
+    == steps + ["Outcome ({year.customers}) {exact(year.profit)}"]
+}
+
+fn in_table(year: Reviewed) -> Text {
+  number = year.design.changes.size + 1
+  plan = if number == 1 { "None" } else { exact(year.plan) }
+  "{number} {year.customers} {year.departures()} {year.uninsured} "
+    + "{year.break_even().map(exact) else "None"} {plan} {exact(year.profit)}"
+}
+
+test "the rate review agrees with the plain model on changes drawn at random" {
+  set_time_limit(120s)
+  settings = each(
+    Settings {
+      cuts: [8, 17, 26, 37, 40],
+      margin: 7,
+      rival_margin: 25,
+      deductible: 2_000,
+      discount: 14,
+    },
+    Settings {
+      cuts: [30, 46],
+      margin: 20,
+      rival_margin: 0,
+      deductible: 6_000,
+      discount: 50,
+      keeps_rival: false,
+    },
+  )
+
+  var rng = random.new(7)
+  design = Design {
+    cuts: settings.cuts,
+    margin: settings.margin,
+    rival_margin: if settings.keeps_rival { settings.rival_margin } else { none },
+    lean: (settings.deductible, settings.discount),
+    changes: List.filled_by(
+      4,
+      _ => List.filled_by(settings.cuts.size + 1, _ => Int(rng.below(51)) - 20),
+    ),
+  }
+
+  tab = open_tab("/")
+  tab.click(css(".ledger th button", text: "No."))
+  set_up(tab, settings)
+  years = [1, 2, 3, 4, 5].map(number => design.in_year(number))
+  for i, changes in design.changes {
+    set_changes(tab, i + 2, changes)
+    expect_year(tab, years[i], years[i + 1])
+  }
+
+  expect tab.texts(css(".five-years tbody tr")) == years.map(in_table)
+  expect tab.texts(css(".five-years .amount")) == [exact(years.sum(it => it.profit))]
+  expect tab.count(css(".spiral")) == if model.spiral_in(years) is none { 0 } else { 1 }
+  expect_ending(tab, "Rate review", lines_of(design))
+  expect_nobody_lost(tab)
 }
