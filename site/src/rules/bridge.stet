@@ -1,6 +1,6 @@
 // The steps from a year's planned profit to its outcome.
 import ./book { claims_on, premium_to }
-import ./choice { Choice }
+import ./choice { Choice, has_distinct_policies }
 import ./money { Usd }
 
 // What a household did about your policies, from one year to the next. It has just one of these, so
@@ -64,16 +64,14 @@ pub type Bridge {
   claim @joiners.households == @moves.count(it => it == :joined)
   claim @switchers.households == @moves.count(it => it == :switched)
 
-// An insurer that had two policies with the same deductible couldn't tell who had switched.
-pub spec fn has_distinct_policies(choice: Choice) -> Bool {
-  every a in choice.offers {
-    every b in choice.offers {
-      a.insurer != b.insurer or a.deductible != b.deductible or a == b
-    }
-  }
+// How many of the first `count` households were your customers, and now hold none of your policies.
+pub spec fn lost(before: [Choice], after: [Choice], count: Int) -> Int {
+  require 0 <= count <= before.size and count <= after.size
+
+  range_list(0, count).count(i => before[i].is_with(:you) and not after[i].is_with(:you))
 }
 
-// The sum of one amount for each household that made this move.
+// What the first `count` households add to this move's step.
 spec fn total(before: [Choice], after: [Choice], move: Move, count: Int) -> Usd {
   require 0 <= count <= before.size and count <= after.size
 
@@ -93,6 +91,7 @@ pub fn Bridge.between(before: [Choice], after: [Choice]) -> Bridge {
   claim result.moves.size == after.size
   claim every i, move in result.moves { move == Move.of(before[i], after[i]) }
   claim result.plan == range_list(0, after.size).sum(i => planned(before[i], after[i]))
+  claim result.leavers.households == lost(before, after, after.size)
   claim result.leavers.amount == total(before, after, :left, after.size)
   claim result.joiners.amount == total(before, after, :joined, after.size)
   claim result.switchers.amount == total(before, after, :switched, after.size)
@@ -106,6 +105,15 @@ pub fn Bridge.between(before: [Choice], after: [Choice]) -> Bridge {
   var moves = List<Move>(), plan: Usd = 0
   var leavers = Step {}, joiners = Step {}, switchers = Step {}
   for i, now in after {
+    invariant leavers.households == lost(before, after, i)
+    invariant leavers.amount == total(before, after, :left, i)
+    invariant joiners.amount == total(before, after, :joined, i)
+    invariant switchers.amount == total(before, after, :switched, i)
+    invariant if every choice in after { has_distinct_policies(choice) } {
+      plan + leavers.amount + joiners.amount + switchers.amount
+        == after[..i].sum(it => premium_to(it, :you)) - after[..i].sum(it => claims_on(it, :you))
+    }
+
     move = Move.of(before[i], now)
     hoped = planned(before[i], now)
     moves.push(move)

@@ -75,3 +75,13 @@ pub fn Choice.is_with(self, insurer: Insurer) -> Bool {
 
   @policy is some(held) and held.insurer == insurer
 }
+
+// No insurer offers it two prices for the same deductible, so the deductible tells which one it
+// holds.
+pub spec fn has_distinct_policies(choice: Choice) -> Bool {
+  every a in choice.offers {
+    every b in choice.offers {
+      a.insurer != b.insurer or a.deductible != b.deductible or a == b
+    }
+  }
+}

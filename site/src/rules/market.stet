@@ -1,7 +1,7 @@
 // The market once prices can differ: your bands, a rival, and a second deductible.
 import ./bands { Band, Bands }
 import ./book { Book }
-import ./choice { Choice, Offer, choose }
+import ./choice { Choice, Offer, choose, has_distinct_policies }
 import ./household { Deductible, Household }
 import ./money { Usd }
 import ./town
@@ -137,6 +137,9 @@ pub fn Market.choices_at(self, prices: [Usd]) -> List<Choice> {
   claim never panics except [LeanPolicy.price, choice.gain]
   claim is_town_at(result, self, prices)
   claim every choice in result { covers_rivals_claims(choice) }
+  claim every choice in result {
+    @lean_policy?.deductible == :standard or has_distinct_policies(choice)
+  }
 
   var choices = List<Choice>()
   list = @bands.list()

@@ -1,6 +1,7 @@
 // The rate review: one market over five years, as the bands' prices are changed.
+import ./bands { most_bands }
 import ./book { Book }
-import ./bridge { Bridge }
+import ./bridge { Bridge, lost }
 import ./choice { Choice }
 import ./market { Market, is_town_at }
 import ./money { Usd }
@@ -27,7 +28,26 @@ pub fn Year.of(market: Market, rates: Rates, number: YearNumber) -> Year {
   // Every household chooses afresh, from this year's prices and the rival's usual one.
   claim is_town_at(result.choices, market, result.prices)
   claim identical(result.book, Book.of(result.choices, :you))
-  claim (result.bridge is none) == (number == 1)
+
+  // Year 1 is the market itself, and each later one is compared with the year just before it.
+  claim if number == 1 {
+    identical(result.choices, market.choices()) and result.bridge is none
+  } else {
+    result.bridge is some(bridge)
+      and identical(bridge, Bridge.between(choices_in(market, rates, number - 1), result.choices))
+  }
+
+  claim identical(result.choices, choices_in(market, rates, number))
+
+  // The plan and its three steps add up to the year's expected profit.
+  claim if result.bridge is some(it) and market.lean_policy?.deductible != :standard {
+    it.plan + it.leavers.amount + it.joiners.amount + it.switchers.amount == result.book.profit
+  }
+
+  // If the prices are last year's, nobody leaves, joins or switches.
+  claim if result.bridge is some(it) and result.prices == rates.prices(market, number - 1) {
+    every move in it.moves { move == :unmoved }
+  }
 
   choices = choices_in(market, rates, number)
   bridge = if number == 1 {
@@ -48,6 +68,7 @@ pub fn Year.of(market: Market, rates: Rates, number: YearNumber) -> Year {
 pub fn years(market: Market, rates: Rates) -> List<Year> {
   claim result.size == 5
   claim every i, year in result { identical(year, Year.of(market, rates, i + 1)) }
+  claim every i, year in result { year.departures() == gone(result, i) }
 
   List.filled_by(last_year, i => Year.of(market, rates, i + 1))
 }
@@ -65,4 +86,59 @@ pub fn readings(history: [Year]) -> List<Reading> {
   }
 
   history.map(it => Reading { departures: it.departures(), break_even: it.book.break_even() })
+}
+
+// Nothing in a year depends on the changes for the years after it.
+pub proof fn later_changes_alter_nothing(market: Market, a: Rates, b: Rates, number: YearNumber) {
+  require agree_until(a, b, number)
+  claim if Year.of(market, a, number) returns one and Year.of(market, b, number) returns other {
+    identical(one, other)
+  }
+
+  same_prices(market, a, b, number)
+  if number > 1 { same_prices(market, a, b, number - 1) }
+}
+
+spec fn agree_until(a: Rates, b: Rates, number: YearNumber) -> Bool {
+  every year in 2..=number {
+    every band in 0..most_bands { a.change(year, band) == b.change(year, band) }
+  }
+}
+
+proof fn same_prices(market: Market, a: Rates, b: Rates, number: YearNumber) {
+  require agree_until(a, b, number)
+  claim if a.prices(market, number) returns one and b.prices(market, number) returns other {
+    identical(one, other)
+  }
+
+  if number > 1 { same_prices(market, a, b, number - 1) }
+}
+
+// Those who were with you the year before this index, and aren't now. Before year 1 that's
+// everyone.
+spec fn gone(history: [Year], index: Int) -> Int {
+  if index == 0 {
+    return town.size - history[0].choices.count(it => it.is_with(:you))
+  }
+
+  lost(history[index - 1].choices, history[index].choices, town.size)
+}
+
+// Both measures are higher in the year with this number than in the year before it.
+spec fn is_worse(history: [Year], number: Int) -> Bool {
+  2 <= number <= history.size
+    and gone(history, number - 2) < gone(history, number - 1)
+    and history[number - 2].book.break_even() is some(was)
+    and history[number - 1].book.break_even() is some(now)
+    and was < now
+}
+
+// Both rises are there to see in the households' own choices, and no earlier pair is passed over.
+pub proof fn spiral_takes_two_rises(market: Market, rates: Rates) {
+  spec history = years(market, rates)
+  spec declared = spiral.declared_at(readings(history))
+  claim if declared is some(number) { is_worse(history, number - 1) and is_worse(history, number) }
+  claim every earlier in 1..(declared else (history.size + 1)) {
+    not (is_worse(history, earlier - 1) and is_worse(history, earlier))
+  }
 }
