@@ -85,7 +85,7 @@ fn Market.offers(self, household: Household, band_price: Usd) -> List<Offer> {
 }
 
 // What a household has to choose from if its band has this price, in the order that settles a tie.
-spec fn is_menu(offers: [Offer], market: Market, household: Household, price: Usd) -> Bool {
+spec fn menu(market: Market, household: Household, price: Usd) -> [Offer] {
   standard = [Offer { insurer: :you, premium: price, deductible: :standard }]
   lean = if market.lean_policy is some(policy) {
     [Offer { insurer: :you, premium: policy.price(price), deductible: policy.deductible }]
@@ -99,7 +99,11 @@ spec fn is_menu(offers: [Offer], market: Market, household: Household, price: Us
     []
   }
 
-  offers == standard + lean + rivals
+  standard + lean + rivals
+}
+
+spec fn is_menu(offers: [Offer], market: Market, household: Household, price: Usd) -> Bool {
+  offers == menu(market, household, price)
 }
 
 // Each household in the town has chosen exactly once. It was offered its own band's prices, the
@@ -184,7 +188,17 @@ pub proof fn more_offers_uninsure_nobody(before: Market, after: Market, place: I
   prove before.price(band) == after.price(band)
   prove is_menu(before.choices()[place].offers, before, town.households[place], before.price(band))
   prove is_menu(after.choices()[place].offers, after, town.households[place], after.price(band))
-  prove every offer in before.choices()[place].offers { after.choices()[place].offers.has(offer) }
+  prove every offer in before.choices()[place].offers {
+    after.choices()[place].offers.has(offer)
+  } by {
+    menus_only_grow(before, after, town.households[place], before.price(band))
+  }
+}
+
+proof fn menus_only_grow(before: Market, after: Market, household: Household, price: Usd) {
+  require before.rival_margin is none or before.rival_margin == after.rival_margin
+  require before.lean_policy is none or before.lean_policy == after.lean_policy
+  claim every offer in menu(before, household, price) { menu(after, household, price).has(offer) }
 }
 
 // The band that holds this place, looking from the band at `index` onward.

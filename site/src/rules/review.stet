@@ -95,6 +95,7 @@ pub proof fn later_changes_alter_nothing(market: Market, a: Rates, b: Rates, num
     identical(one, other)
   }
 
+  // A year is made from its own prices and last year's, and nothing else.
   same_prices(market, a, b, number)
   if number > 1 { same_prices(market, a, b, number - 1) }
 }
