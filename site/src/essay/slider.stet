@@ -1,3 +1,9 @@
+// A finger has to go this many pixels along a slider before it's taken to be sliding.
+const wobble = 16.0
+
+// Where a finger came down, and the setting that the browser has since moved the slider to.
+data Landing { press: PointerEvent, setting: Int? = none }
+
 // A labeled slider, with its setting spelled out beside the label.
 pub view Slider(
   label: Str,
@@ -8,7 +14,23 @@ pub view Slider(
   notch: Int = 1,
   on.slide: Int,
 ) {
-  <label class="slider">
+  // A slider jumps to a finger as soon as it lands. That finger may only be about to scroll, so the
+  // setting is held back until it slides or taps. A scroll gets no pointerup, and one at a slant
+  // can go on moving the slider after its pointercancel, so the hold lasts until the touch ends.
+  var landing: Landing? = none
+
+  fn release() {
+    held = @landing.take() else return
+    if held.setting is some(wanted) { on.slide(wanted) }
+  }
+
+  fn release_if_sliding(to: PointerEvent) {
+    from = @landing?.press else return
+    (along, across) = ((to.client_x - from.client_x).abs(), (to.client_y - from.client_y).abs())
+    if to.id == from.id and along > max(wobble, across) { release() }
+  }
+
+  <label class="slider" on.pointermove={release_if_sliding(event)}>
     <span>{label}</span>
     <b>{shown}</b>
     <input
@@ -19,7 +41,18 @@ pub view Slider(
       max={high}
       step={notch}
       value={setting}
-      on.input={on.slide(value)}
+      on.pointerdown={if event.touch { @landing = Landing { press: event } }}
+      on.pointerup={release()}
+      on.touchend={@landing = none}
+      on.touchcancel={@landing = none}
+      on.input={
+        if edit @landing is some(held) {
+          held.setting = value
+          event.stop_propagation()
+        } else {
+          on.slide(value)
+        }
+      }
     />
   </label>
 }

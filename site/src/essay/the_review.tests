@@ -164,4 +164,11 @@ test "a finger can pick a year and slide a rate, and scrolling over the sliders 
     expect tab.bounding_box(slider).y < top
     expect prices(tab) == ["$496", "$857", "$1,668", "$2,679"] and tab.value("Band 1") == "30"
   }
+
+  // A slide that's interrupted is put back.
+  tab.finger_down("Band 1", track / 2.0, 10.0)
+  tab.finger_move("Band 1", 0.0, 10.0)
+  expect tab.value("Band 1") == "-20"
+  tab.cancel_touch()
+  expect tab.value("Band 1") == "30"
 }

@@ -35,8 +35,7 @@ pub fn set_present_bands(year: Int, change: Change) {
 
 pub fn restore_changes() { @chosen.change(it => it.rates = Rates()) }
 
-// A slider jumps to a finger as soon as it lands. If that finger turns out to be scrolling the
-// page, the browser cancels the press, and the changes are put back.
+// If the browser cancels a slide partway, as it does when a call comes in, the changes are put back.
 var before_press = Rates()
 
 pub fn begin_press() { @before_press = @chosen.value.rates }

@@ -1,0 +1,114 @@
+// A finger on each of the essay's sliders.
+import test_tabs { BrowserTab, css, wait }
+import ../helpers { open_phone, scroll_to }
+
+with test_tabs
+
+const sliders: List<(Text, Text)> = [
+  ("premium", "Your premium"),
+  ("any_price", "Try any price"),
+  ("bands", "Your margin"),
+  ("bands", "Boundary 1"),
+  ("rival", "The rival's margin"),
+  ("rival", "Your margin"),
+  ("deductible", "Discount"),
+  ("review", "All bands"),
+  ("review", "Band 2"),
+]
+
+// Scrolls a slider into the space under the chart, and gives its target and its width.
+fn reach(tab: BrowserTab, step: Str, label: Str) -> (Text, F64) {
+  slider = css("#step-{step} [aria-label=\"{label}\"]")
+  tab.scroll_by(css("html"), 0.0, tab.bounding_box(slider).y - 700.0)
+  wait(1s)
+  (slider, tab.bounding_box(slider).width)
+}
+
+fn saved(tab: BrowserTab) -> List<Text?> {
+  tab.stored_keys(:session).map(key => tab.stored(:session, key))
+}
+
+test "a finger that lands on a slider and scrolls changes nothing, even for a moment" {
+  set_time_limit(120s)
+  tab = open_phone(390, 844)
+
+  // Setting a slider back wouldn't bring back her own bands, or changes that differ.
+  tab.click(css("#step-bands button", text: "Halves"))
+  tab.type("Band 2", "-7")
+  tab.click(css("#step-bands summary"))
+  before = (tab.texts(css(".slider b")), saved(tab))
+  for (step, label) in sliders {
+    (slider, width) = reach(tab, step, label)
+    (setting, top) = (tab.value(slider), tab.bounding_box(slider).y)
+    tab.finger_down(slider, width - 20.0, 10.0)
+    expect (tab.texts(css(".slider b")), saved(tab)) == before
+
+    // A thumb wobbles as it lands, and doesn't scroll quite straight.
+    tab.finger_move(slider, width - 26.0, 10.0)
+    tab.finger_move(slider, width - 60.0, -70.0)
+    tab.finger_up()
+    wait(1s)
+    expect tab.bounding_box(slider).y < top and tab.value(slider) == setting
+    expect (tab.texts(css(".slider b")), saved(tab)) == before
+  }
+
+  scroll_to(tab, "bands", 844)
+  tab.click(css("#step-bands button", text: "Your own"))
+  expect tab.texts(css("#step-bands details b")) == ["After No. 24", "After No. 36", "After No. 42"]
+}
+
+test "at any slant, a finger either scrolls the page or sets the premium, and never both" {
+  set_time_limit(120s)
+  tab = open_phone(390, 844)
+  for (left, up) in [(0.0, -60.0), (50.0, 60.0), (60.0, 60.0), (60.0, 50.0), (120.0, -110.0)] {
+    tab.type("Your premium", "800")
+    (slider, width) = reach(tab, "premium", "Your premium")
+    top = tab.bounding_box(slider).y
+    tab.finger_down(slider, width - 20.0, 10.0)
+    tab.finger_move(slider, width - 20.0 - left, 10.0 - up)
+    tab.finger_up()
+    wait(1s)
+    scrolls = left <= up.abs()
+    expect (tab.bounding_box(slider).y != top, tab.value(slider) == "800") == (scrolls, scrolls)
+  }
+}
+
+test "a finger that slides along a slider sets it as it goes" {
+  set_time_limit(120s)
+  tab = open_phone(390, 844)
+  tab.click(css("#step-bands summary"))
+  for (step, label) in sliders {
+    (slider, width) = reach(tab, step, label)
+    before = saved(tab)
+    lowest = tab.attribute(slider, "min")
+    edge = if tab.value(slider) == lowest { width } else { 0.0 }
+    tab.finger_down(slider, width / 2.0, 10.0)
+    tab.finger_move(slider, edge, 14.0)
+    held = saved(tab)
+    tab.finger_up()
+    expect held != before and saved(tab) == held
+    expect tab.value(slider) == tab.attribute(slider, if edge == 0.0 { "min" } else { "max" })
+  }
+}
+
+test "a tap sets a slider, and so do the keys and the mouse after a scroll" {
+  set_time_limit(120s)
+  tab = open_phone(390, 844)
+  premium = css("#step-premium .slider b")
+  (slider, width) = reach(tab, "premium", "Your premium")
+  tab.finger_down(slider, width - 1.0, 10.0)
+  tab.finger_up()
+  expect tab.texts(premium) == ["$1,400"]
+
+  tab.finger_down(slider, 20.0, 10.0)
+  tab.finger_move(slider, 20.0, -40.0)
+  tab.finger_up()
+  wait(1s)
+  tab.press_in(slider, "left")
+  expect tab.texts(premium) == ["$1,390"]
+  tab.point_at(slider, 1.0, 10.0)
+  tab.pointer_down()
+  expect tab.texts(premium) == ["$600"]
+  tab.point_at(slider, width, 10.0)
+  expect tab.texts(premium) == ["$1,400"]
+}
