@@ -88,6 +88,9 @@
 .five-years thead :is(th, th *) { vertical-align: bottom; line-height: 1.1; white-space: normal }
 .five-years thead th:nth-child(-n + 4) { width: 7% }
 .five-years thead th:nth-child(-n + 4) > * { writing-mode: vertical-rl; rotate: 180deg }
+/* The others take two lines, since on one they can just fit and then read as a single phrase. */
+.five-years thead th:nth-child(5) > * { display: inline-block; max-width: 5.5em }
+.five-years thead th:nth-child(n + 6) > * { display: inline-block; width: min-content }
 .five-years .total { display: flex; justify-content: space-between; gap: 0.5rem; margin: 0; padding: 0.3rem 0.45rem; border-top: 1px solid var(--rule) }
 .passage > .spiral-test { font: 0.875rem/1.45 var(--font-sans) }
 

@@ -88,6 +88,18 @@ test "the challenge can be met, and stays met after other bands and a reload" {
   }
 }
 
+test "the last three headings stand apart, on each touch screen" {
+  set_time_limit(120s)
+  tab = open_phone(390, 844)
+  for width in [390, 320, 360, 375, 412, 430, 480, 600, 640, 900, 1180, 1440] {
+    tab.resize(width, if width == 640 { 360 } else { 844 })
+    headings = tab.bounding_boxes(css(".five-years thead th:nth-child(n + 5) > *"))
+    for i in [1, 2] {
+      expect headings[i].x - headings[i - 1].x - headings[i - 1].width >= 12.0
+    }
+  }
+}
+
 test "the largest losses fit the table and the steps, on each touch screen" {
   set_time_limit(120s)
   tab = open_phone(320, 568)
