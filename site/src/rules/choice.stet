@@ -4,7 +4,13 @@ import ./money { Usd }
 
 pub type Insurer = you | rival
 
-pub data Offer { insurer: Insurer, premium: Usd, deductible: Deductible = :standard }
+pub data Offer {
+  insurer: Insurer,
+  premium: Usd,
+  deductible: Deductible = :standard,
+  // The band's price, if the premium has been cut from that to match the rival.
+  matched_from: Usd? = none,
+}
 
 spec fn is_acceptable(household: Household, offer: Offer) -> Bool {
   offer.premium <= household.worth(offer.deductible)
@@ -75,6 +81,8 @@ pub fn Choice.is_with(self, insurer: Insurer) -> Bool {
 
   @policy is some(held) and held.insurer == insurer
 }
+
+pub fn Choice.is_matched(self) -> Bool { @policy?.matched_from is not none }
 
 // No insurer offers it two prices for the same deductible, so the deductible tells which one it
 // holds.
