@@ -61,9 +61,10 @@ pub data Design {
   lean: (Int, Int)? = none,
   // The rate changes so far: a list for each year from year 2, with a percentage for each band.
   changes: List<List<Int>> = [],
+  is_matching: Bool = false,
 }
 
-pub data Policy { is_rivals: Bool = false, premium: Int, deductible: Int = 500 }
+pub data Policy { is_rivals: Bool = false, premium: Int, deductible: Int = 500, is_matched: Bool = false }
 
 // A cut at 12 falls between Nos. 12 and 13.
 pub fn Design.band_price(self, house: Int) -> Int {
@@ -93,10 +94,21 @@ pub fn Design.offers(self, family: Family) -> List<Policy> {
 }
 
 pub fn Design.policy(self, family: Family) -> Policy? {
+  best = try family.pick(@offers(family))
+  if not (@is_matching and best.is_rivals and @changes.size > 0) { return best }
+  last_year = Design { ..self, changes: @changes[..@changes.size - 1] }
+  held = last_year.your_policy(family) else return best
+
+  // You offer it last year's policy at the rival's price, and it still takes its best offer.
+  matched = Policy { premium: best.premium, deductible: held.deductible, is_matched: true }
+  family.pick([matched, best])
+}
+
+fn Family.pick(self, offers: [Policy]) -> Policy? {
   // The sort is stable, so a tie goes to the earlier offer.
-  @offers(family)
-    .filter(it => it.premium <= family.limit(it.deductible))
-    .sorted_by(it => it.premium - family.worth(it.deductible))
+  offers
+    .filter(it => it.premium <= @limit(it.deductible))
+    .sorted_by(it => it.premium - @worth(it.deductible))
     .first()
 }
 
@@ -140,6 +152,7 @@ pub fn Design.in_year(self, number: Int) -> Reviewed {
 
     if now is some(held) {
       profit = held.premium - family.claims(held.deductible)
+      if held.is_matched { planned = profit }
       year.customers += 1
       year.claims += family.claims(held.deductible)
     }

@@ -4,6 +4,7 @@ import ./book { Book }
 import ./bridge { Bridge, lost }
 import ./choice { Choice }
 import ./market { Market, is_town_at }
+import ./matching { renewed }
 import ./money { Usd }
 import ./rates { Rates, YearNumber, last_year }
 import ./spiral { Reading }
@@ -18,15 +19,18 @@ pub data Year {
   bridge: Bridge?,
 }
 
-fn choices_in(market: Market, rates: Rates, number: YearNumber) -> List<Choice> {
-  market.choices_at(rates.prices(market, number))
+fn choices_in(market: Market, rates: Rates, number: YearNumber, is_matching: Bool) -> List<Choice> {
+  usual = market.choices_at(rates.prices(market, number))
+  if number == 1 or not is_matching { return usual }
+  before = choices_in(market, rates, number - 1, is_matching)
+  List.filled_by(usual.size, place => renewed(before[place], usual[place]))
 }
 
-pub fn Year.of(market: Market, rates: Rates, number: YearNumber) -> Year {
+pub fn Year.of(market: Market, rates: Rates, number: YearNumber, is_matching: Bool) -> Year {
   claim result.number == number and result.prices == rates.prices(market, number)
 
   // Every household chooses afresh, from this year's prices and the rival's usual one.
-  claim is_town_at(result.choices, market, result.prices)
+  claim is_matching or is_town_at(result.choices, market, result.prices)
   claim identical(result.book, Book.of(result.choices, :you))
 
   // Year 1 is the market itself, and each later one is compared with the year just before it.
@@ -34,10 +38,13 @@ pub fn Year.of(market: Market, rates: Rates, number: YearNumber) -> Year {
     identical(result.choices, market.choices()) and result.bridge is none
   } else {
     result.bridge is some(bridge)
-      and identical(bridge, Bridge.between(choices_in(market, rates, number - 1), result.choices))
+      and identical(
+        bridge,
+        Bridge.between(choices_in(market, rates, number - 1, is_matching), result.choices),
+      )
   }
 
-  claim identical(result.choices, choices_in(market, rates, number))
+  claim identical(result.choices, choices_in(market, rates, number, is_matching))
 
   // The plan and its three steps add up to the year's expected profit.
   claim if result.bridge is some(it) and market.lean_policy?.deductible != :standard {
@@ -49,11 +56,11 @@ pub fn Year.of(market: Market, rates: Rates, number: YearNumber) -> Year {
     every move in it.moves { move == :unmoved }
   }
 
-  choices = choices_in(market, rates, number)
+  choices = choices_in(market, rates, number, is_matching)
   bridge = if number == 1 {
     none
   } else {
-    Bridge.between(choices_in(market, rates, number - 1), choices)
+    Bridge.between(choices_in(market, rates, number - 1, is_matching), choices)
   }
 
   Year {
@@ -65,12 +72,12 @@ pub fn Year.of(market: Market, rates: Rates, number: YearNumber) -> Year {
   }
 }
 
-pub fn years(market: Market, rates: Rates) -> List<Year> {
+pub fn years(market: Market, rates: Rates, is_matching: Bool = false) -> List<Year> {
   claim result.size == 5
-  claim every i, year in result { identical(year, Year.of(market, rates, i + 1)) }
+  claim every i, year in result { identical(year, Year.of(market, rates, i + 1, is_matching)) }
   claim every i, year in result { year.departures() == gone(result, i) }
 
-  List.filled_by(last_year, i => Year.of(market, rates, i + 1))
+  List.filled_by(last_year, i => Year.of(market, rates, i + 1, is_matching))
 }
 
 // Nothing is taken off for joiners. In year 1 it's all who don't insure with you.
@@ -89,9 +96,16 @@ pub fn readings(history: [Year]) -> List<Reading> {
 }
 
 // Nothing in a year depends on the changes for the years after it.
-pub proof fn later_changes_alter_nothing(market: Market, a: Rates, b: Rates, number: YearNumber) {
+pub proof fn later_changes_alter_nothing(
+  market: Market,
+  a: Rates,
+  b: Rates,
+  number: YearNumber,
+  is_matching: Bool,
+) {
   require agree_until(a, b, number)
-  claim if Year.of(market, a, number) returns one and Year.of(market, b, number) returns other {
+  claim if Year.of(market, a, number, is_matching) returns one
+      and Year.of(market, b, number, is_matching) returns other {
     identical(one, other)
   }
 
@@ -135,8 +149,8 @@ spec fn is_worse(history: [Year], number: Int) -> Bool {
 }
 
 // Both rises are there to see in the households' own choices, and no earlier pair is passed over.
-pub proof fn spiral_takes_two_rises(market: Market, rates: Rates) {
-  spec history = years(market, rates)
+pub proof fn spiral_takes_two_rises(market: Market, rates: Rates, is_matching: Bool) {
+  spec history = years(market, rates, is_matching: is_matching)
   spec declared = spiral.declared_at(readings(history))
   claim if declared is some(number) { is_worse(history, number - 1) and is_worse(history, number) }
   claim every earlier in 1..(declared else (history.size + 1)) {

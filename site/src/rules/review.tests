@@ -32,6 +32,22 @@ test "joiners don't make up for departures, and a spiral can come while the loss
   expect history[3].book.profit > history[2].book.profit
 }
 
+fn matched(year: Year) -> List<Int> {
+  year.choices.filter(it => it.is_matched()).map(it => it.household.id)
+}
+
+// These figures were worked out by a separate program.
+test "a customer on the higher deductible isn't kept on it at the rival's price for full cover" {
+  history = years(first_market, Rates(), is_matching: true)
+  (before, after) = (history[2].choices[39], history[3].choices[39])
+  expect before.is_with(:you) and before.policy?.deductible == :high
+  expect after.is_with(:rival) and after.policy?.premium == 1_651.81
+  expect after.household.limit(:high) == 1_368.55
+  expect matched(history[3]) == [12, 13, 14, 15, 16, 31, 32]
+  expect history.map(it => it.departures()) == [22, 2, 0, 3, 1]
+  expect history.map(it => it.book.profit) == [-719.05, -117.31, 656.43, 754.47, 1_008.04]
+}
+
 type Cut = Int where 0 <= it <= 48
 type Higher = Deductible where it != :standard
 
@@ -50,6 +66,7 @@ test "every year agrees with the plain model" (
   changes: [[Change; 6]; 4],
 ) {
   set_time_limit(120s)
+  is_matching = each(false, true)
   var rates = Rates()
   for i, row in changes {
     for band, change in row { rates.set(i + 2, band, band + 1, change) }
@@ -57,13 +74,15 @@ test "every year agrees with the plain model" (
 
   bands = Bands.at(cuts.map(cut => Int(cut)))
   lean_policy = LeanPolicy { deductible, discount }
-  history = years(Market { bands, margin, rival_margin, lean_policy }, rates)
+  history =
+    years(Market { bands, margin, rival_margin, lean_policy }, rates, is_matching: is_matching)
   design = Design {
     cuts: bands.cuts,
     margin,
     rival_margin: rival_margin.map(it => Int(it)),
     lean: (deductible.amount, Int(discount)),
     changes: changes.map(row => row.map(it => Int(it))),
+    is_matching,
   }
 
   modeled = history.map(it => design.in_year(it.number))
@@ -74,6 +93,9 @@ test "every year agrees with the plain model" (
       == bands.list().map(it => expected.design.band_price(it.to))
     expect (year.book.policies, year.book.profit.units) == (expected.customers, expected.profit)
     expect year.departures() == expected.departures()
+    policies = model.families().map(family => expected.design.policy(family))
+    expect year.choices.map(it => (it.policy?.premium.units, it.is_matched()))
+      == policies.map(it => (it?.premium, it?.is_matched == true))
     bridge = year.bridge else continue
     expect bridge.plan.units == expected.plan
     expect as_modeled(bridge, :left, bridge.leavers) == expected.leavers
