@@ -117,3 +117,15 @@ pub fn pick_bands(tab: BrowserTab, preset: Str) {
   tab.click(css("#step-deductible button", text: preset))
   read(tab, "review")
 }
+
+// The lines from the picked year's plan to its outcome.
+pub fn steps(tab: BrowserTab) -> List<Text> { tab.texts(css(".waterfall li")) }
+
+// A column of the five-year table.
+pub fn figures(tab: BrowserTab, heading: Str) -> List<Text> {
+  at = tab.texts(css(".five-years thead th")).find(heading) else panic("there's no such column")
+  tab.texts(css(".five-years tbody tr > :nth-child({at + 1})"))
+}
+
+// Whether the rate review's challenge is ticked.
+pub fn is_met(tab: BrowserTab) -> Bool { tab.count(css("#step-review .met")) == 1 }

@@ -108,7 +108,7 @@ pub fn Street.of(policy: Offer?) -> Street {
 }
 
 fn quoted(offer: Offer) -> Text {
-  price = dollars(offer.premium)
+  price = dollars(offer.matched_from else offer.premium)
   if offer.insurer == :rival { return "the rival's {price}" }
   if offer.deductible == :standard { "your {price}" } else { "your discounted {price}" }
 }
@@ -122,6 +122,7 @@ fn listed(items: [Text]) -> Text {
 fn outcome(choice: Choice) -> Text {
   held = choice.policy else return "Uninsured."
   if held.insurer == :rival { return "Pays the rival {dollars(held.premium)}." }
+  if choice.is_matched() { return "Pays you {dollars(held.premium)}. You matched the rival." }
   if held.deductible == :standard { return "Pays you {dollars(held.premium)}." }
   "Pays you {dollars(held.premium)} with the higher deductible, which cuts those claims to "
     + "{dollars(choice.household.expected_claims(held.deductible))}."

@@ -80,6 +80,13 @@ view SmallPrint() {
       "plan and its three steps add up to the year's profit, and no household is in two steps."
     </p>
     <p>
+      <b>"Matching the rival is decided afresh in each of years 2 to 5. "</b>
+      "With that switch on, any of last year's customers who would go to the rival keeps its standard "
+      "policy with you, at the rival's price for its house. It isn't a leaver or a departure, and the "
+      "plan counts it at that price. One on the higher deductible isn't matched, since it would pay "
+      "the same for less cover. Nor is anyone else, and the bands' prices don't move."
+    </p>
+    <p>
       <b>"A spiral has a test. "</b>
       "It takes three renewals in a row, with more departures and a higher break-even price at the "
       "second than at the first, and at the third than at the second. The old scheme's year doesn't "

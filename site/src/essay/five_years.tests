@@ -1,18 +1,11 @@
 import test_tabs { BrowserTab, css, wait }
-import ../helpers { open_phone, open_review, pick_bands, set_all, set_changes }
+import ../helpers { figures, is_met, open_phone, open_review, pick_bands, set_all, set_changes }
 
 with test_tabs
 
 fn rows(tab: BrowserTab) -> List<Text> { tab.texts(css(".five-years tbody tr")) }
 
-fn figures(tab: BrowserTab, heading: Str) -> List<Text> {
-  at = tab.texts(css(".five-years thead th")).find(heading) else panic("there's no such column")
-  tab.texts(css(".five-years tbody tr > :nth-child({at + 1})"))
-}
-
 fn finding(tab: BrowserTab) -> Text { tab.texts(css(".spiral-test")).join("") }
-
-fn is_met(tab: BrowserTab) -> Bool { tab.count(css("#step-review .met")) == 1 }
 
 const no_spiral =
   "No spiral. That takes departures and the break-even price both rising, twice running."

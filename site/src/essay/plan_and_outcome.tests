@@ -1,10 +1,8 @@
 import test_tabs { BrowserTab, css }
-import ../helpers { open_review, pick_bands, set_all, set_changes, style_number }
+import ../helpers { open_review, pick_bands, set_all, set_changes, steps, style_number }
 import ../rules/town
 
 with test_tabs
-
-fn steps(tab: BrowserTab) -> List<Text> { tab.texts(css(".waterfall li")) }
 
 fn sentence(tab: BrowserTab) -> Text { tab.texts(css(".against-plan")).join("") }
 

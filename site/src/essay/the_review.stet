@@ -1,4 +1,5 @@
 // The seventh chapter, in which the reader changes her rates over five years.
+import ../rules/bridge { Bridge }
 import ../rules/money { dollars }
 import ../rules/rates { first_change, highest_change, highest_price, lowest_change }
 import ../rules/review { Year }
@@ -35,8 +36,20 @@ pub view TheReview() {
       <button class="small" on.click={rate_review.restore_changes()}>
         "Reset every year to {signed(first_change)}"
       </button>
+      <label>
+        <input
+          type="checkbox"
+          role="switch"
+          checked={rate_review.is_matching}
+          on.change={rate_review.set_matching(checked)}
+        />
+        "Match the rival at renewal"
+      </label>
     </div>
     if @year.bridge is some(bridge) {
+      if rate_review.is_matching {
+        <p class="matches">"{matches(@year)}{lost_anyway(@year, bridge)}"</p>
+      }
       <PlanAndOutcome
         bridge={bridge}
         before={rate_review.years[@year.number - 2].book}
@@ -94,6 +107,19 @@ view RateSliders(year: Year) {
       </p>
     }
   }
+}
+
+fn matches(year: Year) -> Text {
+  count = year.choices.count(it => it.is_matched())
+  if count == 0 { return "You matched nobody in year {year.number}." }
+  "You matched the rival for {count.with_noun("household", "households")} in year {year.number}."
+}
+
+// While you're matching, only a customer on the higher deductible can leave for the rival.
+fn lost_anyway(year: Year, bridge: Bridge) -> Text {
+  count = year.choices.count(it => it.is_with(:rival) and bridge.moves[it.household.id - 1] == :left)
+  if count == 0 { return "" }
+  " The rival still took {count} from your higher deductible, since its price buys more cover."
 }
 
 fn signed(percent: Int) -> Text {

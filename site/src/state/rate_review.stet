@@ -5,17 +5,20 @@ import ../rules/rates { Change, Rates, YearNumber, last_year }
 import ../rules/review
 import ./design
 
-data Chosen { year: YearNumber = 2, rates: Rates = Rates() }
+data Chosen { year: YearNumber = 2, rates: Rates = Rates(), is_matching: Bool = false }
 
 Chosen is Json
 
 live chosen = storage.slot("rate_review", Chosen {}, area: :session)
 
-pub live years = review.years(design.with_deductible, @chosen.value.rates)
+pub live is_matching = @chosen.value.is_matching
+pub live years = review.years(design.with_deductible, @chosen.value.rates, is_matching: @is_matching)
 pub live picked = @years[@chosen.value.year - 1]
 pub live last = @years[last_year - 1]
 
 pub fn pick(year: YearNumber) { @chosen.change(it => it.year = year) }
+
+pub fn set_matching(is_on: Bool) { @chosen.change(it => it.is_matching = is_on) }
 
 // A year's changes, for the bands that there are now.
 pub fn changes(year: Int) -> List<Change> {
