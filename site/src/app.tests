@@ -42,7 +42,7 @@ test "a reload keeps the bands that the reader drew" {
 // What the text says, and how its controls are set.
 fn settings(tab: BrowserTab) -> List<Text> {
   tab.texts(css(".passage > *, .text [aria-pressed=true]:not(.plain), .comparison"))
-    + ["{tab.is_checked("The rival is in town")}"]
+    + ["The rival is in town", "Match the rival at renewal"].map(it => "{tab.is_checked(it)}")
 }
 
 test "whatever she has set with any control is still there after a reload" {
@@ -67,6 +67,7 @@ test "whatever she has set with any control is still there after a reload" {
   tab.click(css("#step-deductible button", text: "$6,000"))
   tab.click("The rival is in town")
   tab.click("Year 3")
+  tab.click("Match the rival at renewal")
   read(tab, "who_pays")
   tab.click(css("#step-who_pays button", text: "Rival"))
 
@@ -101,6 +102,7 @@ test "saved settings that no control could make are ignored" {
     ("design", `{"deductible": "standard", "discount": 5}`),
     ("outcome", "nonsense"),
     ("rate_review", `{"year": 6}`),
+    ("rate_review", `{"is_matching": "yes"}`),
     ("rate_review", `{"rates": {"changes": [[9, 9, 9, 9, 9, 9]]}}`),
     ("rate_review", saved_changes(31)),
     ("rate_review", saved_changes(-21)),

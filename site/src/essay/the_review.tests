@@ -132,6 +132,7 @@ test "the keys alone work every control, and the chart stays with them" {
     ("tab tab tab home", "$305 $653 $1,271 $2,041"),
     ("tab tab tab tab end left", "$305 $653 $1,271 $3,291"),
     ("tab space", "$401 $857 $1,668 $2,679"),
+    ("tab space", "$401 $857 $1,668 $2,679"),
   ] {
     for key in keys.words() { tab.press(key) }
     wait(1s)
@@ -140,6 +141,8 @@ test "the keys alone work every control, and the chart stays with them" {
     // The control that she's using isn't hidden under the chart.
     expect not tab.bounding_box(css(":focus")).overlaps(tab.bounding_box(css(".stage")))
   }
+
+  expect tab.is_checked("Match the rival at renewal") and sums(tab)[2] == "$656.43"
 }
 
 test "a finger can pick a year and slide a rate, and scrolling over the sliders changes none" {

@@ -14,6 +14,7 @@ data Settings {
   deductible: Int,
   discount: Int,
   keeps_rival: Bool = true,
+  is_matching: Bool = false,
 }
 
 data Line { family: Family, policy: Policy? }
@@ -70,6 +71,10 @@ fn Line.offered(self, design: Design) -> Text {
 fn Line.outcome(self) -> Text {
   if @policy is none { return "Uninsured." }
   if not @is_yours() { return "Pays the rival {brief(@premium())}." }
+  if @policy?.is_matched == true {
+    return "Pays you {brief(@premium())}. You matched the rival."
+  }
+
   if @deductible() == 500 { return "Pays you {brief(@premium())}." }
   "Pays you {brief(@premium())} with the higher deductible, which cuts those claims to "
     + "{brief(@claims())}."
@@ -259,6 +264,20 @@ fn expect_year(tab: BrowserTab, last: Reviewed, year: Reviewed) {
   }
 
   expect_chart(tab, year.design, lines_of(year.design), news: news)
+  if year.design.is_matching {
+    count = lines_of(year.design).count(it => it.policy?.is_matched == true)
+    who = if count == 0 {
+      "nobody"
+    } else {
+      "the rival for {count.with_noun("household", "households")}"
+    }
+
+    expect tab.has_text(
+      css(".matches"),
+      "You matched {who} in year {year.design.changes.size + 1}.",
+    )
+  }
+
   expect tab.texts(css(".waterfall li"))
     == steps + ["Outcome ({year.customers}) {exact(year.profit)}"]
 }
@@ -288,6 +307,14 @@ test "the rate review agrees with the plain model on changes drawn at random" {
       discount: 50,
       keeps_rival: false,
     },
+    Settings {
+      cuts: [14, 29, 35, 41, 45],
+      margin: 3,
+      rival_margin: 18,
+      deductible: 2_000,
+      discount: 16,
+      is_matching: true,
+    },
   )
 
   var rng = random.new(7)
@@ -300,11 +327,13 @@ test "the rate review agrees with the plain model on changes drawn at random" {
       4,
       _ => List.filled_by(settings.cuts.size + 1, _ => Int(rng.below(51)) - 20),
     ),
+    is_matching: settings.is_matching,
   }
 
   tab = open_tab("/")
   tab.click(css(".ledger th button", text: "No."))
   set_up(tab, settings)
+  if settings.is_matching { tab.click("Match the rival at renewal") }
   years = [1, 2, 3, 4, 5].map(number => design.in_year(number))
   for i, changes in design.changes {
     set_changes(tab, i + 2, changes)
@@ -315,5 +344,6 @@ test "the rate review agrees with the plain model on changes drawn at random" {
   expect tab.texts(css(".five-years .amount")) == [exact(years.sum(it => it.profit))]
   expect tab.count(css(".spiral")) == if model.spiral_in(years) is none { 0 } else { 1 }
   expect_ending(tab, "Rate review", lines_of(design))
+  expect lines_of(design).any(it => it.policy?.is_matched == true) == settings.is_matching
   expect_nobody_lost(tab)
 }
