@@ -64,7 +64,12 @@ pub data Design {
   is_matching: Bool = false,
 }
 
-pub data Policy { is_rivals: Bool = false, premium: Int, deductible: Int = 500, is_matched: Bool = false }
+pub data Policy {
+  is_rivals: Bool = false,
+  premium: Int,
+  deductible: Int = 500,
+  is_matched: Bool = false,
+}
 
 // A cut at 12 falls between Nos. 12 and 13.
 pub fn Design.band_price(self, house: Int) -> Int {

@@ -122,7 +122,10 @@ fn listed(items: [Text]) -> Text {
 fn outcome(choice: Choice) -> Text {
   held = choice.policy else return "Uninsured."
   if held.insurer == :rival { return "Pays the rival {dollars(held.premium)}." }
-  if choice.is_matched() { return "Pays you {dollars(held.premium)}. You matched the rival." }
+  if choice.is_matched() {
+    return "Pays you {dollars(held.premium)}. You matched the rival."
+  }
+
   if held.deductible == :standard { return "Pays you {dollars(held.premium)}." }
   "Pays you {dollars(held.premium)} with the higher deductible, which cuts those claims to "
     + "{dollars(choice.household.expected_claims(held.deductible))}."

@@ -12,7 +12,10 @@ Chosen is Json
 live chosen = storage.slot("rate_review", Chosen {}, area: :session)
 
 pub live is_matching = @chosen.value.is_matching
-pub live years = review.years(design.with_deductible, @chosen.value.rates, is_matching: @is_matching)
+
+pub live years =
+  review.years(design.with_deductible, @chosen.value.rates, is_matching: @is_matching)
+
 pub live picked = @years[@chosen.value.year - 1]
 pub live last = @years[last_year - 1]
 
@@ -38,7 +41,8 @@ pub fn set_present_bands(year: Int, change: Change) {
 
 pub fn restore_changes() { @chosen.change(it => it.rates = Rates()) }
 
-// If the browser cancels a slide partway, as it does when a call comes in, the changes are put back.
+// If the browser cancels a slide partway, as it does when a call comes in, the changes are put
+// back.
 var before_press = Rates()
 
 pub fn begin_press() { @before_press = @chosen.value.rates }
