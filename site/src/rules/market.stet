@@ -3,6 +3,7 @@ import ./bands { Band, Bands }
 import ./book { Book }
 import ./choice { Choice, Offer, choose, has_distinct_policies }
 import ./household { Deductible, Household }
+import ./matching { is_usual }
 import ./money { Usd }
 import ./town
 
@@ -126,6 +127,15 @@ spec fn covers_rivals_claims(choice: Choice) -> Bool {
   }
 }
 
+// Any offer from the rival is its price for this house.
+pub spec fn quotes_its_house(choice: Choice, market: Market) -> Bool {
+  every offer in choice.offers {
+    offer.insurer != :rival
+      or (market.rival_margin is some(margin)
+        and offer.premium == rival_price(choice.household, margin))
+  }
+}
+
 pub fn Market.choices(self) -> List<Choice> {
   // Those two overflow only on a price of trillions, but the proof can't see that from there.
   claim never panics except [LeanPolicy.price, choice.gain]
@@ -141,6 +151,8 @@ pub fn Market.choices_at(self, prices: [Usd]) -> List<Choice> {
   claim never panics except [LeanPolicy.price, choice.gain]
   claim is_town_at(result, self, prices)
   claim every choice in result { covers_rivals_claims(choice) }
+  claim every choice in result { is_usual(choice) }
+  claim every choice in result { quotes_its_house(choice, self) }
   claim every choice in result {
     @lean_policy?.deductible == :standard or has_distinct_policies(choice)
   }

@@ -1,10 +1,10 @@
 // The rate review: one market over five years, as the bands' prices are changed.
 import ./bands { most_bands }
-import ./book { Book }
+import ./book { Book, claims_on, premium_to }
 import ./bridge { Bridge, lost }
-import ./choice { Choice }
-import ./market { Market, is_town_at }
-import ./matching { renewed }
+import ./choice { Choice, has_distinct_policies }
+import ./market { Market, is_town_at, quotes_its_house, rival_price }
+import ./matching { is_renewal, is_usual, renew_all }
 import ./money { Usd }
 import ./rates { Rates, YearNumber, last_year }
 import ./spiral { Reading }
@@ -19,18 +19,63 @@ pub data Year {
   bridge: Bridge?,
 }
 
+// What the households would choose this year if you didn't match the rival.
+fn usual_in(market: Market, rates: Rates, number: YearNumber) -> List<Choice> {
+  market.choices_at(rates.prices(market, number))
+}
+
 fn choices_in(market: Market, rates: Rates, number: YearNumber, is_matching: Bool) -> List<Choice> {
-  usual = market.choices_at(rates.prices(market, number))
+  claim result.size == town.size
+  claim if number == 1 or not is_matching {
+    identical(result, usual_in(market, rates, number))
+  } else {
+    every place in 0..town.size {
+      is_renewal(
+        choices_in(market, rates, number - 1, is_matching)[place].policy,
+        usual_in(market, rates, number)[place],
+        result[place],
+      )
+    }
+  }
+
+  claim every choice in result {
+    market.lean_policy?.deductible == :standard or has_distinct_policies(choice)
+  }
+
+  decreases number
+
+  usual = usual_in(market, rates, number)
   if number == 1 or not is_matching { return usual }
   before = choices_in(market, rates, number - 1, is_matching)
-  List.filled_by(usual.size, place => renewed(before[place], usual[place]))
+  choices = renew_all(before, usual)
+  prove identical(before, choices_in(market, rates, number - 1, is_matching))
+  prove identical(usual, usual_in(market, rates, number))
+  prove every place in 0..town.size {
+    is_renewal(before[place].policy, usual[place], choices[place])
+  }
+
+  choices
 }
 
 pub fn Year.of(market: Market, rates: Rates, number: YearNumber, is_matching: Bool) -> Year {
   claim result.number == number and result.prices == rates.prices(market, number)
 
-  // Every household chooses afresh, from this year's prices and the rival's usual one.
-  claim is_matching or is_town_at(result.choices, market, result.prices)
+  // Every household chooses afresh, from this year's prices and the rival's usual one. Matching
+  // then changes just the choices that it should, and none in year 1.
+  spec usual = market.choices_at(result.prices)
+  claim is_town_at(usual, market, result.prices) and result.choices.size == town.size
+  claim if is_matching and number > 1 {
+    every place, choice in result.choices {
+      is_renewal(
+        choices_in(market, rates, number - 1, is_matching)[place].policy,
+        usual[place],
+        choice,
+      )
+    }
+  } else {
+    identical(result.choices, usual)
+  }
+
   claim identical(result.book, Book.of(result.choices, :you))
 
   // Year 1 is the market itself, and each later one is compared with the year just before it.
@@ -95,6 +140,80 @@ pub fn readings(history: [Year]) -> List<Reading> {
   history.map(it => Reading { departures: it.departures(), break_even: it.book.break_even() })
 }
 
+// A matched household pays you exactly the rival's price for its house, so you never keep it at a
+// loss. It isn't in any step.
+pub proof fn matched_pay_the_rivals_price(
+  market: Market,
+  rates: Rates,
+  number: YearNumber,
+  is_matching: Bool,
+  place: Int,
+) {
+  require 0 <= place < town.size
+  claim if Year.of(market, rates, number, is_matching) returns year
+      and year.choices[place].is_matched() {
+    is_matching
+      and market.rival_margin is some(margin)
+      and premium_to(year.choices[place], :you) == rival_price(town.households[place], margin)
+      and premium_to(year.choices[place], :you) >= claims_on(year.choices[place], :you)
+      and year.bridge is some(bridge)
+      and bridge.moves[place] == :unmoved
+  }
+
+  prove if usual_in(market, rates, number) returns usual {
+    quotes_its_house(usual[place], market)
+      and is_usual(usual[place])
+      and usual[place].household == town.households[place]
+  }
+
+  prove if Year.of(market, rates, number, is_matching) returns year
+      and year.choices[place].is_matched() {
+    usual_in(market, rates, number)[place].policy is some(quote)
+      and quote.insurer == :rival
+      and usual_in(market, rates, number)[place].offers.has(quote)
+      and year.choices[place].policy?.premium == quote.premium
+  }
+}
+
+// Matched or not, a household pays the same for the same cover, or is uninsured either way.
+pub proof fn matching_costs_no_household(
+  market: Market,
+  rates: Rates,
+  number: YearNumber,
+  place: Int,
+) {
+  require 0 <= place < town.size
+  claim if Year.of(market, rates, number, true) returns on
+      and Year.of(market, rates, number, false) returns off {
+    on.choices[place].policy?.premium == off.choices[place].policy?.premium
+      and on.choices[place].policy?.deductible == off.choices[place].policy?.deductible
+  }
+}
+
+// The switch changes nothing in year 1, or in any year if there's no rival.
+pub proof fn matching_needs_a_renewal_and_a_rival(
+  market: Market,
+  rates: Rates,
+  number: YearNumber,
+) {
+  require number == 1 or market.rival_margin is none
+  claim if Year.of(market, rates, number, true) returns on
+      and Year.of(market, rates, number, false) returns off {
+    identical(on, off)
+  }
+
+  same_either_way(market, rates, number)
+  if number > 1 { same_either_way(market, rates, number - 1) }
+}
+
+proof fn same_either_way(market: Market, rates: Rates, number: YearNumber) {
+  require number == 1 or market.rival_margin is none
+  claim if choices_in(market, rates, number, true) returns on
+      and choices_in(market, rates, number, false) returns off {
+    identical(on, off)
+  }
+}
+
 // Nothing in a year depends on the changes for the years after it.
 pub proof fn later_changes_alter_nothing(
   market: Market,
@@ -109,9 +228,10 @@ pub proof fn later_changes_alter_nothing(
     identical(one, other)
   }
 
-  // A year is made from its own prices and last year's, and nothing else.
+  // A year is made from its own prices and choices and last year's choices, and nothing else.
   same_prices(market, a, b, number)
-  if number > 1 { same_prices(market, a, b, number - 1) }
+  same_choices(market, a, b, number, is_matching)
+  if number > 1 { same_choices(market, a, b, number - 1, is_matching) }
 }
 
 spec fn agree_until(a: Rates, b: Rates, number: YearNumber) -> Bool {
@@ -127,6 +247,17 @@ proof fn same_prices(market: Market, a: Rates, b: Rates, number: YearNumber) {
   }
 
   if number > 1 { same_prices(market, a, b, number - 1) }
+}
+
+proof fn same_choices(market: Market, a: Rates, b: Rates, number: YearNumber, is_matching: Bool) {
+  require agree_until(a, b, number)
+  claim if choices_in(market, a, number, is_matching) returns one
+      and choices_in(market, b, number, is_matching) returns other {
+    identical(one, other)
+  }
+
+  same_prices(market, a, b, number)
+  if number > 1 { same_choices(market, a, b, number - 1, is_matching) }
 }
 
 // Those who were with you the year before this index, and aren't now. Before year 1 that's
