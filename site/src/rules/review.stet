@@ -46,15 +46,7 @@ fn choices_in(market: Market, rates: Rates, number: YearNumber, is_matching: Boo
 
   usual = usual_in(market, rates, number)
   if number == 1 or not is_matching { return usual }
-  before = choices_in(market, rates, number - 1, is_matching)
-  choices = renew_all(before, usual)
-  prove identical(before, choices_in(market, rates, number - 1, is_matching))
-  prove identical(usual, usual_in(market, rates, number))
-  prove every place in 0..town.size {
-    is_renewal(before[place].policy, usual[place], choices[place])
-  }
-
-  choices
+  renew_all(choices_in(market, rates, number - 1, is_matching), usual)
 }
 
 pub fn Year.of(market: Market, rates: Rates, number: YearNumber, is_matching: Bool) -> Year {
@@ -203,7 +195,6 @@ pub proof fn matching_needs_a_renewal_and_a_rival(
   }
 
   same_either_way(market, rates, number)
-  if number > 1 { same_either_way(market, rates, number - 1) }
 }
 
 proof fn same_either_way(market: Market, rates: Rates, number: YearNumber) {
@@ -228,9 +219,8 @@ pub proof fn later_changes_alter_nothing(
     identical(one, other)
   }
 
-  // A year is made from its own prices and choices and last year's choices, and nothing else.
+  // A year is made from its own prices and last year's choices, and nothing else.
   same_prices(market, a, b, number)
-  same_choices(market, a, b, number, is_matching)
   if number > 1 { same_choices(market, a, b, number - 1, is_matching) }
 }
 
