@@ -1,5 +1,61 @@
 # Reviews
 
+## 2027-01-09, of 539aa18
+
+Three more bugs, and no wrong figure. The program hasn't changed since the review below, so its two stand.
+
+**Tried,** on the built page in headless Chromium, where that review didn't look. Touch and high contrast
+were emulated.
+
+- 200 random markets against a separate model: the figures in the sentences of chapters 5, 6 and 8, three
+  challenges, those markets' rows in the closing table, and the ledger's sum. All agreed. Every wording of
+  a renewal's title, account and finding, from all 81 premiums, read rightly.
+- Tabbing through the essay and back on seven sizes of window. Each control was in view, with its own chart.
+- Going to another tab and back, pressing buttons twice, and crosses that overlap.
+- Letting go of a drag outside the chart, scrolling during one, and a tooltip whose figures change under it.
+- Turning the phone, dark mode, high contrast, and five-figure losses on the smallest screens.
+
+### Bugs
+
+**1. Coming back to the tab puts another chapter's chart beside the text.**
+
+- Input: at 1280 by 800, in chapter 4, click the plot after No. 10, so that your own boundaries are 10, 24,
+  36 and 42. Pick "Halves", and scroll to chapter 7. Go to another tab, and come back.
+- Right answer: the page is as she left it, at "Your book in year 2" and −$4,917.45. README.md says that the
+  chart follows the text, and that boundaries can't be edited in this chapter.
+- What it did: the chart became chapter 4's, "Your book: 2 bands" and −$3,748.80, beside chapter 7's "You
+  lose $4,917.45", which was dimmed. A click on No. 40's bar, which does nothing in chapter 7, then replaced
+  her own bands with 24 and 39, for good.
+- A scroll puts the chart right, but it goes wrong again at the next return. It's the same with touch, and
+  after using "Your premium" instead, when chapter 7 got chapter 2's "Your book on paper".
+
+**2. Tapping "Add a boundary" twice moves a boundary that she had already drawn.**
+
+- Input: on a 390 by 844 touch screen, from the first settings, open "Set the boundaries with sliders" in
+  chapter 4. Tap the middle of "Add a boundary" twice in the same place, quickly or half a second apart.
+- Right answer: 24, 36 and 42 stay, and each tap adds one more. README.md says that adding a boundary leaves
+  the others where they are.
+- What it did: the first tap added 12, and the button moved down. The second set "Boundary 4", and left her
+  own bands at 12, 24, 36 and 37. It's the same at 320 by 568 and 820 by 1180. With a mouse, the second
+  click added nothing and moved nothing.
+
+**3. On a phone, a boundary's cross can remove its neighbor instead.**
+
+- Input: on the same screen, from the first settings, slide "Boundary 3" to 37, so that the boundaries are
+  24, 36 and 37. Tap the part of 36's cross that shows, 6 pixels left of its line.
+- Right answer: 24 and 37 are left, as they are after a mouse's click on that pixel.
+- What it did: it removed 37, and left 24 and 36. So did a tap on the line or 8 pixels left of it, though
+  4 and 12 pixels left removed 36. It's the same at 320 by 568. Boundaries two houses apart were fine.
+
+### For the owner to decide
+
+- **Should the chart work in a high-contrast theme?** With forced colors, the bars, gains, losses and most
+  of the legend's swatches can't be seen. Chapter 1 says "Point at a bar" beside an empty grid.
+- **Should turning the phone keep her place?** From 390 by 844 to 844 by 390, the top of chapter 7 became
+  chapter 5, and chapter 6 became chapter 4. Turning it back restored the place. A real phone may differ.
+- **Should a double click on "Try another premium" be harmless?** At 1280 by 800, with the button about 465 to
+  485 pixels down the window, the second click lands on "Your premium" and takes it from $800 to $710.
+
 ## 2027-01-09, of 141b771
 
 Two bugs, both with touch. No wrong figure was found.
