@@ -129,3 +129,14 @@ pub fn figures(tab: BrowserTab, heading: Str) -> List<Text> {
 
 // Whether the rate review's challenge is ticked.
 pub fn is_met(tab: BrowserTab) -> Bool { tab.count(css("#step-review .met")) == 1 }
+
+// Goes to another tab and comes back. A real browser tells the focused element that it has lost the
+// focus and regained it, which `hide` and `show` leave out.
+pub fn leave_and_return(tab: BrowserTab) {
+  tab.fire_event(css(":focus"), "focusout")
+  tab.hide()
+  wait(1s)
+  tab.show()
+  tab.fire_event(css(":focus"), "focusin")
+  wait(1s)
+}
