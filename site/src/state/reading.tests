@@ -40,3 +40,22 @@ test "after coming back, the keys still bring up the chart of the control that s
   expect tab.is_focused("Your premium") and 0.0 < tab.bounding_box("Your premium").y < 780.0
   expect tab.texts(css("figcaption")) == ["Your book on paper"]
 }
+
+test "whichever control has the focus, it brings up its chart, and coming back changes nothing" {
+  set_time_limit(180s)
+  tab = open_tab("/")
+  tab.press_in("Meet the town ↓", "tab")
+  while tab.count(css(".ending :focus")) == 0 {
+    wait(1s)
+    expect tab.count(css(".stage :focus, .current :focus")) == 1
+
+    // The tooltip of a house that has the focus is part of what she left.
+    read(tab, if tab.count(css("#step-review :focus")) == 0 { "review" } else { "limits" })
+    tab.press("escape")
+    wait(1s)
+    before = (tab.screen(), tab.texts(css(".current h2")))
+    leave_and_return(tab)
+    expect (tab.screen(), tab.texts(css(".current h2"))) == before
+    tab.press("tab")
+  }
+}
