@@ -49,10 +49,7 @@ test "whichever control has the focus, it brings up its chart, and coming back c
     wait(1s)
     expect tab.count(css(".stage :focus, .current :focus")) == 1
 
-    // The tooltip of a house that has the focus is part of what she left.
     read(tab, if tab.count(css("#step-review :focus")) == 0 { "review" } else { "limits" })
-    tab.press("escape")
-    wait(1s)
     before = (tab.screen(), tab.texts(css(".current h2")))
     leave_and_return(tab)
     expect (tab.screen(), tab.texts(css(".current h2"))) == before
