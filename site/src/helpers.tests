@@ -140,3 +140,33 @@ pub fn leave_and_return(tab: BrowserTab) {
   tab.fire_event(css(":focus"), "focusin")
   wait(1s)
 }
+
+// Puts a finger on a point of the window. Naming a part of the chart instead would have the test's
+// browser scroll to it first, which changes the passage.
+pub fn touch(tab: BrowserTab, x: F64, y: F64) {
+  tab.finger_down(css("html"), x, y - tab.bounding_box(css("html")).y)
+}
+
+pub const sliders: List<(Text, Text)> = [
+  ("premium", "Your premium"),
+  ("any_price", "Try any price"),
+  ("bands", "Your margin"),
+  ("bands", "Boundary 1"),
+  ("rival", "The rival's margin"),
+  ("rival", "Your margin"),
+  ("deductible", "Discount"),
+  ("review", "All bands"),
+  ("review", "Band 2"),
+]
+
+// Scrolls a slider into the space under the chart, and gives its target and its width.
+pub fn reach(tab: BrowserTab, step: Str, label: Str) -> (Text, F64) {
+  slider = css("#step-{step} [aria-label=\"{label}\"]")
+  tab.scroll_by(css("html"), 0.0, tab.bounding_box(slider).y - 700.0)
+  wait(1s)
+  (slider, tab.bounding_box(slider).width)
+}
+
+pub fn saved(tab: BrowserTab) -> List<Text?> {
+  tab.stored_keys(:session).map(key => tab.stored(:session, key))
+}

@@ -1,14 +1,8 @@
 // Looking up a household by pressing the rows of houses.
 import test_tabs { BrowserTab, css, open_tab, role, wait }
-import ../helpers { cuts, houses_on, open_phone, plot_point, read, scroll_to, tip_in_place }
+import ../helpers { cuts, houses_on, open_phone, plot_point, read, scroll_to, tip_in_place, touch }
 
 with test_tabs
-
-// Puts a finger on a point of the window. Naming a part of the chart instead would have the test's
-// browser scroll to it first, which changes the passage.
-fn touch(tab: BrowserTab, x: F64, y: F64) {
-  tab.finger_down(css("html"), x, y - tab.bounding_box(css("html")).y)
-}
 
 // Taps at these shares of the way across and down an element.
 fn tap_on(tab: BrowserTab, selector: Str, across: F64 = 0.5, down: F64 = 0.5) {

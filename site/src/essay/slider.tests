@@ -1,32 +1,8 @@
 // A finger on each of the essay's sliders.
-import test_tabs { BrowserTab, css, wait }
-import ../helpers { open_phone, scroll_to }
+import test_tabs { css, wait }
+import ../helpers { open_phone, reach, saved, scroll_to, sliders }
 
 with test_tabs
-
-const sliders: List<(Text, Text)> = [
-  ("premium", "Your premium"),
-  ("any_price", "Try any price"),
-  ("bands", "Your margin"),
-  ("bands", "Boundary 1"),
-  ("rival", "The rival's margin"),
-  ("rival", "Your margin"),
-  ("deductible", "Discount"),
-  ("review", "All bands"),
-  ("review", "Band 2"),
-]
-
-// Scrolls a slider into the space under the chart, and gives its target and its width.
-fn reach(tab: BrowserTab, step: Str, label: Str) -> (Text, F64) {
-  slider = css("#step-{step} [aria-label=\"{label}\"]")
-  tab.scroll_by(css("html"), 0.0, tab.bounding_box(slider).y - 700.0)
-  wait(1s)
-  (slider, tab.bounding_box(slider).width)
-}
-
-fn saved(tab: BrowserTab) -> List<Text?> {
-  tab.stored_keys(:session).map(key => tab.stored(:session, key))
-}
 
 test "a finger that lands on a slider and scrolls changes nothing, even for a moment" {
   set_time_limit(120s)
