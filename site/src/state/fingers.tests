@@ -1,14 +1,21 @@
 // Touches that are only meant to stop, scroll or zoom the page.
-import test_tabs { BrowserTab, css, wait }
-import ../helpers { cuts, houses_on, open_phone, plot_point, reach, scroll_to, touch }
+import test_tabs { BrowserTab, css, role, wait }
+import ../helpers {
+  cuts, houses_on, open_phone, plot_point, reach, saved, scroll_to, sliders, touch,
+}
 
 with test_tabs
 
 // The test's browser has no glide, so this leaves the page as one does: it was moving a moment ago.
-fn flick(tab: BrowserTab) {
-  touch(tab, 8.0, 800.0)
-  tab.finger_move(css("html"), 8.0, 760.0 - tab.bounding_box(css("html")).y)
+fn flick(tab: BrowserTab, down: F64 = -40.0) {
+  touch(tab, 8.0, 780.0)
+  slide(tab, 8.0, 780.0 + down)
   tab.finger_up()
+}
+
+// Moves a finger to a point of the window.
+fn slide(tab: BrowserTab, x: F64, y: F64) {
+  tab.finger_move(css("html"), x, y - tab.bounding_box(css("html")).y)
 }
 
 // Touches a point that's this many pixels right of and below an element's top left corner.
@@ -63,4 +70,63 @@ test "stopping a glide leaves the premium, the discount and the guess alone" {
     touch_and_lift(tab, css(house), 3.0, 3.0)
     expect houses_on(tab, "will_leave") == [] and tab.count(css(".at-guess")) == 1
   }
+}
+
+// Her own bands are out of sight, and her rate changes differ, so no slider could set them back.
+fn open_with_settings() -> BrowserTab {
+  tab = open_phone(390, 844)
+  tab.click(css("#step-bands button", text: "Halves"))
+  tab.type("Band 2", "-7")
+  tab.click(css("#step-bands summary"))
+  tab
+}
+
+// All that a touch could change.
+fn state(tab: BrowserTab) -> (List<Text?>, List<Text>) {
+  (saved(tab), tab.texts(css("figcaption, .slider b")) + tab.texts(role(:tooltip)))
+}
+
+// Stops two glides on each match: one with a still finger, and one with a finger that slips.
+fn expect_stops_harmless(tab: BrowserTab, target: Str) {
+  before = state(tab)
+  for i in 0..tab.count(target) {
+    for (down, slip) in [(-40.0, 0.0), (40.0, -30.0)] {
+      flick(tab, down: down)
+      box = tab.bounding_boxes(target)[i]
+      (x, y) = (box.x + box.width * 0.8, box.y + box.height / 2.0)
+      touch(tab, x, y)
+      if slip != 0.0 { slide(tab, x + slip, y) }
+      expect state(tab) == before
+      tab.finger_up()
+      wait(1s)
+      expect state(tab) == before
+    }
+  }
+}
+
+test "a touch that stops a glide changes nothing, on any slider" {
+  set_time_limit(180s)
+  tab = open_with_settings()
+  for (step, label) in sliders {
+    (slider, _) = reach(tab, step, label)
+    expect_stops_harmless(tab, slider)
+  }
+}
+
+test "a touch that stops a glide changes nothing, on any part of any chart that takes a touch" {
+  set_time_limit(180s)
+  step = each("premium", "guess", "bands", "rival", "deductible", "review")
+  tab = open_with_settings()
+  scroll_to(tab, step, 844)
+  expect_stops_harmless(tab, css(".plot, .price span, .grip, .cut button, .streets, .ends"))
+  expect tab.count(css(".at-{step}")) == 1
+}
+
+test "a touch that stops a glide neither closes a tooltip nor brings up the next passage's chart" {
+  tab = open_phone(390, 844)
+  tab.scroll_by(css("html"), 0.0, tab.bounding_box(css("#step-rival h2")).y - 810.0)
+  wait(1s)
+  touch_and_lift(tab, css("#house-10"), 3.0, 3.0)
+  expect tab.count(css(".at-bands #house-tip")) == 1
+  expect_stops_harmless(tab, css("#step-rival .chapter"))
 }
