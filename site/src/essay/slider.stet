@@ -1,3 +1,5 @@
+import ../state/fingers
+
 // A finger has to go this many pixels along a slider before it's taken to be sliding.
 const wobble = 16.0
 
@@ -20,6 +22,7 @@ pub view Slider(
   var landing: Landing? = none
 
   fn release() {
+    if fingers.is_ignored { return }
     held = @landing.take() else return
     if held.setting is some(wanted) { on.slide(wanted) }
   }

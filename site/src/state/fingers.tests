@@ -89,7 +89,7 @@ fn state(tab: BrowserTab) -> (List<Text?>, List<Text>) {
 // Stops two glides on each match: one with a still finger, and one with a finger that slips.
 fn expect_stops_harmless(tab: BrowserTab, target: Str) {
   before = state(tab)
-  for i in 0..tab.count(target) {
+  for i in 0..tab.bounding_boxes(target).size {
     for (down, slip) in [(-40.0, 0.0), (40.0, -30.0)] {
       flick(tab, down: down)
       box = tab.bounding_boxes(target)[i]

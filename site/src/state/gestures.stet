@@ -5,6 +5,7 @@ import ../rules/guess { Guess }
 import ../rules/money { Usd }
 import ../rules/town
 import ./design
+import ./fingers
 import ./lookup
 import ./one_price
 import ./reading
@@ -33,7 +34,7 @@ var drag: Drag? = none
 pub live is_dragging = @drag is not none
 
 pub fn begin(pointer: Int, area: Area, start: Point) {
-  if @is_dragging { return }
+  if @is_dragging or fingers.is_ignored { return }
   purpose = purpose_at(area, start) else return
   @drag = Drag { pointer, purpose }
 }

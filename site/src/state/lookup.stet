@@ -1,4 +1,5 @@
 // The household that the reader has looked up, by a tap or a click in the rows of houses.
+import ./fingers
 import ./reading
 
 // Its place in the line.
@@ -9,8 +10,12 @@ pub action show(next: Int) {
   restart if running
 
   @place = next
-  await Window.wait_for_press_outside("#house-tip")
-  await Window.wait_for(["pointerup"])
+  loop {
+    await Window.wait_for_press_outside("#house-tip")
+    await Window.wait_for(["pointerup"])
+    if not fingers.is_ignored { break }
+  }
+
   close()
 }
 
