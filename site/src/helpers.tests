@@ -143,8 +143,8 @@ pub fn leave_and_return(tab: BrowserTab) {
 
 // Puts a finger on a point of the window. Naming a part of the chart instead would have the test's
 // browser scroll to it first, which changes the passage.
-pub fn touch(tab: BrowserTab, x: F64, y: F64) {
-  tab.finger_down(css("html"), x, y - tab.bounding_box(css("html")).y)
+pub fn touch(tab: BrowserTab, x: F64, y: F64, finger: Int = 1) {
+  tab.finger_down(css("html"), x, y - tab.bounding_box(css("html")).y, finger: finger)
 }
 
 pub const sliders: List<(Text, Text)> = [

@@ -14,8 +14,8 @@ fn flick(tab: BrowserTab, down: F64 = -40.0) {
 }
 
 // Moves a finger to a point of the window.
-fn slide(tab: BrowserTab, x: F64, y: F64) {
-  tab.finger_move(css("html"), x, y - tab.bounding_box(css("html")).y)
+fn slide(tab: BrowserTab, x: F64, y: F64, finger: Int = 1) {
+  tab.finger_move(css("html"), x, y - tab.bounding_box(css("html")).y, finger: finger)
 }
 
 // Touches a point that's this many pixels right of and below an element's top left corner.
@@ -129,4 +129,31 @@ test "a touch that stops a glide neither closes a tooltip nor brings up the next
   touch_and_lift(tab, css("#house-10"), 3.0, 3.0)
   expect tab.count(css(".at-bands #house-tip")) == 1
   expect_stops_harmless(tab, css("#step-rival .chapter"))
+}
+
+test "two fingers move the page from the premium and leave it alone, and one finger then sets it" {
+  set_time_limit(120s)
+  tab = open_phone(390, 844)
+
+  // Both go up, they part up and down, or they part at a slant.
+  for (right, down) in [(0.0, -120.0), (0.0, 60.0), (50.0, 60.0)] {
+    for (lands, lifts) in [([1, 2], [1, 2]), ([1, 2], [2, 1]), ([2, 1], [1, 2]), ([2, 1], [2, 1])] {
+      (slider, width) = reach(tab, "premium", "Your premium")
+      box = tab.bounding_box(slider)
+      (x, heights) = (box.x + width - 80.0, [box.y + 10.0, box.y - 100.0])
+      for finger in lands { touch(tab, x, heights[finger - 1], finger: finger) }
+      slide(tab, x + right, heights[0] + down, finger: 1)
+      slide(tab, x - right, heights[1] - down.abs(), finger: 2)
+      for finger in lifts { tab.finger_up(finger: finger) }
+      wait(1s)
+      expect tab.value(slider) == "800"
+      if down < 0.0 { expect tab.bounding_box(slider).y < box.y }
+    }
+  }
+
+  (slider, width) = reach(tab, "premium", "Your premium")
+  tab.finger_down(slider, width - 80.0, 10.0)
+  tab.finger_move(slider, width, 10.0)
+  tab.finger_up()
+  expect tab.texts(css("#step-premium .slider b")) == ["$1,400"]
 }
