@@ -157,3 +157,60 @@ test "two fingers move the page from the premium and leave it alone, and one fin
   tab.finger_up()
   expect tab.texts(css("#step-premium .slider b")) == ["$1,400"]
 }
+
+// What the first finger has done by the time that the second lands.
+type Lead = nothing | slid | scrolled
+
+// One finger is on the target and the other in the margin, or beside it if it's wide enough.
+fn expect_pinch_harmless(tab: BrowserTab, target: Str, lead: Lead, is_beside: Bool) {
+  before = state(tab)
+  box = tab.bounding_box(target)
+  (x, y) = (box.x + box.width * 0.7, box.y + box.height / 2.0)
+  other = if is_beside { (x - box.width * 0.5, y) } else { (8.0, 600.0) }
+  if lead == :scrolled {
+    touch(tab, 8.0, 640.0, finger: 2)
+    slide(tab, 8.0, 615.0, finger: 2)
+    wait(1s)
+    touch(tab, x, tab.bounding_box(target).y + box.height / 2.0)
+  } else {
+    touch(tab, x, y)
+    if lead == :slid { slide(tab, x - 30.0, y - 10.0) }
+    expect (state(tab) != before) == (lead == :slid)
+    touch(tab, other.0, other.1, finger: 2)
+  }
+
+  slide(tab, x + 20.0, y + 5.0)
+  tab.finger_up(finger: 2)
+  slide(tab, x - 40.0, y + 5.0)
+  tab.finger_up()
+  wait(1s)
+
+  // The page may have been scrolled to another chart.
+  expect state(tab).0 == before.0
+}
+
+test "two fingers change no slider, whatever the first was doing" {
+  set_time_limit(180s)
+  (lead, is_beside) = each((Lead.nothing, true), (Lead.slid, false), (Lead.scrolled, false))
+  tab = open_with_settings()
+  tab.type("Your premium", "810")
+  for (step, label) in sliders {
+    (slider, _) = reach(tab, step, label)
+    setting = tab.value(slider)
+    expect_pinch_harmless(tab, slider, lead, is_beside)
+    expect tab.value(slider) == setting
+  }
+}
+
+test "two fingers change nothing on the chart, whatever the first was doing" {
+  set_time_limit(180s)
+  lead = each(Lead.nothing, Lead.slid, Lead.scrolled)
+  tab = open_with_settings()
+  tab.type("Your premium", "810")
+  for (step, part) in [
+    ("premium", ".price"), ("guess", ".plot"), ("bands", ".plot"), ("deductible", ".grip"),
+  ] {
+    scroll_to(tab, step, 844)
+    expect_pinch_harmless(tab, css(part), lead, false)
+  }
+}
