@@ -127,7 +127,7 @@
 .at-guess .surface { cursor: pointer }
 .at-guess .lot { transition-delay: 0s }
 .at-premium .plot { cursor: ns-resize }
-.at-premium .price::after { content: ""; position: absolute; inset: -1rem 0 -1rem -3rem; pointer-events: auto; touch-action: none }
+.at-premium .price::after { content: ""; position: absolute; inset: -1rem 0 -1rem -3rem; pointer-events: auto; touch-action: pinch-zoom }
 
 .editing-bands .surface { cursor: copy }
 .editing-bands .plot { margin-top: 1.9em }
@@ -136,7 +136,7 @@
 .cut > * { position: absolute; left: -0.5px; translate: -50%; border: 1px solid var(--ink); background: var(--paper) }
 .cut button { bottom: 100%; width: 1.6em; min-width: 0; height: 1.6em; min-height: 0; padding: 0; border-radius: 50%; font-size: 1em; line-height: 1; text-align: center }
 .cut button:hover { background: var(--ink); color: var(--paper) }
-.cut .grip { top: 6%; width: 0.9em; height: 2.4em; border-radius: 0.45em; background: var(--ink); cursor: ew-resize; touch-action: none }
+.cut .grip { top: 6%; width: 0.9em; height: 2.4em; border-radius: 0.45em; background: var(--ink); cursor: ew-resize; touch-action: pinch-zoom }
 
 .change { background: var(--tone) }
 .on-uninsured .change::before { content: "✕"; position: absolute; bottom: 0.1em; left: 50%; translate: -50%; font-size: 0.95em; font-style: normal; font-weight: 700; color: var(--loss-ink) }

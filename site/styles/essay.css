@@ -24,6 +24,13 @@
 .slider b { font-size: 1.25rem; color: var(--tone, var(--you)); font-variant-numeric: tabular-nums }
 .slider input { width: 100%; max-width: none }
 
+/* In Chromium, a box inside each slider refuses two fingers, whatever its touch-action is set to.
+   Safari needs that box to place the thumb, and is told apart by its prefix. */
+@supports not (-webkit-hyphens: none) {
+  .slider input { align-content: center; touch-action: pan-y pinch-zoom }
+  .slider input::-webkit-slider-container { display: contents }
+}
+
 .controls .segmented { display: flex; width: 100% }
 .controls .segmented button { flex: 1; padding-inline: 0.3rem; white-space: nowrap }
 .controls .markets { flex-wrap: wrap; height: auto }

@@ -49,7 +49,9 @@ pub view Slider(
       on.touchend={@landing = none}
       on.touchcancel={@landing = none}
       on.input={
-        if edit @landing is some(held) {
+        if fingers.is_ignored and fingers.is_any_on_a_slider {
+          event.stop_propagation()
+        } else if edit @landing is some(held) {
           held.setting = value
           event.stop_propagation()
         } else {

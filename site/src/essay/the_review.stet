@@ -5,6 +5,7 @@ import ../rules/rates { first_change, highest_change, highest_price, lowest_chan
 import ../rules/review { Year }
 import ../rules/town
 import ../state/rate_review
+import ../state/settings
 import ./challenge { Challenge }
 import ./five_years { FiveYears }
 import ./passage { Passage }
@@ -20,11 +21,8 @@ pub view TheReview() {
       "“Then we're back in profit,” says the plan. Try it for five years. Any rival's prices stay "
       "put, and every household chooses afresh each year."
     </p>
-    <div
-      class="controls rates"
-      on.pointerdown={rate_review.begin_press()}
-      on.pointercancel={rate_review.cancel_press()}
-    >
+    // The browser may cancel a slide partway, as it does when a call comes in.
+    <div class="controls rates" on.pointercancel={settings.put_back()}>
       <YearPicker/>
       if @year.number == 1 {
         <p class="hint">

@@ -15,7 +15,7 @@ pub type HigherDeductible = Deductible where it != :standard
 
 const first_bands = Bands.at([24, 36, 42])
 
-data Chosen {
+pub type Chosen {
   bands: Bands = first_bands,
   // The last bands that she drew herself, which she can come back to after trying ready-made ones.
   own_bands: Bands = first_bands,
@@ -30,6 +30,7 @@ Chosen is Json
 
 live chosen = storage.slot("design", Chosen {}, area: :session)
 
+pub live all = @chosen.value
 pub live bands = @chosen.value.bands
 pub live own_bands = @chosen.value.own_bands
 pub live margin = @chosen.value.margin
@@ -67,3 +68,5 @@ pub fn set_deductible(next: HigherDeductible) { @chosen.change(it => it.deductib
 pub fn set_discount(percent: Discount) { @chosen.change(it => it.discount = percent) }
 
 pub fn set_keeps_rival(is_kept: Bool) { @chosen.change(it => it.keeps_rival = is_kept) }
+
+pub fn set_all(next: Chosen) { @chosen.set(next) }

@@ -1,18 +1,26 @@
 // Tells a finger that means to change something from one that only moves the page.
 import browser
+import ./settings
 
 // The page is at rest once it hasn't scrolled for this long.
 const settling_time = 200ms
 
-// Whether the latest press is only there to stop the page, and so mustn't change anything.
+// Whether the latest press mustn't change anything, because it stopped a glide or has had a second
+// finger. It stays that way until the next, whichever finger lifts first.
 pub var is_ignored = false
+
+pub var is_any_on_a_slider = false
 
 var is_gliding = false
 
+// The window's touch listeners are passive. One on a slider would let it keep a slanting scroll.
 task watch {
   window.on_scroll(_ => note_scroll())
   window.on_pointerdown(event => begin_press(event), capture: true)
-  window.on_touchend(event => withhold_click(event))
+  window.on_touchstart(event => count_fingers(event))
+  window.on_touchmove(_ => take_back_slide())
+  window.on_touchend(event => end_touch(event))
+  window.on_touchcancel(event => count_fingers(event))
 }
 
 // One scroll by itself is a jump, as when the text above changes its height, and not a glide.
@@ -32,15 +40,34 @@ action settle() {
 }
 
 fn begin_press(event: browser.PointerEvent) {
-  @is_ignored = event.pointer_type == "touch" and @is_gliding
+  @is_ignored = event.pointer_type == "touch" and (@is_gliding or not event.is_primary)
+  if event.is_primary { settings.remember() }
 
   // This press ends the glide. Quick taps that each make the page jump don't add up to another.
   settle.stop()
   @is_gliding = false
 }
 
-// The browser may still take the touch for a tap, and follow it with a mouse's press and click.
-fn withhold_click(event: TouchEvent) {
-  control = event.target_element?.closest(".slider, .stage, .house-picker")
-  if @is_ignored and event.cancelable and control is not none { event.prevent_default() }
+// A finger that lands while another is scrolling gets no pointer events, but still moves a slider.
+fn count_fingers(event: TouchEvent) {
+  if event.touches.size > 1 { @is_ignored = true }
+  @is_any_on_a_slider = event.touches.any(it => is_within(it.target, ".slider"))
+}
+
+// The first finger may have begun to slide before the second landed.
+fn take_back_slide() {
+  if @is_ignored { settings.put_back() }
+}
+
+fn end_touch(event: TouchEvent) {
+  count_fingers(event)
+  take_back_slide()
+
+  // The browser may still take the touch for a tap, and follow it with a mouse's press and click.
+  is_on_control = is_within(event.target, ".slider, .stage, .house-picker")
+  if @is_ignored and is_on_control and event.cancelable { event.prevent_default() }
+}
+
+fn is_within(target: EventTarget?, selector: Str) -> Bool {
+  target?.as<browser.Element>()?.closest(selector) is not none
 }

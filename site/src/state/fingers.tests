@@ -136,14 +136,16 @@ test "two fingers move the page from the premium and leave it alone, and one fin
   tab = open_phone(390, 844)
 
   // Both go up, they part up and down, or they part at a slant.
-  for (right, down) in [(0.0, -120.0), (0.0, 60.0), (50.0, 60.0)] {
+  for (right, down) in [(0.0, -120.0), (0.0, 30.0), (25.0, 30.0)] {
     for (lands, lifts) in [([1, 2], [1, 2]), ([1, 2], [2, 1]), ([2, 1], [1, 2]), ([2, 1], [2, 1])] {
       (slider, width) = reach(tab, "premium", "Your premium")
       box = tab.bounding_box(slider)
       (x, heights) = (box.x + width - 80.0, [box.y + 10.0, box.y - 100.0])
       for finger in lands { touch(tab, x, heights[finger - 1], finger: finger) }
-      slide(tab, x + right, heights[0] + down, finger: 1)
-      slide(tab, x - right, heights[1] - down.abs(), finger: 2)
+
+      // The page follows the fingers, so each moves from its own point of the page.
+      tab.finger_move(slider, width - 80.0 - right, -100.0 - down.abs(), finger: 2)
+      tab.finger_move(slider, width - 80.0 + right, 10.0 + down, finger: 1)
       for finger in lifts { tab.finger_up(finger: finger) }
       wait(1s)
       expect tab.value(slider) == "800"
@@ -163,7 +165,7 @@ type Lead = nothing | slid | scrolled
 
 // One finger is on the target and the other in the margin, or beside it if it's wide enough.
 fn expect_pinch_harmless(tab: BrowserTab, target: Str, lead: Lead, is_beside: Bool) {
-  before = state(tab)
+  before = saved(tab)
   box = tab.bounding_box(target)
   (x, y) = (box.x + box.width * 0.7, box.y + box.height / 2.0)
   other = if is_beside { (x - box.width * 0.5, y) } else { (8.0, 600.0) }
@@ -175,18 +177,18 @@ fn expect_pinch_harmless(tab: BrowserTab, target: Str, lead: Lead, is_beside: Bo
   } else {
     touch(tab, x, y)
     if lead == :slid { slide(tab, x - 30.0, y - 10.0) }
-    expect (state(tab) != before) == (lead == :slid)
+    expect (saved(tab) != before) == (lead == :slid)
     touch(tab, other.0, other.1, finger: 2)
   }
 
-  slide(tab, x + 20.0, y + 5.0)
+  tab.finger_move(target, box.width * 0.7 + 20.0, box.height / 2.0 + 5.0)
+  expect saved(tab) == before
   tab.finger_up(finger: 2)
-  slide(tab, x - 40.0, y + 5.0)
+  tab.finger_move(target, box.width * 0.7 - 40.0, box.height / 2.0)
+  expect saved(tab) == before
   tab.finger_up()
   wait(1s)
-
-  // The page may have been scrolled to another chart.
-  expect state(tab).0 == before.0
+  expect saved(tab) == before
 }
 
 test "two fingers change no slider, whatever the first was doing" {

@@ -61,6 +61,7 @@ fn take_cut(bands: Bands, start: Point) -> Purpose {
 }
 
 pub fn move(pointer: Int, to: Point) {
+  if fingers.is_ignored { return cancel(pointer) }
   purpose = held_by(pointer) else return
   match purpose {
     :pricing(_) => one_price.pick(to.dollars)
@@ -73,8 +74,8 @@ pub fn move(pointer: Int, to: Point) {
 }
 
 pub fn finish(pointer: Int, at: Point) {
-  purpose = held_by(pointer) else return
   move(pointer, at)
+  purpose = held_by(pointer) else return
 
   // Ready-made bands only replace her own once she has changed them.
   if purpose is :cutting(before, _, _) and design.bands != before {

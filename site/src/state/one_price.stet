@@ -18,7 +18,7 @@ pub const highest_trial = 3_000
 type Premium = Int where lowest <= it <= highest and it % notch == 0
 pub type TrialPremium = Int where lowest <= it <= highest_trial
 
-data Chosen {
+pub type Chosen {
   premium: Premium = town.old_premium.to_int(:down),
   guess: Guess = Guess {},
   // This is kept apart so that it doesn't rewrite her renewals.
@@ -29,6 +29,7 @@ Chosen is Json
 
 live chosen = storage.slot("one_price", Chosen {}, area: :session)
 
+pub live all = @chosen.value
 pub live premium = Usd(@chosen.value.premium)
 pub live guess = @chosen.value.guess
 pub live trial_premium = Usd(@chosen.value.trial_premium)
@@ -49,3 +50,5 @@ pub fn pick(wanted: Int) {
 pub fn set_guess(next: Guess) { @chosen.change(it => it.guess = next) }
 
 pub fn try_premium(dollars: TrialPremium) { @chosen.change(it => it.trial_premium = dollars) }
+
+pub fn set_all(next: Chosen) { @chosen.set(next) }

@@ -5,12 +5,13 @@ import ../rules/rates { Change, Rates, YearNumber, last_year }
 import ../rules/review
 import ./design
 
-data Chosen { year: YearNumber = 2, rates: Rates = Rates(), is_matching: Bool = false }
+pub type Chosen { year: YearNumber = 2, rates: Rates = Rates(), is_matching: Bool = false }
 
 Chosen is Json
 
 live chosen = storage.slot("rate_review", Chosen {}, area: :session)
 
+pub live all = @chosen.value
 pub live is_matching = @chosen.value.is_matching
 
 pub live years =
@@ -41,13 +42,4 @@ pub fn set_present_bands(year: Int, change: Change) {
 
 pub fn restore_changes() { @chosen.change(it => it.rates = Rates()) }
 
-// If the browser cancels a slide partway, as it does when a call comes in, the changes are put
-// back.
-var before_press = Rates()
-
-pub fn begin_press() { @before_press = @chosen.value.rates }
-
-pub fn cancel_press() {
-  before = @before_press
-  @chosen.change(it => it.rates = before)
-}
+pub fn set_all(next: Chosen) { @chosen.set(next) }
