@@ -1,7 +1,7 @@
 import test_tabs { BrowserTab, css, open_tab, wait }
 import ../helpers {
   cuts, drag_across, drawn_dollars, drawn_place, houses_on, plot_point, point_in_plot, read,
-  scroll_to, sums,
+  open_phone, saved, scroll_to, sums, touch,
 }
 
 with test_tabs
@@ -211,4 +211,57 @@ test "insuring enough households at a loss doesn't meet the challenge" {
   tab.type(css("#step-bands [aria-label='Your margin']"), "0")
   expect houses_on(tab, "insured").size >= 45 and sums(tab)[2].starts_with("−")
   expect tab.count(css("#step-bands .met")) == 0
+}
+
+fn open_sized(width: Int, height: Int, is_finger: Bool) -> BrowserTab {
+  if is_finger { return open_phone(width, height) }
+  tab = open_tab("/")
+  tab.resize(width, height)
+  tab
+}
+
+// Scrolls an element to this far down the window, and gives the middle of it.
+fn bring(tab: BrowserTab, target: Str, top: F64) -> (F64, F64) {
+  tab.scroll_by(css("html"), 0.0, tab.bounding_box(target).y - top)
+  wait(1s)
+  box = tab.bounding_box(target)
+  (box.x + box.width / 2.0, box.y + box.height / 2.0)
+}
+
+// Taps or clicks a point of the window, whatever is there.
+fn press_at(tab: BrowserTab, point: (F64, F64), is_finger: Bool) {
+  if is_finger {
+    touch(tab, point.0, point.1)
+    tab.finger_up()
+  } else {
+    tab.point_at(css("html"), point.0, point.1 - tab.bounding_box(css("html")).y)
+    tab.pointer_down()
+    tab.pointer_up()
+  }
+}
+
+test "two presses on the place of Add a boundary add two, and a third changes nothing" {
+  set_time_limit(120s)
+  (width, height, is_finger) = each((390, 844, true), (320, 568, true), (1280, 800, false))
+  pause = each(0s, 1s)
+  tab = open_sized(width, height, is_finger)
+  tab.click(css("#step-bands summary"))
+  point = bring(tab, button("bands", "Add a boundary"), F64(height) - 120.0)
+  for _ in 0..2 {
+    press_at(tab, point, is_finger)
+    wait(pause)
+  }
+
+  expect cuts(tab) == [6, 12, 24, 36, 42]
+  before = saved(tab)
+  press_at(tab, point, is_finger)
+  expect saved(tab) == before
+}
+
+test "two taps on the place of Remove the last remove two" {
+  tab = open_phone(390, 844)
+  tab.click(css("#step-bands summary"))
+  point = bring(tab, button("bands", "Remove the last"), 720.0)
+  for _ in 0..2 { press_at(tab, point, true) }
+  expect cuts(tab) == [24]
 }
