@@ -265,3 +265,29 @@ test "two taps on the place of Remove the last remove two" {
   for _ in 0..2 { press_at(tab, point, true) }
   expect cuts(tab) == [24]
 }
+
+test "in each chapter, on any screen, each press in one place adds or removes one and moves none" {
+  set_time_limit(120s)
+  (width, height, is_finger) =
+    each((320, 568, true), (640, 360, true), (820, 1180, true), (1920, 1400, false))
+  tab = open_sized(width, height, is_finger)
+
+  // The chapters above change their height too, once their sliders are open.
+  for (step, share_down) in [("bands", 0.65), ("rival", 0.85), ("deductible", 0.75)] {
+    tab.click(css("#step-{step} summary"))
+    for (label, change) in [("Remove the last", -1), ("Add a boundary", 1)] {
+      point = bring(tab, button(step, label), F64(height) * share_down)
+      for _ in 0..6 {
+        before = cuts(tab)
+        press_at(tab, point, is_finger)
+        wait(100ms)
+        after = cuts(tab)
+        expect after.size == (before.size + change).clamp(0, 5)
+        expect before.count(it => after.has(it)) == min(before.size, after.size)
+        expect tab.count(css(".at-{step}")) == 1
+      }
+    }
+  }
+
+  expect (tab.value("Discount"), tab.value("The rival's margin")) == ("30", "15")
+}
