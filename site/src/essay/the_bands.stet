@@ -3,6 +3,7 @@ import ../rules/bands { Bands, most_bands }
 import ../rules/book { Book }
 import ../rules/town
 import ../state/design
+import ../state/reading { Step }
 import ./challenge { Challenge }
 import ./passage { Passage }
 import ./slider { Slider }
@@ -24,7 +25,7 @@ pub view TheBands() {
     <div class="controls">
       <BandPresets/>
       <MarginSlider/>
-      <BoundarySliders/>
+      <BoundarySliders step={:bands}/>
     </div>
     <Challenge is_met={@book.policies >= target and @book.profit > 0}>
       "insure at least {target} households, and make a profit."
@@ -66,7 +67,24 @@ pub view MarginSlider() {
 }
 
 // These do what the pointer does in the chart, for someone who's using the keys.
-pub view BoundarySliders() {
+pub view BoundarySliders(step: Step) {
+  // A slider comes or goes above the buttons, and so may a line or a slider of an earlier chapter.
+  fn redraw(next: Bands) {
+    reading.keep_still("#{step.id()} details .row")
+    design.draw_bands(next)
+  }
+
+  fn split_widest() {
+    widest =
+      design.bands.list().max_by(band => band.to - band.from) else panic("there's always a band")
+    redraw(design.bands.with_cut((widest.from + widest.to) / 2))
+  }
+
+  fn remove_last() {
+    last = design.bands.cuts.last() else return
+    redraw(design.bands.without_cut(last))
+  }
+
   <details>
     <summary>"Set the boundaries with sliders"</summary>
     for i, cut in design.bands.cuts key i {
@@ -88,15 +106,4 @@ pub view BoundarySliders() {
       </button>
     </div>
   </details>
-}
-
-fn split_widest() {
-  widest =
-    design.bands.list().max_by(band => band.to - band.from) else panic("there's always a band")
-  design.draw_bands(design.bands.with_cut((widest.from + widest.to) / 2))
-}
-
-fn remove_last() {
-  last = design.bands.cuts.last() else return
-  design.draw_bands(design.bands.without_cut(last))
 }

@@ -42,7 +42,7 @@ pub view TheDeductible() {
         />
         "The rival is in town"
       </label>
-      <BoundarySliders/>
+      <BoundarySliders step={:deductible}/>
     </div>
     <p class="uptake">
       "{uptake(@before, @after)} "

@@ -32,7 +32,7 @@ pub view TheRival() {
         />
       </div>
       <MarginSlider/>
-      <BoundarySliders/>
+      <BoundarySliders step={:rival}/>
     </div>
     <p class="takings">
       "It signs up {@theirs.policies.with_noun("household", "households")} and makes {dollars(@theirs.profit)}. "
