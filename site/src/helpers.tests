@@ -170,3 +170,9 @@ pub fn reach(tab: BrowserTab, step: Str, label: Str) -> (Text, F64) {
 pub fn saved(tab: BrowserTab) -> List<Text?> {
   tab.stored_keys(:session).map(key => tab.stored(:session, key))
 }
+
+pub fn load_bands(tab: BrowserTab, cuts: [Int], margin: Int) {
+  list = cuts.map(cut => "{cut}").join(",")
+  tab.store(:session, "design", `{"bands": {"cuts": [` + list + `]}, "margin": ` + "{margin}" + `}`)
+  tab.reload()
+}

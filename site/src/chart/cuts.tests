@@ -1,6 +1,6 @@
 // The crosses of boundaries that are close enough to overlap.
 import test_tabs { BrowserTab, css, wait }
-import ../helpers { cuts, open_phone, scroll_to, touch }
+import ../helpers { cuts, load_bands, open_phone, scroll_to, touch }
 
 with test_tabs
 
@@ -24,4 +24,41 @@ test "a tap on 36's cross removes 36, and one on 37's removes 37" {
   scroll_to(tab, "bands", height)
   tap_cross(tab, cut, right)
   expect cuts(tab) == left
+}
+
+test "a tap on any part of a cross that shows removes that boundary, and no other" {
+  set_time_limit(120s)
+  (width, height, drawn) = each(
+    (320, 568, [43, 44, 45, 46, 47].list()),
+    (390, 844, [1, 2, 4, 7, 8].list()),
+    (640, 360, [24, 25].list()),
+  )
+
+  tab = open_phone(width, height)
+  load_bands(tab, drawn, 10)
+  scroll_to(tab, "deductible", height)
+  boxes = tab.bounding_boxes(css(".cut button"))
+  radius = boxes[0].width / 2.0
+  for i, cut in drawn {
+    // These are its middle and points just inside its rim.
+    for (right, down) in [
+      (0.0, 0.0), (-7.5, 0.0), (-5.0, -5.0), (-5.0, 5.0), (0.0, -7.5), (0.0, 7.5), (7.5, 0.0),
+    ] {
+      // Each cross is drawn over those on its left.
+      if boxes[i + 1..].any(it => (it.x - boxes[i].x - right).hypot(down) < radius + 1.5) {
+        continue
+      }
+
+      tap_cross(tab, cut, right, down: down)
+      expect cuts(tab) == drawn.filter(it => it != cut)
+      load_bands(tab, drawn, 10)
+      wait(1s)
+    }
+  }
+
+  // A key goes by the focus, wherever the last finger was.
+  tab.finger_down(cross(drawn[0]), 2.0, radius)
+  tab.cancel_touch()
+  tab.press_in(cross(drawn[1]), "enter")
+  expect cuts(tab) == drawn.filter(it => it != drawn[1])
 }

@@ -1,15 +1,9 @@
 // Every figure on the chart can be read.
 import random
 import test_tabs { BoundingBox, BrowserTab, css, open_tab, wait }
-import ../helpers { open_phone, read, scroll_to, set_all, sums }
+import ../helpers { load_bands, open_phone, read, scroll_to, set_all, sums }
 
 with test_tabs
-
-fn load_bands(tab: BrowserTab, cuts: [Int], margin: Int) {
-  list = cuts.map(cut => "{cut}").join(",")
-  tab.store(:session, "design", `{"bands": {"cuts": [` + list + `]}, "margin": ` + "{margin}" + `}`)
-  tab.reload()
-}
 
 test "the grips and crosses don't cover the highest prices" {
   tab = open_tab("/")
