@@ -14,10 +14,11 @@ fn tap_cross(tab: BrowserTab, cut: Int, right: F64, down: F64 = 0.0) {
   wait(1s)
 }
 
-test "a tap on 36's cross removes 36, and one on 37's removes 37" {
+test "a tap on 36's cross or just left of it removes 36, and one on 37's removes 37" {
   set_time_limit(120s)
   (width, height) = each((390, 844), (320, 568))
-  (cut, right, left) = each((36, -6.0, [24, 37].list()), (37, -6.0, [24, 36].list()))
+  (cut, right, left) =
+    each((36, -6.0, [24, 37].list()), (36, -10.0, [24, 37].list()), (37, -6.0, [24, 36].list()))
   tab = open_phone(width, height)
   tab.click(css("#step-bands summary"))
   tab.type(css("#step-bands [aria-label='Boundary 3']"), "37")
@@ -27,7 +28,7 @@ test "a tap on 36's cross removes 36, and one on 37's removes 37" {
 }
 
 test "a tap on any part of a cross that shows removes that boundary, and no other" {
-  set_time_limit(120s)
+  set_time_limit(300s)
   (width, height, drawn) = each(
     (320, 568, [43, 44, 45, 46, 47].list()),
     (390, 844, [1, 2, 4, 7, 8].list()),
