@@ -13,10 +13,14 @@ pub var is_any_on_a_slider = false
 
 var is_gliding = false
 
-// The window's touch listeners are passive. One on a slider would let it keep a slanting scroll.
 task watch {
+  // A page that's zoomed can glide without the window scrolling.
+  if window.visual_viewport is some(zoomed) { zoomed.on_scroll(_ => note_scroll()) }
   window.on_scroll(_ => note_scroll())
+
   window.on_pointerdown(event => begin_press(event), capture: true)
+
+  // On the window these are passive. On a slider, they would stop some slanting scrolls.
   window.on_touchstart(event => count_fingers(event))
   window.on_touchmove(_ => take_back_slide())
   window.on_touchend(event => end_touch(event))
