@@ -14,6 +14,7 @@ import ./essay/the_town { TheTown }
 import ./essay/verdict { Verdict }
 import ./essay/who_pays { WhoPays }
 import ./essay/your_price { PickPremium }
+import ./state/leaving
 
 view Page() {
   <Cover/>
@@ -36,5 +37,5 @@ view Page() {
     </div>
     <Ending/>
   </main>
-  <Tooltips delay={60ms} placement={floating.Placement { side: :top, align: :center }}/>
+  <Tooltips popup_class={if leaving.hides_tooltip { "unasked" } else { none }} delay={60ms} placement={floating.Placement { side: :top, align: :center }}/>
 }

@@ -202,6 +202,7 @@
 #house-tip [role="tooltip"] { padding: 0.25rem 0.5rem }
 /* A mouse that's resting on the chart doesn't add its tooltip to a finger's. */
 body:has(#house-tip) .floating-panel:not(#house-tip) { visibility: hidden }
+.unasked { visibility: hidden }
 
 .ends { display: flex; justify-content: space-between; margin: 0.5em 0 0 var(--axis); color: var(--faint-ink) }
 

@@ -15,7 +15,7 @@ pub type HigherDeductible = Deductible where it != :standard
 
 const first_bands = Bands.at([24, 36, 42])
 
-pub type Chosen {
+pub data Chosen {
   bands: Bands = first_bands,
   // The last bands that she drew herself, which she can come back to after trying ready-made ones.
   own_bands: Bands = first_bands,

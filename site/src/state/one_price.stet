@@ -18,7 +18,7 @@ pub const highest_trial = 3_000
 type Premium = Int where lowest <= it <= highest and it % notch == 0
 pub type TrialPremium = Int where lowest <= it <= highest_trial
 
-pub type Chosen {
+pub data Chosen {
   premium: Premium = town.old_premium.to_int(:down),
   guess: Guess = Guess {},
   // This is kept apart so that it doesn't rewrite her renewals.

@@ -5,7 +5,7 @@ import ../rules/rates { Change, Rates, YearNumber, last_year }
 import ../rules/review
 import ./design
 
-pub type Chosen { year: YearNumber = 2, rates: Rates = Rates(), is_matching: Bool = false }
+pub data Chosen { year: YearNumber = 2, rates: Rates = Rates(), is_matching: Bool = false }
 
 Chosen is Json
 

@@ -74,23 +74,3 @@ task follow_scrolling {
 }
 
 fn top_of(passage: Step) -> F64? { page.rect("#{passage.id()} > .passage")?.y }
-
-// A browser takes the focus from the active element when the reader leaves the page, and gives it
-// back when she returns. She hasn't gone to that element, so the passages and the tooltips hear of
-// neither.
-task ignore_leaving_and_returning {
-  window.on_focusout(event => lose_focus(event), capture: true)
-  window.on_focusin(event => gain_focus(event), capture: true)
-}
-
-var is_away = false
-
-fn lose_focus(event: Event) {
-  @is_away = event.target_element == document.active_element
-  if @is_away { event.stop_immediate_propagation() }
-}
-
-fn gain_focus(event: Event) {
-  if @is_away { event.stop_immediate_propagation() }
-  @is_away = false
-}

@@ -1,5 +1,5 @@
 // Leaving the page and coming back.
-import test_tabs { BrowserTab, css, open_tab, wait }
+import test_tabs { BrowserTab, css, open_tab, role, wait }
 import ../helpers { column, cuts, drag_across, leave_and_return, read, sums }
 
 with test_tabs
@@ -39,6 +39,26 @@ test "after coming back, the keys still bring up the chart of the control that s
   wait(1s)
   expect tab.is_focused("Your premium") and 0.0 < tab.bounding_box("Your premium").y < 780.0
   expect tab.texts(css("figcaption")) == ["Your book on paper"]
+}
+
+test "after coming back, a tooltip that she had closed stays closed, and others still open" {
+  tab = open_tab("/")
+  tab.press_in(css("#guess-4"), "right")
+  read(tab, "review")
+  leave_and_return(tab)
+  expect tab.texts(role(:tooltip)) == []
+  tab.hover(css("#house-10"))
+  wait(1s)
+  expect tab.has_text(role(:tooltip), "No. 10, Kowalski.")
+
+  tab.hover(css("figcaption"))
+  read(tab, "guess")
+  leave_and_return(tab)
+  tab.press("right")
+  wait(1s)
+  expect tab.texts(role(:tooltip)) == ["Castillo. Expected claims $285.20."]
+  leave_and_return(tab)
+  expect tab.texts(role(:tooltip)) == ["Castillo. Expected claims $285.20."]
 }
 
 test "whichever control has the focus, it brings up its chart, and coming back changes nothing" {
