@@ -37,5 +37,9 @@ view Page() {
     </div>
     <Ending/>
   </main>
-  <Tooltips popup_class={if leaving.hides_tooltip { "unasked" } else { none }} delay={60ms} placement={floating.Placement { side: :top, align: :center }}/>
+  <Tooltips
+    popup_class={if leaving.hides_tooltip { "unasked" } else { none }}
+    delay={60ms}
+    placement={floating.Placement { side: :top, align: :center }}
+  />
 }
