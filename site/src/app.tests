@@ -12,6 +12,27 @@ test "the chart follows the scrolling, in both directions" {
   expect tab.texts(css("figcaption")) == ["The most that each will pay for coverage"]
 }
 
+test "a passage takes over lower in the window when the chart is above the text" {
+  set_time_limit(120s)
+  tab = open_tab("/")
+
+  // These are on either side of each size at which the layout changes.
+  for (width, height, is_stacked) in [
+    (897, 800, false), (896, 800, true), (700, 511, false), (700, 512, true), (640, 400, false),
+    (639, 400, true),
+  ] {
+    tab.resize(width, height)
+    expect (tab.bounding_box(css(".stage")).x == 0.0) == is_stacked
+    eye_level = F64(height) * if is_stacked { 0.85 } else { 0.6 }
+    for (below, step) in [(5.0, "bands"), (-5.0, "rival")] {
+      top = tab.bounding_box(css("#step-rival > .passage")).y
+      tab.scroll_by(css("html"), 0.0, top - (eye_level + below))
+      wait(1s)
+      expect tab.count(css(".at-{step}")) == 1
+    }
+  }
+}
+
 test "the cover puts out the lights of the first 31 to leave, and leads to the town" {
   tab = open_tab("/")
   expect (tab.count(css(".cottage")), tab.count(css(".cottage.leaving"))) == (48, 6 + 9 + 16)

@@ -176,3 +176,12 @@ test "while she's guessing, a tap in the rows only changes the guess" {
   tap_rows(tab, 9, down: 0.9)
   expect houses_on(tab, "will_leave") == [10] and tab.texts(role(:tooltip)) == []
 }
+
+test "a tap on the plot above the tooltip closes it, and also draws a boundary" {
+  tab = open_phone(390, 844)
+  scroll_to(tab, "bands", 844)
+  tap_on(tab, "#house-10")
+  expect tab.has_text(role(:tooltip), "No. 10, Kowalski.")
+  tap_on(tab, ".plot", across: 30.0 / 48.0, down: 0.25)
+  expect tab.texts(role(:tooltip)) == [] and cuts(tab) == [24, 30, 36, 42]
+}

@@ -176,3 +176,15 @@ test "settings that were saved before there was a switch still open, with it off
   wait(1s)
   expect tab.texts(css("figcaption")) == ["Your book in year 4"] and not tab.is_checked(switch)
 }
+
+test "with the $2,000 deductible nobody is matched, and the five years don't change" {
+  tab = open_review()
+  tab.click(css("#step-deductible button", text: "$2,000"))
+  before = tab.texts(css(".five-years"))
+  tab.click(switch)
+  expect tab.texts(css(".five-years")) == before and total(tab) == "−$12,214.90"
+  tab.click("Year 3")
+  expect sentence(tab)
+    == "You matched nobody in year 3. The rival still took 4 from your higher deductible, since its "
+      + "price buys more cover."
+}

@@ -88,3 +88,14 @@ test "a tap sets a slider, and so do the keys and the mouse after a scroll" {
   tab.point_at(slider, width, 10.0)
   expect tab.texts(premium) == ["$1,400"]
 }
+
+// This is one of README.md's known limits.
+test "outside the rate review, an interrupted slide stays where it had got to" {
+  tab = open_phone(390, 844)
+  (slider, width) = reach(tab, "premium", "Your premium")
+  tab.finger_down(slider, width / 2.0, 10.0)
+  tab.finger_move(slider, width, 10.0)
+  tab.cancel_touch()
+  wait(1s)
+  expect tab.texts(css("#step-premium .slider b")) == ["$1,400"]
+}

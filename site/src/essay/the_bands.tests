@@ -291,3 +291,26 @@ test "in each chapter, on any screen, each press in one place adds or removes on
 
   expect (tab.value("Discount"), tab.value("The rival's margin")) == ("30", "15")
 }
+
+test "adding a boundary to one band makes halves, which are then her own" {
+  tab = open_bands()
+  tab.click(button("bands", "One band"))
+  tab.click(css("#step-bands summary"))
+  expect tab.is_disabled(button("bands", "Remove the last"))
+  tab.click(button("bands", "Add a boundary"))
+  expect cuts(tab) == [24] and sums(tab)[2] == "−$3,748.80"
+  expect tab.texts(css("#step-bands [aria-pressed=true]")) == ["Your own", "Halves"]
+}
+
+test "an interrupted drag puts back only the bands, whatever the keys and the mouse did meanwhile" {
+  tab = open_bands()
+  margin = css("#step-bands [aria-label='Your margin']")
+  (x, y) = plot_point(tab, 24.0, 2000.0)
+  tab.finger_down(css(".plot"), x, y)
+  tab.finger_move(css(".plot"), plot_point(tab, 12.0, 2000.0).0, y)
+  tab.click(css("#step-bands h2"))
+  tab.press_in(margin, "right")
+  expect cuts(tab) == [12, 36, 42]
+  tab.cancel_touch()
+  expect cuts(tab) == [24, 36, 42] and tab.value(margin) == "11"
+}

@@ -175,3 +175,17 @@ test "a finger can pick a year and slide a rate, and scrolling over the sliders 
   tab.cancel_touch()
   expect tab.value("Band 1") == "30"
 }
+
+test "while a year's changes differ, the slider for all bands rests at their average" {
+  tab = open_review()
+  set_changes(tab, 2, [-10, 15, 0, 0])
+  expect settings(tab)[0] == "Mixed" and tab.value("All bands") == "1"
+}
+
+test "the reset button leaves the picked year alone" {
+  tab = open_review()
+  set_changes(tab, 4, [-10])
+  tab.click("Reset every year to +5%")
+  expect tab.texts(css("figcaption")) == ["Your book in year 4"]
+  expect prices(tab) == ["$422", "$900", "$1,752", "$2,813"]
+}

@@ -216,3 +216,17 @@ test "two fingers change nothing on the chart, whatever the first was doing" {
     expect_pinch_harmless(tab, css(part), lead, false)
   }
 }
+
+test "after a finger has stopped a glide on the premium, a key and then a tap still set it" {
+  tab = open_phone(390, 844)
+  shown = css("#step-premium .slider b")
+  (premium, width) = reach(tab, "premium", "Your premium")
+  flick(tab)
+  touch_and_lift(tab, premium, width - 20.0, 10.0)
+  expect tab.texts(shown) == ["$800"]
+  tab.press_in(premium, "right")
+  expect tab.texts(shown) == ["$810"]
+  wait(1s)
+  touch_and_lift(tab, premium, width / 2.0, 10.0)
+  expect tab.texts(shown) == ["$1,000"]
+}
