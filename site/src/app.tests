@@ -1,5 +1,5 @@
 import test_tabs { BrowserTab, css, open_tab, wait }
-import ./helpers { drag_across, open_phone, read }
+import ./helpers { drag_across, open_phone, read, read_in_window, scroll_to }
 
 with test_tabs
 
@@ -25,9 +25,7 @@ test "a passage takes over lower in the window when the chart is above the text"
     expect (tab.bounding_box(css(".stage")).x == 0.0) == is_stacked
     eye_level = F64(height) * if is_stacked { 0.85 } else { 0.6 }
     for (below, step) in [(5.0, "bands"), (-5.0, "rival")] {
-      top = tab.bounding_box(css("#step-rival > .passage")).y
-      tab.scroll_by(css("html"), 0.0, top - (eye_level + below))
-      wait(1s)
+      scroll_to(tab, css("#step-rival > .passage"), eye_level + below)
       expect tab.count(css(".at-{step}")) == 1
     }
   }
@@ -167,9 +165,7 @@ test "on a phone, held either way, the chart is beside or above the text and not
     tab = open_tab("/")
     tab.resize(width, height)
     for step in ["renewal-3", "verdict", "deductible", "review"] {
-      top = tab.bounding_box(css("#step-{step} > .passage")).y
-      tab.scroll_by(css("html"), 0.0, top - F64(height) * 0.55)
-      wait(1s)
+      read_in_window(tab, step, height)
       expect not tab.bounding_box(css(".stage"))
         .overlaps(tab.bounding_box(css("#step-{step}.current h2")))
       expect tab.bounding_boxes(css(".price span")).all(label => label.x >= 0.0)
@@ -204,9 +200,7 @@ test "on each touch screen, every passage keeps to its column and the plot can b
       .all(part => part.x + part.width <= column.x + column.width + 0.5)
 
     // The deductible's chart has the most around it, and so the least room.
-    top = tab.bounding_box(css("#step-deductible > .passage")).y
-    tab.scroll_by(css("html"), 0.0, top - F64(height) * 0.55)
-    wait(1s)
+    read_in_window(tab, "deductible", height)
     expect tab.count(css(".at-deductible")) == 1 and tab.bounding_box(css(".plot")).height >= 70.0
   }
 }

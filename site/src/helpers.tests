@@ -1,18 +1,29 @@
 // Ways for the page tests to move through the essay and read the chart.
 import test_tabs { BrowserTab, css, open_blank_tab, open_tab, wait }
 
-// Scrolls until a passage is in the middle of the window.
-pub fn read(tab: BrowserTab, step: Str) {
-  passage = tab.bounding_box(css("#step-{step} > .passage"))
-  tab.scroll_by(css("html"), 0.0, passage.y + passage.height / 2.0 - 400.0)
-  wait(100ms)
+// Scrolls until the target's top is this far down the window.
+pub fn scroll_to(tab: BrowserTab, target: Str, top: F64, pause: Duration = 1s) {
+  tab.scroll_by(css("html"), 0.0, tab.bounding_box(target).y - top)
+  wait(pause)
 }
 
-// The same for a window of any height, where the chart may be above the text.
-pub fn scroll_to(tab: BrowserTab, step: Str, height: Int) {
-  top = tab.bounding_box(css("#step-{step} > .passage")).y
-  tab.scroll_by(css("html"), 0.0, top - F64(height) * 0.55)
-  wait(1s)
+fn passage(step: Str) -> Text { css("#step-{step} > .passage") }
+
+// Puts a passage in the middle of a new tab's window, which is 800 pixels high.
+pub fn read(tab: BrowserTab, step: Str) {
+  top = (800.0 - tab.bounding_box(passage(step)).height) / 2.0
+  scroll_to(tab, passage(step), top, pause: 100ms)
+}
+
+// Puts a passage just below the middle of a window of this height, where the chart may be above it.
+pub fn read_in_window(tab: BrowserTab, step: Str, height: Int) {
+  scroll_to(tab, passage(step), F64(height) * 0.55)
+}
+
+pub fn open_at(step: Str) -> BrowserTab {
+  tab = open_tab("/")
+  read(tab, step)
+  tab
 }
 
 // A touch screen makes the text of the controls and tables larger.
@@ -95,12 +106,6 @@ pub fn drag_across(tab: BrowserTab, from: F64, to: F64) {
   tab.pointer_up()
 }
 
-pub fn open_review() -> BrowserTab {
-  tab = open_tab("/")
-  read(tab, "review")
-  tab
-}
-
 // Picks a year of the rate review, and sets its bands' changes from the hill down.
 pub fn set_changes(tab: BrowserTab, year: Int, changes: [Int]) {
   tab.click("Year {year}")
@@ -141,6 +146,18 @@ pub fn leave_and_return(tab: BrowserTab) {
   wait(1s)
 }
 
+// The point of the window that's this share of the way across and down the target, and then this
+// many pixels right and down.
+pub fn point_on(
+  tab: BrowserTab,
+  target: Str,
+  share: (F64, F64) = (0.5, 0.5),
+  pixels: (F64, F64) = (0.0, 0.0),
+) -> (F64, F64) {
+  box = tab.bounding_box(target)
+  (box.x + box.width * share.0 + pixels.0, box.y + box.height * share.1 + pixels.1)
+}
+
 // Puts a finger on a point of the window. Naming a part of the chart instead would have the test's
 // browser scroll to it first, which changes the passage.
 pub fn touch(tab: BrowserTab, x: F64, y: F64, finger: Int = 1) {
@@ -159,11 +176,10 @@ pub const sliders: List<(Text, Text)> = [
   ("review", "Band 2"),
 ]
 
-// Scrolls a slider into the space under the chart, and gives its target and its width.
-pub fn reach(tab: BrowserTab, step: Str, label: Str) -> (Text, F64) {
+// Scrolls a slider into the space under a phone's chart, and gives its target and its width.
+pub fn reach_slider(tab: BrowserTab, step: Str, label: Str) -> (Text, F64) {
   slider = css("#step-{step} [aria-label=\"{label}\"]")
-  tab.scroll_by(css("html"), 0.0, tab.bounding_box(slider).y - 700.0)
-  wait(1s)
+  scroll_to(tab, slider, 700.0)
   (slider, tab.bounding_box(slider).width)
 }
 

@@ -1,6 +1,6 @@
 // The crosses of boundaries that are close enough to overlap.
 import test_tabs { BrowserTab, css, wait }
-import ../helpers { cuts, load_bands, open_phone, scroll_to, touch }
+import ../helpers { cuts, load_bands, open_phone, read_in_window, touch }
 
 with test_tabs
 
@@ -22,7 +22,7 @@ test "a tap on 36's cross or just left of it removes 36, and one on 37's removes
   tab = open_phone(width, height)
   tab.click(css("#step-bands summary"))
   tab.type(css("#step-bands [aria-label='Boundary 3']"), "37")
-  scroll_to(tab, "bands", height)
+  read_in_window(tab, "bands", height)
   tap_cross(tab, cut, right)
   expect cuts(tab) == left
 }
@@ -37,7 +37,7 @@ test "a tap on any part of a cross that shows removes that boundary, and no othe
 
   tab = open_phone(width, height)
   load_bands(tab, drawn, 10)
-  scroll_to(tab, "deductible", height)
+  read_in_window(tab, "deductible", height)
   boxes = tab.bounding_boxes(css(".cut button"))
   radius = boxes[0].width / 2.0
   for i, cut in drawn {

@@ -1,5 +1,5 @@
 import test_tabs { css, open_tab, role, wait }
-import ../helpers { scroll_to, tip_in_place }
+import ../helpers { read_in_window, tip_in_place }
 
 with test_tabs
 
@@ -10,7 +10,7 @@ test "in every picture, the keys show each house's tooltip without losing the re
   tab.resize(width, height)
   tab.press_in("Meet the town ↓", "tab")
   for step in ["by_limit", "guess", "renewal-3", "any_price", "deductible", "review", "who_pays"] {
-    scroll_to(tab, step, height)
+    read_in_window(tab, step, height)
     passage = tab.bounding_box(css("#step-{step}"))
     for (key, place) in [("end", 47), ("right", 47), ("left", 46), ("home", 0), ("right", 1)] {
       tab.press(key)

@@ -1,7 +1,7 @@
 // Every figure on the chart can be read.
 import random
 import test_tabs { BoundingBox, BrowserTab, css, open_tab, wait }
-import ../helpers { load_bands, open_phone, read, scroll_to, set_all, sums }
+import ../helpers { load_bands, open_phone, read, read_in_window, set_all, sums }
 
 with test_tabs
 
@@ -68,7 +68,7 @@ test "whatever the bands and the screen, every price can be read" {
   for (cuts, margin) in settings {
     load_bands(tab, cuts, margin)
     for step in ["bands", "deductible"] {
-      scroll_to(tab, step, height)
+      read_in_window(tab, step, height)
       expect tab.count(css(".at-{step} .price")) == cuts.size + 1
       expect_readable(tab, width)
     }
@@ -89,7 +89,7 @@ test "the rate review's prices can be read, from the lowest to several at $3,500
   for year in 2..=5 { set_all(tab, year, change) }
   for (width, height) in screens {
     tab.resize(width, height)
-    scroll_to(tab, "review", height)
+    read_in_window(tab, "review", height)
     expect tab.count(css(".at-review .price")) == cuts.size + 1
     expect tab.bounding_box(css(".plot")).height >= 70.0
     expect_readable(tab, width)
@@ -102,7 +102,7 @@ test "one price for everyone can be read too, as the price and the window change
   for (width, height) in screens {
     tab.resize(width, height)
     for step in ["premium", "renewal-3", "renewal-5", "who_pays", "any_price"] {
-      scroll_to(tab, step, height)
+      read_in_window(tab, step, height)
       expect_readable(tab, width)
     }
 
@@ -117,7 +117,7 @@ test "one price for everyone can be read too, as the price and the window change
 test "a large loss keeps its minus sign beside it, on a small phone on its side" {
   tab = open_phone(640, 360)
   load_bands(tab, [1, 2, 3, 4, 5], 0)
-  scroll_to(tab, "deductible", 360)
+  read_in_window(tab, "deductible", 360)
   expect sums(tab)[2] == "−$11,419.00"
   amounts = tab.bounding_boxes(css(".stage .sums dd"))
   expect amounts[2].height == amounts[0].height
@@ -128,7 +128,7 @@ test "on each screen, the longest sums stay on one line, in the chart and in the
   load_bands(tab, [1, 2, 3, 4, 5], 0)
   for (width, height) in screens {
     tab.resize(width, height)
-    scroll_to(tab, "deductible", height)
+    read_in_window(tab, "deductible", height)
     for part in [".stage", ".ledger"] {
       amounts = tab.bounding_boxes(css("{part} .sums dd"))
       expect amounts.all(it => (it.y, it.height) == (amounts[0].y, amounts[0].height))

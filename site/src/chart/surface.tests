@@ -1,6 +1,8 @@
 // Looking up a household by pressing the rows of houses.
 import test_tabs { BrowserTab, css, open_tab, role, wait }
-import ../helpers { cuts, houses_on, open_phone, plot_point, read, scroll_to, tip_in_place, touch }
+import ../helpers {
+  cuts, houses_on, open_phone, plot_point, read, read_in_window, tip_in_place, touch,
+}
 
 with test_tabs
 
@@ -18,7 +20,7 @@ fn tap_rows(tab: BrowserTab, place: Int, down: F64 = 0.5) {
 
 test "a tap on a house shows who lives there" {
   tab = open_phone(390, 800)
-  scroll_to(tab, "limits", 800)
+  read_in_window(tab, "limits", 800)
   tap_on(tab, "#house-30")
   expect tab.texts(role(:tooltip))
     == ["No. 30, Thorne. Expected claims $641.70. Will pay up to $1,006.70."]
@@ -33,7 +35,7 @@ test "a tap on a house shows who lives there" {
 test "a tap or a click on a house leaves the bands alone" {
   is_finger = each(true, false)
   tab = open_phone(390, 800)
-  scroll_to(tab, "deductible", 800)
+  read_in_window(tab, "deductible", 800)
   halves = css("#step-deductible button", text: "Halves")
   tab.click(halves)
   wait(1s)
@@ -55,7 +57,7 @@ test "in every picture, a tap anywhere in the rows shows that column's household
     "bands", "rival", "deductible", "review", "who_pays",
   ] {
     // Scrolling only as far as the first passage would leave the houses below the window.
-    if step == "claims" { tab.tap("Meet the town ↓") } else { scroll_to(tab, step, height) }
+    if step == "claims" { tab.tap("Meet the town ↓") } else { read_in_window(tab, step, height) }
     expect tab.texts(role(:tooltip)) == []
     passage = tab.bounding_box(css("#step-{step}"))
     for (place, down) in [(0, 0.95), (20, 0.05), (47, 0.5)] {
@@ -103,7 +105,7 @@ test "no press that begins below the plot changes the bands, wherever it ends" {
 
 test "a finger that scrolls from the rows or the tooltip neither opens it nor closes it" {
   tab = open_phone(390, 800)
-  scroll_to(tab, "deductible", 800)
+  read_in_window(tab, "deductible", 800)
   for (start, tips) in [(".streets", 0), (".streets", 1), ("#house-tip", 1)] {
     before = tab.bounding_box(css(".text")).y
     box = tab.bounding_box(css(start))
@@ -119,7 +121,7 @@ test "a finger that scrolls from the rows or the tooltip neither opens it nor cl
 
 test "a tap anywhere else closes the tooltip" {
   tab = open_phone(390, 800)
-  scroll_to(tab, "limits", 800)
+  read_in_window(tab, "limits", 800)
   for elsewhere in ["#step-limits h2", "figcaption", ".plot", ".ends", ".floating-panel"] {
     for _ in 0..2 {
       tap_rows(tab, 9)
@@ -133,7 +135,7 @@ test "a tap anywhere else closes the tooltip" {
 
 test "a tap on the tooltip doesn't reach the plot or the cross under it" {
   tab = open_phone(320, 568)
-  scroll_to(tab, "deductible", 568)
+  read_in_window(tab, "deductible", 568)
   cross = tab.bounding_box("Remove the boundary after No. 24")
   for (x, y) in [(cross.x + 8.0, cross.y + 8.0), (cross.x - 50.0, cross.y + 50.0)] {
     tap_rows(tab, 38)
@@ -172,14 +174,14 @@ test "a tapped tooltip gives way to the mouse's or the keys', and doesn't outsta
 
 test "while she's guessing, a tap in the rows only changes the guess" {
   tab = open_phone(390, 800)
-  scroll_to(tab, "guess", 800)
+  read_in_window(tab, "guess", 800)
   tap_rows(tab, 9, down: 0.9)
   expect houses_on(tab, "will_leave") == [10] and tab.texts(role(:tooltip)) == []
 }
 
 test "a tap on the plot above the tooltip closes it, and also draws a boundary" {
   tab = open_phone(390, 844)
-  scroll_to(tab, "bands", 844)
+  read_in_window(tab, "bands", 844)
   tap_on(tab, "#house-10")
   expect tab.has_text(role(:tooltip), "No. 10, Kowalski.")
   tap_on(tab, ".plot", across: 30.0 / 48.0, down: 0.25)

@@ -1,5 +1,5 @@
 import test_tabs { BrowserTab, css, wait }
-import ../helpers { figures, is_met, open_phone, open_review, pick_bands, set_all, set_changes }
+import ../helpers { figures, is_met, open_at, open_phone, pick_bands, set_all, set_changes }
 
 with test_tabs
 
@@ -11,7 +11,7 @@ const no_spiral =
   "No spiral. That takes departures and the break-even price both rising, twice running."
 
 test "at first there's no spiral, and a profit on nine customers doesn't meet the challenge" {
-  tab = open_review()
+  tab = open_at("review")
   expect rows(tab) == [
     "1 26 22 2 $837.93 None −$719.05",
     "2 21 5 4 $837.72 $349.75 −$261.70",
@@ -25,7 +25,7 @@ test "at first there's no spiral, and a profit on nine customers doesn't meet th
 }
 
 test "one band without a rival spirals at year 3, though the loss has shrunk" {
-  tab = open_review()
+  tab = open_at("review")
   tab.click("The rival is in town")
   pick_bands(tab, "One band")
   expect figures(tab, "Departures") == ["1", "2", "3", "7", "3"]
@@ -40,7 +40,7 @@ test "one band without a rival spirals at year 3, though the loss has shrunk" {
 }
 
 test "halves spiral at year 4, with nothing taken off the departures for joiners" {
-  tab = open_review()
+  tab = open_at("review")
   pick_bands(tab, "Halves")
   set_changes(tab, 2, [-10, 15])
   expect figures(tab, "Departures") == ["24", "2", "3", "4", "3"]
@@ -50,14 +50,14 @@ test "halves spiral at year 4, with nothing taken off the departures for joiners
 }
 
 test "an empty book has no break-even price, and no spiral" {
-  tab = open_review()
+  tab = open_at("review")
   for year in 2..=5 { set_all(tab, year, 30) }
   expect rows(tab)[2..4] == ["3 0 4 8 None $992.50 $0.00", "4 0 0 8 None $0.00 $0.00"]
   expect finding(tab) == no_spiral and not is_met(tab)
 }
 
 test "the challenge can be met, and stays met after other bands and a reload" {
-  tab = open_review()
+  tab = open_at("review")
   set_changes(tab, 2, [0, 14, 3, 3])
   for year in 3..=5 { set_all(tab, year, 0) }
   tab.click("Year 2")

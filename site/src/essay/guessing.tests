@@ -1,16 +1,10 @@
-import test_tabs { BrowserTab, css, open_tab, wait }
-import ../helpers { houses_on, plot_point, point_in_plot, read, sums }
+import test_tabs { css, wait }
+import ../helpers { houses_on, open_at, plot_point, point_in_plot, read, sums }
 
 with test_tabs
 
-fn open_guess() -> BrowserTab {
-  tab = open_tab("/")
-  read(tab, "guess")
-  tab
-}
-
 test "a sweep marks the houses that it ends up covering, and the guess is scored" {
-  tab = open_guess()
+  tab = open_at("guess")
   point_in_plot(tab, 0.5, 1500.0)
   tab.pointer_down()
   point_in_plot(tab, 20.5, 1500.0)
@@ -31,7 +25,7 @@ test "a sweep marks the houses that it ends up covering, and the guess is scored
 }
 
 test "the houses in the text make the same guess, and a second press takes one back" {
-  tab = open_guess()
+  tab = open_at("guess")
   for place in [0, 1, 2, 4, 8, 15, 30, 30] { tab.click(css("#guess-{place}")) }
   expect houses_on(tab, "will_leave") == [1, 2, 3, 5, 9, 16]
   expect tab.has_text(css(".score"), "You guessed all 48 right.")
@@ -40,7 +34,7 @@ test "the houses in the text make the same guess, and a second press takes one b
 }
 
 test "a guess can be made with the keys" {
-  tab = open_guess()
+  tab = open_at("guess")
   tab.focus("No. 1, Abbott, stays")
   for key in ["left", "right", "space", "end", "enter", "tab"] { tab.press(key) }
   expect houses_on(tab, "will_leave") == [2, 48]
@@ -48,14 +42,14 @@ test "a guess can be made with the keys" {
 }
 
 test "the limits aren't given away before the guess" {
-  tab = open_guess()
+  tab = open_at("guess")
   expect tab.count(css(".with-limits, [data-tip*='Will pay']")) == 0
   read(tab, "renewal-1")
   expect tab.count(css(".with-limits, .column[data-tip*='Will pay']")) == 49
 }
 
 test "an interrupted sweep is undone, and the next one works" {
-  tab = open_guess()
+  tab = open_at("guess")
   (x, y) = plot_point(tab, 0.5, 1500.0)
   tab.finger_down(css(".plot"), x, y)
   tab.finger_move(css(".plot"), x + 200.0, y)

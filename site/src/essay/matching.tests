@@ -1,7 +1,7 @@
 // The switch that matches the rival. The figures are the owner's, unless a comment says otherwise.
 import test_tabs { BrowserTab, css, wait }
 import ../helpers {
-  column, drawn_dollars, figures, houses_on, is_met, open_review, pick_bands, read, set_all,
+  column, drawn_dollars, figures, houses_on, is_met, open_at, pick_bands, read, set_all,
   set_changes, steps, sums,
 }
 
@@ -27,7 +27,7 @@ fn matched(tab: BrowserTab) -> List<Int> {
 }
 
 fn open_with_two_flat_years() -> BrowserTab {
-  tab = open_review()
+  tab = open_at("review")
   for year in 4..=5 { set_all(tab, year, 0) }
   tab
 }
@@ -60,7 +60,7 @@ test "three are matched in year 2, and the plan counts them at what they pay" {
 }
 
 test "the switch alters neither year 1 nor an earlier chapter" {
-  tab = open_review()
+  tab = open_at("review")
   tab.click("Year 1")
   earlier = css(".step:has(~ #step-review), .stage, .comparison tbody tr:not(:last-child)")
   before = tab.texts(earlier)
@@ -115,7 +115,7 @@ test "a matched household goes back to its band's price once that's lower" {
 }
 
 test "halves match more each year, and the reset button leaves the switch on" {
-  tab = open_review()
+  tab = open_at("review")
   pick_bands(tab, "Halves")
   tab.click(switch)
   tab.click("Reset every year to +5%")
@@ -131,7 +131,7 @@ test "halves match more each year, and the reset button leaves the switch on" {
 }
 
 test "with 30% on every band, the whole book ends up matched" {
-  tab = open_review()
+  tab = open_at("review")
   for year in 2..=5 { set_all(tab, year, 30) }
   tab.click(switch)
   for year in 3..=5 {
@@ -147,7 +147,7 @@ test "with 30% on every band, the whole book ends up matched" {
 }
 
 test "with no rival in town, nobody is matched and the spiral is still declared" {
-  tab = open_review()
+  tab = open_at("review")
   tab.click("The rival is in town")
   pick_bands(tab, "One band")
   before = tab.texts(css(".five-years, .waterfall, .stage"))
@@ -160,7 +160,7 @@ test "with no rival in town, nobody is matched and the spiral is still declared"
 
 // The owner gave no figures for this, which is where matching would break rule 1.
 test "the page says why a customer on the higher deductible still goes to the rival" {
-  tab = open_review()
+  tab = open_at("review")
   tab.click(switch)
   tab.click("Year 4")
   expect tip(tab, 40).ends_with("Pays the rival $1,651.81. Has just left you.")
@@ -170,7 +170,7 @@ test "the page says why a customer on the higher deductible still goes to the ri
 }
 
 test "settings that were saved before there was a switch still open, with it off" {
-  tab = open_review()
+  tab = open_at("review")
   tab.store(:session, "rate_review", `{"year": 4}`)
   tab.reload()
   wait(1s)
@@ -178,7 +178,7 @@ test "settings that were saved before there was a switch still open, with it off
 }
 
 test "with the $2,000 deductible nobody is matched, and the five years don't change" {
-  tab = open_review()
+  tab = open_at("review")
   tab.click(css("#step-deductible button", text: "$2,000"))
   before = tab.texts(css(".five-years"))
   tab.click(switch)

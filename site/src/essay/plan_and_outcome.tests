@@ -1,5 +1,5 @@
 import test_tabs { BrowserTab, css }
-import ../helpers { open_review, pick_bands, set_all, set_changes, steps, style_number }
+import ../helpers { open_at, pick_bands, set_all, set_changes, steps, style_number }
 import ../rules/town
 
 with test_tabs
@@ -7,7 +7,7 @@ with test_tabs
 fn sentence(tab: BrowserTab) -> Text { tab.texts(css(".against-plan")).join("") }
 
 test "the first plan is a profit, and its leavers and switcher make it a loss" {
-  tab = open_review()
+  tab = open_at("review")
   expect steps(tab) == [
     "Plan (26) $349.75",
     "Leavers (5) −$582.55",
@@ -30,7 +30,7 @@ test "the first plan is a profit, and its leavers and switcher make it a loss" {
 }
 
 test "mixed changes bring joiners as well as leavers" {
-  tab = open_review()
+  tab = open_at("review")
   set_changes(tab, 2, [-10, 15, 0, 0])
   expect steps(tab) == [
     "Plan (26) −$485.05",
@@ -45,7 +45,7 @@ test "mixed changes bring joiners as well as leavers" {
 }
 
 test "a cut can beat its plan, and still be worse than last year" {
-  tab = open_review()
+  tab = open_at("review")
   set_changes(tab, 2, [-10, 0, 0, 0])
 
   // Thirteen customers pay $36 less, and the same five join as with the mixed changes.
@@ -54,7 +54,7 @@ test "a cut can beat its plan, and still be worse than last year" {
 }
 
 test "with no change nobody moves, and the outcome is the plan" {
-  tab = open_review()
+  tab = open_at("review")
   set_changes(tab, 2, [0, 14, 3, 3])
   for year in 3..=5 {
     set_all(tab, year, 0)
@@ -65,7 +65,7 @@ test "with no change nobody moves, and the outcome is the plan" {
 }
 
 test "a large planned profit can come out as a larger loss" {
-  tab = open_review()
+  tab = open_at("review")
   tab.click("The rival is in town")
   pick_bands(tab, "One band")
   tab.click("Year 4")
@@ -73,7 +73,7 @@ test "a large planned profit can come out as a larger loss" {
 }
 
 test "a book can empty, stay empty and fill again" {
-  tab = open_review()
+  tab = open_at("review")
   for year in 2..=3 { set_all(tab, year, 30) }
   expect steps(tab) == [
     "Plan (4) $992.50",

@@ -1,6 +1,6 @@
 // A finger on each of the essay's sliders.
 import test_tabs { css, wait }
-import ../helpers { open_phone, reach, saved, scroll_to, sliders }
+import ../helpers { open_phone, reach_slider, read_in_window, saved, sliders }
 
 with test_tabs
 
@@ -14,7 +14,7 @@ test "a finger that lands on a slider and scrolls changes nothing, even for a mo
   tab.click(css("#step-bands summary"))
   before = (tab.texts(css(".slider b")), saved(tab))
   for (step, label) in sliders {
-    (slider, width) = reach(tab, step, label)
+    (slider, width) = reach_slider(tab, step, label)
     (setting, top) = (tab.value(slider), tab.bounding_box(slider).y)
     tab.finger_down(slider, width - 20.0, 10.0)
     expect (tab.texts(css(".slider b")), saved(tab)) == before
@@ -28,7 +28,7 @@ test "a finger that lands on a slider and scrolls changes nothing, even for a mo
     expect (tab.texts(css(".slider b")), saved(tab)) == before
   }
 
-  scroll_to(tab, "bands", 844)
+  read_in_window(tab, "bands", 844)
   tab.click(css("#step-bands button", text: "Your own"))
   expect tab.texts(css("#step-bands details b")) == ["After No. 24", "After No. 36", "After No. 42"]
 }
@@ -38,7 +38,7 @@ test "at any slant, a finger either scrolls the page or sets the premium, and ne
   tab = open_phone(390, 844)
   for (left, up) in [(0.0, -60.0), (50.0, 60.0), (60.0, 60.0), (60.0, 50.0), (120.0, -110.0)] {
     tab.type("Your premium", "800")
-    (slider, width) = reach(tab, "premium", "Your premium")
+    (slider, width) = reach_slider(tab, "premium", "Your premium")
     top = tab.bounding_box(slider).y
     tab.finger_down(slider, width - 20.0, 10.0)
     tab.finger_move(slider, width - 20.0 - left, 10.0 - up)
@@ -54,7 +54,7 @@ test "a finger that slides along a slider sets it as it goes" {
   tab = open_phone(390, 844)
   tab.click(css("#step-bands summary"))
   for (step, label) in sliders {
-    (slider, width) = reach(tab, step, label)
+    (slider, width) = reach_slider(tab, step, label)
     before = saved(tab)
     lowest = tab.attribute(slider, "min")
     edge = if tab.value(slider) == lowest { width } else { 0.0 }
@@ -71,7 +71,7 @@ test "a tap sets a slider, and so do the keys and the mouse after a scroll" {
   set_time_limit(120s)
   tab = open_phone(390, 844)
   premium = css("#step-premium .slider b")
-  (slider, width) = reach(tab, "premium", "Your premium")
+  (slider, width) = reach_slider(tab, "premium", "Your premium")
   tab.finger_down(slider, width - 1.0, 10.0)
   tab.finger_up()
   expect tab.texts(premium) == ["$1,400"]
@@ -92,7 +92,7 @@ test "a tap sets a slider, and so do the keys and the mouse after a scroll" {
 // This is one of README.md's known limits.
 test "outside the rate review, an interrupted slide stays where it had got to" {
   tab = open_phone(390, 844)
-  (slider, width) = reach(tab, "premium", "Your premium")
+  (slider, width) = reach_slider(tab, "premium", "Your premium")
   tab.finger_down(slider, width / 2.0, 10.0)
   tab.finger_move(slider, width, 10.0)
   tab.cancel_touch()

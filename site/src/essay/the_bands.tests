@@ -1,19 +1,13 @@
 import test_tabs { BrowserTab, css, open_tab, wait }
 import ../helpers {
-  cuts, drag_across, drawn_dollars, drawn_place, houses_on, plot_point, point_in_plot, read,
-  open_phone, saved, scroll_to, sums, touch,
+  cuts, drag_across, drawn_dollars, drawn_place, houses_on, open_at, open_phone, plot_point,
+  point_in_plot, point_on, read_in_window, saved, scroll_to, sums, touch,
 }
 
 with test_tabs
 
-fn open_bands() -> BrowserTab {
-  tab = open_tab("/")
-  read(tab, "bands")
-  tab
-}
-
 test "each band is drawn at its own price, and the books add up" {
-  tab = open_bands()
+  tab = open_at("bands")
   expect cuts(tab) == [24, 36, 42]
   expect tab.texts(css(".price")) == ["$362", "$777", "$1,512", "$2,429"]
   expect drawn_dollars(tab, ".price:nth-child(3 of .price)", "bottom") == "1512.00"
@@ -28,7 +22,7 @@ test "each band is drawn at its own price, and the books add up" {
 }
 
 test "a press draws a boundary, a drag moves one, and its cross removes it" {
-  tab = open_bands()
+  tab = open_at("bands")
   drag_across(tab, 11.8, 11.8)
   expect cuts(tab) == [12, 24, 36, 42]
   drag_across(tab, 24.3, 39.3)
@@ -38,7 +32,7 @@ test "a press draws a boundary, a drag moves one, and its cross removes it" {
 }
 
 test "a boundary goes if it's dropped on another or off the end, but not for passing over one" {
-  tab = open_bands()
+  tab = open_at("bands")
   point_in_plot(tab, 24.0, 2000.0)
   tab.pointer_down()
   for across in [36.0, 30.0] { point_in_plot(tab, across, 2000.0) }
@@ -50,14 +44,14 @@ test "a boundary goes if it's dropped on another or off the end, but not for pas
 }
 
 test "with six bands, a press brings the nearest boundary over" {
-  tab = open_bands()
+  tab = open_at("bands")
   tab.click(css("#step-bands button", text: "Sixths"))
   drag_across(tab, 44.0, 44.0)
   expect cuts(tab) == [8, 16, 24, 32, 44]
 }
 
 test "a press beside the town doesn't throw a boundary away" {
-  tab = open_bands()
+  tab = open_at("bands")
   tab.click(css("#step-bands button", text: "Sixths"))
   drag_across(tab, 0.2, 0.2)
   tab.click(css(".gridline span", text: "$2,000"))
@@ -65,13 +59,13 @@ test "a press beside the town doesn't throw a boundary away" {
 }
 
 test "a double click on a cross doesn't draw the boundary again" {
-  tab = open_bands()
+  tab = open_at("bands")
   tab.double_click("Remove the boundary after No. 24")
   expect cuts(tab) == [36, 42]
 }
 
 test "the reader's own bands survive a look at ready-made ones" {
-  tab = open_bands()
+  tab = open_at("bands")
   drag_across(tab, 12.0, 12.0)
   tab.click(css("#step-bands button", text: "One band"))
   expect cuts(tab) == []
@@ -80,7 +74,7 @@ test "the reader's own bands survive a look at ready-made ones" {
 }
 
 test "a press on a ready-made boundary doesn't replace the reader's own bands" {
-  tab = open_bands()
+  tab = open_at("bands")
   drag_across(tab, 12.0, 12.0)
   tab.click(css("#step-bands button", text: "Halves"))
   drag_across(tab, 24.0, 24.0)
@@ -113,7 +107,7 @@ fn drag_through(tab: BrowserTab, hand: Hand, path: [F64]) {
 test "the reader's own bands are the last that she changed, whatever the gesture" {
   set_time_limit(120s)
   hand = each(Hand.mouse, Hand.finger, Hand.interrupted_finger)
-  tab = open_bands()
+  tab = open_at("bands")
   var own = cuts(tab)
   for preset in ["One band", "Halves", "Sixths"] {
     // A press, a drag, a drag there and back, a drag off the end, and a drop on another boundary.
@@ -130,7 +124,7 @@ test "the reader's own bands are the last that she changed, whatever the gesture
 }
 
 test "an interrupted drag puts the boundary back" {
-  tab = open_bands()
+  tab = open_at("bands")
   (x, y) = plot_point(tab, 24.0, 2000.0)
   tab.finger_down(css(".plot"), x, y)
   tab.finger_move(css(".plot"), x - 150.0, y)
@@ -140,7 +134,7 @@ test "an interrupted drag puts the boundary back" {
 }
 
 test "a second finger can't take over a drag, or lose the boundary that's held" {
-  tab = open_bands()
+  tab = open_at("bands")
   (x, y) = plot_point(tab, 24.0, 2000.0)
   tab.finger_down(css(".plot"), x, y)
   tab.finger_move(css(".plot"), plot_point(tab, 12.0, 2000.0).0, y)
@@ -172,7 +166,7 @@ test "each chapter with bands has the sliders folded away, and keeps its chart w
   (width, height) = each((1280, 800), (320, 568))
   tab = open_tab("/")
   tab.resize(width, height)
-  scroll_to(tab, step, height)
+  read_in_window(tab, step, height)
   expect not tab.is_visible(slider(step, 1))
   tab.press_in(css("#step-{step} summary"), "enter")
   for (keys, expected) in [
@@ -190,7 +184,7 @@ test "each chapter with bands has the sliders folded away, and keeps its chart w
 }
 
 test "the sliders stop at a neighbor, and can meet the challenge" {
-  tab = open_bands()
+  tab = open_at("bands")
   tab.click(css("#step-bands summary", text: "Set the boundaries with sliders"))
   tab.type(slider("bands", 1), "47")
   expect cuts(tab) == [35, 36, 42] and tab.value(slider("bands", 1)) == "35"
@@ -206,7 +200,7 @@ test "the sliders stop at a neighbor, and can meet the challenge" {
 }
 
 test "insuring enough households at a loss doesn't meet the challenge" {
-  tab = open_bands()
+  tab = open_at("bands")
   tab.click(css("#step-bands button", text: "Sixths"))
   tab.type(css("#step-bands [aria-label='Your margin']"), "0")
   expect houses_on(tab, "insured").size >= 45 and sums(tab)[2].starts_with("−")
@@ -218,14 +212,6 @@ fn open_sized(width: Int, height: Int, is_finger: Bool) -> BrowserTab {
   tab = open_tab("/")
   tab.resize(width, height)
   tab
-}
-
-// Scrolls an element to this far down the window, and gives the middle of it.
-fn bring(tab: BrowserTab, target: Str, top: F64) -> (F64, F64) {
-  tab.scroll_by(css("html"), 0.0, tab.bounding_box(target).y - top)
-  wait(1s)
-  box = tab.bounding_box(target)
-  (box.x + box.width / 2.0, box.y + box.height / 2.0)
 }
 
 // Taps or clicks a point of the window, whatever is there.
@@ -246,7 +232,8 @@ test "two presses on the place of Add a boundary add two, and a third changes no
   pause = each(0s, 1s)
   tab = open_sized(width, height, is_finger)
   tab.click(css("#step-bands summary"))
-  point = bring(tab, button("bands", "Add a boundary"), F64(height) - 120.0)
+  scroll_to(tab, button("bands", "Add a boundary"), F64(height) - 120.0)
+  point = point_on(tab, button("bands", "Add a boundary"))
   for _ in 0..2 {
     press_at(tab, point, is_finger)
     wait(pause)
@@ -261,7 +248,8 @@ test "two presses on the place of Add a boundary add two, and a third changes no
 test "two taps on the place of Remove the last remove two" {
   tab = open_phone(390, 844)
   tab.click(css("#step-bands summary"))
-  point = bring(tab, button("bands", "Remove the last"), 720.0)
+  scroll_to(tab, button("bands", "Remove the last"), 720.0)
+  point = point_on(tab, button("bands", "Remove the last"))
   for _ in 0..2 { press_at(tab, point, true) }
   expect cuts(tab) == [24]
 }
@@ -276,7 +264,8 @@ test "in each chapter, on any screen, each press in one place adds or removes on
   for (step, share_down) in [("bands", 0.65), ("rival", 0.85), ("deductible", 0.75)] {
     tab.click(css("#step-{step} summary"))
     for (label, change) in [("Remove the last", -1), ("Add a boundary", 1)] {
-      point = bring(tab, button(step, label), F64(height) * share_down)
+      scroll_to(tab, button(step, label), F64(height) * share_down)
+      point = point_on(tab, button(step, label))
       for _ in 0..6 {
         before = cuts(tab)
         press_at(tab, point, is_finger)
@@ -293,7 +282,7 @@ test "in each chapter, on any screen, each press in one place adds or removes on
 }
 
 test "adding a boundary to one band makes halves, which are then her own" {
-  tab = open_bands()
+  tab = open_at("bands")
   tab.click(button("bands", "One band"))
   tab.click(css("#step-bands summary"))
   expect tab.is_disabled(button("bands", "Remove the last"))
@@ -303,7 +292,7 @@ test "adding a boundary to one band makes halves, which are then her own" {
 }
 
 test "an interrupted drag puts back only the bands, whatever the keys and the mouse did meanwhile" {
-  tab = open_bands()
+  tab = open_at("bands")
   margin = css("#step-bands [aria-label='Your margin']")
   (x, y) = plot_point(tab, 24.0, 2000.0)
   tab.finger_down(css(".plot"), x, y)

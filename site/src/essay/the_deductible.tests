@@ -1,16 +1,10 @@
-import test_tabs { BrowserTab, css, open_tab }
-import ../helpers { column, drag_across, drawn_dollars, houses_on, read, sums }
+import test_tabs { css }
+import ../helpers { column, drag_across, drawn_dollars, houses_on, open_at, sums }
 
 with test_tabs
 
-fn open_deductible() -> BrowserTab {
-  tab = open_tab("/")
-  read(tab, "deductible")
-  tab
-}
-
 test "a higher deductible brings some of the uninsured back, with smaller claims" {
-  tab = open_deductible()
+  tab = open_at("deductible")
   expect houses_on(tab, "lean") == [39, 41, 46]
   expect houses_on(tab, "uninsured") == [37, 45]
   expect sums(tab) == ["$21,067.10", "$21,786.15", "−$719.05"]
@@ -26,7 +20,7 @@ test "a higher deductible brings some of the uninsured back, with smaller claims
 }
 
 test "with one band and no rival, it's the good risks who take it, as the text says" {
-  tab = open_deductible()
+  tab = open_at("deductible")
   tab.click(css("#step-deductible button", text: "One band"))
   tab.click("The rival is in town")
   expect houses_on(tab, "lean").size == 29 and houses_on(tab, "lean").max() == 30
@@ -35,14 +29,14 @@ test "with one band and no rival, it's the good risks who take it, as the text s
 }
 
 test "nobody takes a higher deductible for nothing" {
-  tab = open_deductible()
+  tab = open_at("deductible")
   tab.type("Discount", "0")
   expect tab.texts(css(".uptake"))
     == ["Nobody takes it at this discount. Your profit doesn't change."]
 }
 
 test "the challenge can be met with the rival in town" {
-  tab = open_deductible()
+  tab = open_at("deductible")
   for (from, to) in [(24.0, 25.0), (20.0, 20.0), (31.0, 31.0)] { drag_across(tab, from, to) }
   expect tab.count(css("#step-deductible .met")) == 0
   tab.type("Discount", "35")
@@ -53,7 +47,7 @@ test "the challenge can be met with the rival in town" {
 }
 
 test "insuring everyone at a loss doesn't meet the challenge" {
-  tab = open_deductible()
+  tab = open_at("deductible")
   tab.type("Discount", "60")
   expect houses_on(tab, "uninsured") == [] and sums(tab)[2].starts_with("−")
   expect tab.has_text(css(".uptake"), "worse off.")
@@ -61,7 +55,7 @@ test "insuring everyone at a loss doesn't meet the challenge" {
 }
 
 test "the chart shows why an uninsured household turns down the discounted price" {
-  tab = open_deductible()
+  tab = open_at("deductible")
 
   // No. 45 is offered 70% of $2,429. To them it's worth 18.22% of $8,000, and 89% of $220.
   expect drawn_dollars(tab, ".lean-price:nth-child(4 of .lean-price)", "bottom") == "1700.30"
@@ -74,7 +68,7 @@ test "the chart shows why an uninsured household turns down the discounted price
 }
 
 test "it says how many takers can't afford the standard policy, only when there are any" {
-  tab = open_deductible()
+  tab = open_at("deductible")
   tab.type("Discount", "22")
   expect houses_on(tab, "lean") == [41]
   expect tab.has_text(css(".uptake"), ". That household can't afford the standard policy. ")
@@ -89,7 +83,7 @@ test "it says how many takers can't afford the standard policy, only when there 
 }
 
 test "a taker whose budget is just the standard price can afford it" {
-  tab = open_deductible()
+  tab = open_at("deductible")
   tab.click(css("#step-deductible button", text: "One band"))
   for cut in [33.0, 42.0] { drag_across(tab, cut, cut) }
   tab.type(css("#step-bands [aria-label='Your margin']"), "22")

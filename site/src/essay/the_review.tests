@@ -1,8 +1,8 @@
 // The figures here are the owner's, unless a comment works one out.
 import test_tabs { BrowserTab, css, wait }
 import ../helpers {
-  column, cuts, drag_across, drawn_dollars, houses_on, open_phone, open_review, scroll_to,
-  pick_bands, read, set_all, set_changes, sums,
+  column, cuts, drag_across, drawn_dollars, houses_on, open_at, open_phone, pick_bands, read,
+  read_in_window, set_all, set_changes, sums,
 }
 
 with test_tabs
@@ -21,7 +21,7 @@ fn marked(tab: BrowserTab, mark: Str) -> List<Int> {
 }
 
 test "the chart starts at year 2, and marks who has just left" {
-  tab = open_review()
+  tab = open_at("review")
   expect tab.texts(css("figcaption")) == ["Your book in year 2"]
   expect prices(tab) == ["$381", "$816", "$1,588", "$2,551"]
   expect sums(tab)[2] == "−$261.70"
@@ -41,7 +41,7 @@ test "the chart starts at year 2, and marks who has just left" {
 }
 
 test "year 1 is chapter 6's market, with nobody marked" {
-  tab = open_review()
+  tab = open_at("review")
   expect tab.texts(css(".legend :is(.key-left, .key-joined)")) == ["Left", "Joined"]
   tab.click("Year 1")
   expect prices(tab) == ["$362", "$777", "$1,512", "$2,429"]
@@ -50,7 +50,7 @@ test "year 1 is chapter 6's market, with nobody marked" {
 }
 
 test "a press or a drag on the plot draws no boundary, and there's no cross or grip" {
-  tab = open_review()
+  tab = open_at("review")
   for (from, to) in [(12.0, 12.0), (24.0, 30.0)] { drag_across(tab, from, to) }
   expect cuts(tab) == [24, 36, 42] and tab.stored_keys(:session) == []
   expect tab.count(css(".grip, .cut button")) == 0
@@ -62,7 +62,7 @@ test "a press or a drag on the plot draws no boundary, and there's no cross or g
 fn settings(tab: BrowserTab) -> List<Text> { tab.texts(css(".rates .slider b")) }
 
 test "each band has its own change, which alters no earlier year or chapter" {
-  tab = open_review()
+  tab = open_at("review")
   expect settings(tab) == ["+5%", "+5% · $381", "+5% · $816", "+5% · $1,588", "+5% · $2,551"]
   for slider in ["All bands", "Band 4"] {
     expect ["min", "max", "step"].map(name => tab.attribute(slider, name) else "")
@@ -86,7 +86,7 @@ test "each band has its own change, which alters no earlier year or chapter" {
 }
 
 test "a price stops at $3,500, the page says so, and a later cut starts from there" {
-  tab = open_review()
+  tab = open_at("review")
   for (year, price) in [(2, "$3,158"), (3, "$3,500"), (4, "$3,500"), (5, "$3,500")] {
     set_all(tab, year, 30)
     expect prices(tab)[3] == price and tab.count(css(".stopped")) == [0, 1, 1, 2][year - 2]
@@ -103,7 +103,7 @@ test "a price stops at $3,500, the page says so, and a later cut starts from the
 
 test "a band that's gone keeps its change, until the button restores them all" {
   set_time_limit(120s)
-  tab = open_review()
+  tab = open_at("review")
   set_changes(tab, 2, [1, 2, 3, 4])
   set_all(tab, 5, -20)
   pick_bands(tab, "Halves")
@@ -149,7 +149,7 @@ test "a finger can pick a year and slide a rate, and scrolling over the sliders 
   set_time_limit(120s)
   (width, height) = each((320, 568), (640, 360))
   tab = open_phone(width, height)
-  scroll_to(tab, "review", height)
+  read_in_window(tab, "review", height)
   tab.tap("Year 3")
   track = tab.bounding_box("Band 1").width
   tab.finger_down("Band 1", track / 2.0, 10.0)
@@ -177,13 +177,13 @@ test "a finger can pick a year and slide a rate, and scrolling over the sliders 
 }
 
 test "while a year's changes differ, the slider for all bands rests at their average" {
-  tab = open_review()
+  tab = open_at("review")
   set_changes(tab, 2, [-10, 15, 0, 0])
   expect settings(tab)[0] == "Mixed" and tab.value("All bands") == "1"
 }
 
 test "the reset button leaves the picked year alone" {
-  tab = open_review()
+  tab = open_at("review")
   set_changes(tab, 4, [-10])
   tab.click("Reset every year to +5%")
   expect tab.texts(css("figcaption")) == ["Your book in year 4"]

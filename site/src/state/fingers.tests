@@ -1,7 +1,7 @@
 // Touches that are only meant to stop, scroll or zoom the page.
 import test_tabs { BrowserTab, css, role, wait }
 import ../helpers {
-  cuts, houses_on, open_phone, plot_point, reach, saved, scroll_to, sliders, touch,
+  cuts, houses_on, open_phone, plot_point, reach_slider, read_in_window, saved, sliders, touch,
 }
 
 with test_tabs
@@ -35,7 +35,7 @@ test "stopping a glide on the plot keeps her own bands, and a tap there a second
   tab = open_phone(390, 844)
   (halves, own) =
     (css("#step-bands button", text: "Halves"), css("#step-bands button", text: "Your own"))
-  scroll_to(tab, "bands", 844)
+  read_in_window(tab, "bands", 844)
   touch_plot(tab, 10.0)
   tab.tap(halves)
   flick(tab)
@@ -52,19 +52,19 @@ test "stopping a glide on the plot keeps her own bands, and a tap there a second
 
 test "stopping a glide leaves the premium, the discount and the guess alone" {
   tab = open_phone(390, 844)
-  (premium, width) = reach(tab, "premium", "Your premium")
+  (premium, width) = reach_slider(tab, "premium", "Your premium")
   flick(tab)
   touch_and_lift(tab, premium, width - 20.0, 10.0)
   flick(tab)
   touch_plot(tab, 30.0)
   expect tab.value(premium) == "800" and tab.count(css(".at-premium")) == 1
 
-  (discount, _) = reach(tab, "deductible", "Discount")
+  (discount, _) = reach_slider(tab, "deductible", "Discount")
   flick(tab)
   touch_and_lift(tab, discount, 20.0, 10.0)
   expect tab.value(discount) == "30"
 
-  scroll_to(tab, "guess", 844)
+  read_in_window(tab, "guess", 844)
   for house in ["#house-10", "#guess-9"] {
     flick(tab)
     touch_and_lift(tab, css(house), 3.0, 3.0)
@@ -108,7 +108,7 @@ test "a touch that stops a glide changes nothing, on any slider" {
   set_time_limit(180s)
   tab = open_with_settings()
   for (step, label) in sliders {
-    (slider, _) = reach(tab, step, label)
+    (slider, _) = reach_slider(tab, step, label)
     expect_stops_harmless(tab, slider)
   }
 }
@@ -117,7 +117,7 @@ test "a touch that stops a glide changes nothing, on any part of any chart that 
   set_time_limit(180s)
   step = each("premium", "guess", "bands", "rival", "deductible", "review")
   tab = open_with_settings()
-  scroll_to(tab, step, 844)
+  read_in_window(tab, step, 844)
   expect_stops_harmless(tab, css(".plot, .price span, .grip, .cut button, .streets, .ends"))
   expect tab.count(css(".at-{step}")) == 1
 }
@@ -138,7 +138,7 @@ test "two fingers move the page from the premium and leave it alone, and one fin
   // Both go up, they part up and down, or they part at a slant.
   for (right, down) in [(0.0, -120.0), (0.0, 30.0), (25.0, 30.0)] {
     for (lands, lifts) in [([1, 2], [1, 2]), ([1, 2], [2, 1]), ([2, 1], [1, 2]), ([2, 1], [2, 1])] {
-      (slider, width) = reach(tab, "premium", "Your premium")
+      (slider, width) = reach_slider(tab, "premium", "Your premium")
       box = tab.bounding_box(slider)
       (x, heights) = (box.x + width - 80.0, [box.y + 10.0, box.y - 100.0])
       for finger in lands { touch(tab, x, heights[finger - 1], finger: finger) }
@@ -153,7 +153,7 @@ test "two fingers move the page from the premium and leave it alone, and one fin
     }
   }
 
-  (slider, width) = reach(tab, "premium", "Your premium")
+  (slider, width) = reach_slider(tab, "premium", "Your premium")
   tab.finger_down(slider, width - 80.0, 10.0)
   tab.finger_move(slider, width, 10.0)
   tab.finger_up()
@@ -197,7 +197,7 @@ test "two fingers change no slider, whatever the first was doing" {
   tab = open_with_settings()
   tab.type("Your premium", "810")
   for (step, label) in sliders {
-    (slider, _) = reach(tab, step, label)
+    (slider, _) = reach_slider(tab, step, label)
     setting = tab.value(slider)
     expect_pinch_harmless(tab, slider, lead, is_beside)
     expect tab.value(slider) == setting
@@ -212,7 +212,7 @@ test "two fingers change nothing on the chart, whatever the first was doing" {
   for (step, part) in [
     ("premium", ".price"), ("guess", ".plot"), ("bands", ".plot"), ("deductible", ".grip"),
   ] {
-    scroll_to(tab, step, 844)
+    read_in_window(tab, step, 844)
     expect_pinch_harmless(tab, css(part), lead, false)
   }
 }
@@ -220,7 +220,7 @@ test "two fingers change nothing on the chart, whatever the first was doing" {
 test "after a finger has stopped a glide on the premium, a key and then a tap still set it" {
   tab = open_phone(390, 844)
   shown = css("#step-premium .slider b")
-  (premium, width) = reach(tab, "premium", "Your premium")
+  (premium, width) = reach_slider(tab, "premium", "Your premium")
   flick(tab)
   touch_and_lift(tab, premium, width - 20.0, 10.0)
   expect tab.texts(shown) == ["$800"]
