@@ -164,6 +164,12 @@ pub fn touch(tab: BrowserTab, x: F64, y: F64, finger: Int = 1) {
   tab.finger_down(css("html"), x, y - tab.bounding_box(css("html")).y, finger: finger)
 }
 
+pub fn tap_at(tab: BrowserTab, point: (F64, F64), pause: Duration = 500ms) {
+  touch(tab, point.0, point.1)
+  tab.finger_up()
+  wait(pause)
+}
+
 pub const sliders: List<(Text, Text)> = [
   ("premium", "Your premium"),
   ("any_price", "Try any price"),

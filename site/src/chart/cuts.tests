@@ -1,18 +1,10 @@
 // The crosses of boundaries that are close enough to overlap.
-import test_tabs { BrowserTab, css, wait }
-import ../helpers { cuts, load_bands, open_phone, read_in_window, touch }
+import test_tabs { css, wait }
+import ../helpers { cuts, load_bands, open_phone, point_on, read_in_window, tap_at }
 
 with test_tabs
 
 fn cross(cut: Int) -> Text { "Remove the boundary after No. {cut}" }
-
-// Taps this many pixels right of a cross's middle, and below it.
-fn tap_cross(tab: BrowserTab, cut: Int, right: F64, down: F64 = 0.0) {
-  box = tab.bounding_box(cross(cut))
-  touch(tab, box.x + box.width / 2.0 + right, box.y + box.height / 2.0 + down)
-  tab.finger_up()
-  wait(1s)
-}
 
 test "a tap on 36's cross or just left of it removes 36, and one on 37's removes 37" {
   set_time_limit(120s)
@@ -23,7 +15,7 @@ test "a tap on 36's cross or just left of it removes 36, and one on 37's removes
   tab.click(css("#step-bands summary"))
   tab.type(css("#step-bands [aria-label='Boundary 3']"), "37")
   read_in_window(tab, "bands", height)
-  tap_cross(tab, cut, right)
+  tap_at(tab, point_on(tab, cross(cut), pixels: (right, 0.0)), pause: 1s)
   expect cuts(tab) == left
 }
 
@@ -50,7 +42,7 @@ test "a tap on any part of a cross that shows removes that boundary, and no othe
         continue
       }
 
-      tap_cross(tab, cut, right, down: down)
+      tap_at(tab, point_on(tab, cross(cut), pixels: (right, down)), pause: 1s)
       expect cuts(tab) == drawn.filter(it => it != cut)
       load_bands(tab, drawn, 10)
       wait(1s)

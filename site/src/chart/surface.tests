@@ -1,31 +1,24 @@
 // Looking up a household by pressing the rows of houses.
 import test_tabs { BrowserTab, css, open_tab, role, wait }
 import ../helpers {
-  cuts, houses_on, open_phone, plot_point, read, read_in_window, tip_in_place, touch,
+  cuts, houses_on, open_phone, plot_point, point_on, read, read_in_window, tap_at, tip_in_place,
+  touch,
 }
 
 with test_tabs
 
-// Taps at these shares of the way across and down an element.
-fn tap_on(tab: BrowserTab, selector: Str, across: F64 = 0.5, down: F64 = 0.5) {
-  box = tab.bounding_box(css(selector))
-  touch(tab, box.x + box.width * across, box.y + box.height * down)
-  tab.finger_up()
-  wait(500ms)
-}
-
 fn tap_rows(tab: BrowserTab, place: Int, down: F64 = 0.5) {
-  tap_on(tab, ".streets", across: (F64(place) + 0.5) / 48.0, down: down)
+  tap_at(tab, point_on(tab, css(".streets"), share: ((F64(place) + 0.5) / 48.0, down)))
 }
 
 test "a tap on a house shows who lives there" {
   tab = open_phone(390, 800)
   read_in_window(tab, "limits", 800)
-  tap_on(tab, "#house-30")
+  tap_at(tab, point_on(tab, css("#house-30")))
   expect tab.texts(role(:tooltip))
     == ["No. 30, Thorne. Expected claims $641.70. Will pay up to $1,006.70."]
 
-  tap_on(tab, "#house-48")
+  tap_at(tab, point_on(tab, css("#house-48")))
   expect tab.texts(role(:tooltip))
     == ["No. 48, Marsh. Expected claims $2,687.55. Will pay up to $2,907.55."]
   tip = tab.bounding_box(css(".floating-panel"))
@@ -39,7 +32,7 @@ test "a tap or a click on a house leaves the bands alone" {
   halves = css("#step-deductible button", text: "Halves")
   tab.click(halves)
   wait(1s)
-  if is_finger { tap_on(tab, "#house-10") } else { tab.click(css("#house-10")) }
+  if is_finger { tap_at(tab, point_on(tab, css("#house-10"))) } else { tab.click(css("#house-10")) }
   wait(1s)
   expect cuts(tab) == [24]
   expect tab.attribute(halves, "aria-pressed") == "true"
@@ -128,7 +121,7 @@ test "a tap anywhere else closes the tooltip" {
       expect tab.has_text(role(:tooltip), "Kowalski")
     }
 
-    tap_on(tab, elsewhere)
+    tap_at(tab, point_on(tab, css(elsewhere)))
     expect tab.texts(role(:tooltip)) == []
   }
 }
@@ -141,9 +134,7 @@ test "a tap on the tooltip doesn't reach the plot or the cross under it" {
     tap_rows(tab, 38)
     tip = tab.bounding_box(css(".floating-panel"))
     expect tip.x < x < tip.x + tip.width and tip.y < y < tip.y + tip.height
-    touch(tab, x, y)
-    tab.finger_up()
-    wait(1s)
+    tap_at(tab, (x, y), pause: 1s)
     expect tab.texts(role(:tooltip)) == [] and cuts(tab) == [24, 36, 42]
   }
 }
@@ -151,12 +142,12 @@ test "a tap on the tooltip doesn't reach the plot or the cross under it" {
 test "a tapped tooltip gives way to the mouse's or the keys', and doesn't outstay the chart" {
   tab = open_tab("/")
   read(tab, "who_pays")
-  tap_on(tab, "#house-10")
+  tap_at(tab, point_on(tab, css("#house-10")))
   tab.press("right")
   wait(1s)
   expect tab.texts(role(:tooltip)).map(it => it.cut(',').0) == ["No. 11"]
 
-  tap_on(tab, "#house-10")
+  tap_at(tab, point_on(tab, css("#house-10")))
   tab.hover(css("#house-29"))
   expect tab.count(css("#house-tip")) == 0
 
@@ -165,7 +156,7 @@ test "a tapped tooltip gives way to the mouse's or the keys', and doesn't outsta
   wait(1s)
   expect tab.texts(role(:tooltip)).map(it => it.cut(',').0) == ["No. 30"]
 
-  tap_on(tab, "#house-10")
+  tap_at(tab, point_on(tab, css("#house-10")))
   expect tab.texts(role(:tooltip)).map(it => it.cut(',').0) == ["No. 10"]
   tab.scroll_by(css("html"), 0.0, 2000.0)
   wait(1s)
@@ -182,8 +173,8 @@ test "while she's guessing, a tap in the rows only changes the guess" {
 test "a tap on the plot above the tooltip closes it, and also draws a boundary" {
   tab = open_phone(390, 844)
   read_in_window(tab, "bands", 844)
-  tap_on(tab, "#house-10")
+  tap_at(tab, point_on(tab, css("#house-10")))
   expect tab.has_text(role(:tooltip), "No. 10, Kowalski.")
-  tap_on(tab, ".plot", across: 30.0 / 48.0, down: 0.25)
+  tap_at(tab, point_on(tab, css(".plot"), share: (30.0 / 48.0, 0.25)))
   expect tab.texts(role(:tooltip)) == [] and cuts(tab) == [24, 30, 36, 42]
 }

@@ -1,7 +1,7 @@
 import test_tabs { BrowserTab, css, open_tab, wait }
 import ../helpers {
   cuts, drag_across, drawn_dollars, drawn_place, houses_on, open_at, open_phone, plot_point,
-  point_in_plot, point_on, read_in_window, saved, scroll_to, sums, touch,
+  point_in_plot, point_on, read_in_window, saved, scroll_to, sums, tap_at,
 }
 
 with test_tabs
@@ -214,16 +214,11 @@ fn open_sized(width: Int, height: Int, is_finger: Bool) -> BrowserTab {
   tab
 }
 
-// Taps or clicks a point of the window, whatever is there.
-fn press_at(tab: BrowserTab, point: (F64, F64), is_finger: Bool) {
-  if is_finger {
-    touch(tab, point.0, point.1)
-    tab.finger_up()
-  } else {
-    tab.point_at(css("html"), point.0, point.1 - tab.bounding_box(css("html")).y)
-    tab.pointer_down()
-    tab.pointer_up()
-  }
+fn tap_or_click(tab: BrowserTab, point: (F64, F64), is_finger: Bool) {
+  if is_finger { return tap_at(tab, point, pause: 0s) }
+  tab.point_at(css("html"), point.0, point.1 - tab.bounding_box(css("html")).y)
+  tab.pointer_down()
+  tab.pointer_up()
 }
 
 test "two presses on the place of Add a boundary add two, and a third changes nothing" {
@@ -235,13 +230,13 @@ test "two presses on the place of Add a boundary add two, and a third changes no
   scroll_to(tab, button("bands", "Add a boundary"), F64(height) - 120.0)
   point = point_on(tab, button("bands", "Add a boundary"))
   for _ in 0..2 {
-    press_at(tab, point, is_finger)
+    tap_or_click(tab, point, is_finger)
     wait(pause)
   }
 
   expect cuts(tab) == [6, 12, 24, 36, 42]
   before = saved(tab)
-  press_at(tab, point, is_finger)
+  tap_or_click(tab, point, is_finger)
   expect saved(tab) == before
 }
 
@@ -250,7 +245,7 @@ test "two taps on the place of Remove the last remove two" {
   tab.click(css("#step-bands summary"))
   scroll_to(tab, button("bands", "Remove the last"), 720.0)
   point = point_on(tab, button("bands", "Remove the last"))
-  for _ in 0..2 { press_at(tab, point, true) }
+  for _ in 0..2 { tap_or_click(tab, point, true) }
   expect cuts(tab) == [24]
 }
 
@@ -268,7 +263,7 @@ test "in each chapter, on any screen, each press in one place adds or removes on
       point = point_on(tab, button(step, label))
       for _ in 0..6 {
         before = cuts(tab)
-        press_at(tab, point, is_finger)
+        tap_or_click(tab, point, is_finger)
         wait(100ms)
         after = cuts(tab)
         expect after.size == (before.size + change).clamp(0, 5)

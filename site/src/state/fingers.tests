@@ -1,7 +1,8 @@
 // Touches that are only meant to stop, scroll or zoom the page.
 import test_tabs { BrowserTab, css, role, wait }
 import ../helpers {
-  cuts, houses_on, open_phone, plot_point, reach_slider, read_in_window, saved, sliders, touch,
+  cuts, houses_on, open_phone, plot_point, point_on, reach_slider, read_in_window, saved, sliders,
+  tap_at, touch,
 }
 
 with test_tabs
@@ -18,17 +19,11 @@ fn slide(tab: BrowserTab, x: F64, y: F64, finger: Int = 1) {
   tab.finger_move(css("html"), x, y - tab.bounding_box(css("html")).y, finger: finger)
 }
 
-// Touches a point that's this many pixels right of and below an element's top left corner.
-fn touch_and_lift(tab: BrowserTab, target: Str, x: F64, y: F64) {
-  box = tab.bounding_box(target)
-  touch(tab, box.x + x, box.y + y)
-  tab.finger_up()
-  wait(1s)
-}
+const top_left = (0.0, 0.0)
 
-fn touch_plot(tab: BrowserTab, across: F64) {
-  (x, y) = plot_point(tab, across, 2000.0)
-  touch_and_lift(tab, css(".plot"), x, y)
+fn tap_plot(tab: BrowserTab, across: F64) {
+  in_plot = plot_point(tab, across, 2000.0)
+  tap_at(tab, point_on(tab, css(".plot"), share: top_left, pixels: in_plot), pause: 1s)
 }
 
 test "stopping a glide on the plot keeps her own bands, and a tap there a second later doesn't" {
@@ -36,17 +31,17 @@ test "stopping a glide on the plot keeps her own bands, and a tap there a second
   (halves, own) =
     (css("#step-bands button", text: "Halves"), css("#step-bands button", text: "Your own"))
   read_in_window(tab, "bands", 844)
-  touch_plot(tab, 10.0)
+  tap_plot(tab, 10.0)
   tab.tap(halves)
   flick(tab)
-  touch_plot(tab, 35.0)
+  tap_plot(tab, 35.0)
   expect cuts(tab) == [24]
   tab.tap(own)
   expect cuts(tab) == [10, 24, 36, 42]
 
   tab.tap(halves)
   wait(1s)
-  touch_plot(tab, 35.0)
+  tap_plot(tab, 35.0)
   expect cuts(tab) == [24, 35]
 }
 
@@ -54,20 +49,20 @@ test "stopping a glide leaves the premium, the discount and the guess alone" {
   tab = open_phone(390, 844)
   (premium, width) = reach_slider(tab, "premium", "Your premium")
   flick(tab)
-  touch_and_lift(tab, premium, width - 20.0, 10.0)
+  tap_at(tab, point_on(tab, premium, share: top_left, pixels: (width - 20.0, 10.0)), pause: 1s)
   flick(tab)
-  touch_plot(tab, 30.0)
+  tap_plot(tab, 30.0)
   expect tab.value(premium) == "800" and tab.count(css(".at-premium")) == 1
 
   (discount, _) = reach_slider(tab, "deductible", "Discount")
   flick(tab)
-  touch_and_lift(tab, discount, 20.0, 10.0)
+  tap_at(tab, point_on(tab, discount, share: top_left, pixels: (20.0, 10.0)), pause: 1s)
   expect tab.value(discount) == "30"
 
   read_in_window(tab, "guess", 844)
   for house in ["#house-10", "#guess-9"] {
     flick(tab)
-    touch_and_lift(tab, css(house), 3.0, 3.0)
+    tap_at(tab, point_on(tab, css(house), share: top_left, pixels: (3.0, 3.0)), pause: 1s)
     expect houses_on(tab, "will_leave") == [] and tab.count(css(".at-guess")) == 1
   }
 }
@@ -126,7 +121,7 @@ test "a touch that stops a glide neither closes a tooltip nor brings up the next
   tab = open_phone(390, 844)
   tab.scroll_by(css("html"), 0.0, tab.bounding_box(css("#step-rival h2")).y - 810.0)
   wait(1s)
-  touch_and_lift(tab, css("#house-10"), 3.0, 3.0)
+  tap_at(tab, point_on(tab, css("#house-10"), share: top_left, pixels: (3.0, 3.0)), pause: 1s)
   expect tab.count(css(".at-bands #house-tip")) == 1
   expect_stops_harmless(tab, css("#step-rival .chapter"))
 }
@@ -222,11 +217,11 @@ test "after a finger has stopped a glide on the premium, a key and then a tap st
   shown = css("#step-premium .slider b")
   (premium, width) = reach_slider(tab, "premium", "Your premium")
   flick(tab)
-  touch_and_lift(tab, premium, width - 20.0, 10.0)
+  tap_at(tab, point_on(tab, premium, share: top_left, pixels: (width - 20.0, 10.0)), pause: 1s)
   expect tab.texts(shown) == ["$800"]
   tab.press_in(premium, "right")
   expect tab.texts(shown) == ["$810"]
   wait(1s)
-  touch_and_lift(tab, premium, width / 2.0, 10.0)
+  tap_at(tab, point_on(tab, premium, share: top_left, pixels: (width / 2.0, 10.0)), pause: 1s)
   expect tab.texts(shown) == ["$1,000"]
 }
