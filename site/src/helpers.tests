@@ -89,14 +89,13 @@ pub fn point_in_plot(tab: BrowserTab, across: F64, dollars: F64) {
   tab.point_at(css(".plot"), x, y)
 }
 
-// The numbers of the houses that are drawn on a street.
-pub fn houses_on(tab: BrowserTab, street: Str) -> List<Int> {
-  var houses = List<Int>()
-  for house in 1..=48 {
-    if tab.count(css(".lot.on-{street}[data-house='{house}']")) == 1 { houses.push(house) }
-  }
-
-  houses
+// The numbers of the houses under the chart that match a selector, such as ".on-insured" for a
+// street or ".left" for a mark.
+pub fn houses(tab: BrowserTab, selector: Str) -> List<Int> {
+  List.filled_by(tab.count(css(".lot{selector}")), i => {
+    number = tab.attribute(css(":nth-child({i + 1} of .lot{selector})"), "data-house")
+    number?.to_int() else panic("a house has a number")
+  })
 }
 
 pub fn drag_across(tab: BrowserTab, from: F64, to: F64) {

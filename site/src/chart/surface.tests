@@ -1,8 +1,7 @@
 // Looking up a household by pressing the rows of houses.
 import test_tabs { BrowserTab, css, open_tab, role, wait }
 import ../helpers {
-  cuts, houses_on, open_phone, plot_point, point_on, read, read_in_window, tap_at, tip_in_place,
-  touch,
+  cuts, houses, open_phone, plot_point, point_on, read, read_in_window, tap_at, tip_in_place, touch,
 }
 
 with test_tabs
@@ -167,7 +166,7 @@ test "while she's guessing, a tap in the rows only changes the guess" {
   tab = open_phone(390, 800)
   read_in_window(tab, "guess", 800)
   tap_rows(tab, 9, down: 0.9)
-  expect houses_on(tab, "will_leave") == [10] and tab.texts(role(:tooltip)) == []
+  expect houses(tab, ".on-will_leave") == [10] and tab.texts(role(:tooltip)) == []
 }
 
 test "a tap on the plot above the tooltip closes it, and also draws a boundary" {

@@ -1,5 +1,5 @@
 import test_tabs { css, wait }
-import ../helpers { houses_on, open_at, plot_point, point_in_plot, read, sums }
+import ../helpers { houses, open_at, plot_point, point_in_plot, read, sums }
 
 with test_tabs
 
@@ -10,7 +10,7 @@ test "a sweep marks the houses that it ends up covering, and the guess is scored
   point_in_plot(tab, 20.5, 1500.0)
   point_in_plot(tab, 3.5, 1500.0)
   tab.pointer_up()
-  expect houses_on(tab, "will_leave") == [1, 2, 3, 4]
+  expect houses(tab, ".on-will_leave") == [1, 2, 3, 4]
   expect sums(tab) == ["$35,200.00", "$36,848.30", "−$1,648.30"]
 
   tab.click("Send the letters")
@@ -27,7 +27,7 @@ test "a sweep marks the houses that it ends up covering, and the guess is scored
 test "the houses in the text make the same guess, and a second press takes one back" {
   tab = open_at("guess")
   for place in [0, 1, 2, 4, 8, 15, 30, 30] { tab.click(css("#guess-{place}")) }
-  expect houses_on(tab, "will_leave") == [1, 2, 3, 5, 9, 16]
+  expect houses(tab, ".on-will_leave") == [1, 2, 3, 5, 9, 16]
   expect tab.has_text(css(".score"), "You guessed all 48 right.")
   tab.click("Clear my guess")
   expect tab.texts(css(".street")) == ["You think they'll stay 48", "You think they'll leave 0"]
@@ -37,7 +37,7 @@ test "a guess can be made with the keys" {
   tab = open_at("guess")
   tab.focus("No. 1, Abbott, stays")
   for key in ["left", "right", "space", "end", "enter", "tab"] { tab.press(key) }
-  expect houses_on(tab, "will_leave") == [2, 48]
+  expect houses(tab, ".on-will_leave") == [2, 48]
   expect tab.is_focused("Send the letters")
 }
 
@@ -53,9 +53,9 @@ test "an interrupted sweep is undone, and the next one works" {
   (x, y) = plot_point(tab, 0.5, 1500.0)
   tab.finger_down(css(".plot"), x, y)
   tab.finger_move(css(".plot"), x + 200.0, y)
-  expect houses_on(tab, "will_leave").size > 10
+  expect houses(tab, ".on-will_leave").size > 10
   tab.cancel_touch()
-  expect houses_on(tab, "will_leave") == []
+  expect houses(tab, ".on-will_leave") == []
   tab.tap(css(".lot[data-house='7']"))
-  expect houses_on(tab, "will_leave") == [7]
+  expect houses(tab, ".on-will_leave") == [7]
 }

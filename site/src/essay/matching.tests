@@ -1,8 +1,8 @@
 // The switch that matches the rival. The figures are the owner's, unless a comment says otherwise.
 import test_tabs { BrowserTab, css, wait }
 import ../helpers {
-  column, drawn_dollars, figures, houses_on, is_met, open_at, pick_bands, read, set_all,
-  set_changes, steps, sums,
+  column, drawn_dollars, figures, houses, is_met, open_at, pick_bands, read, set_all, set_changes,
+  steps, sums,
 }
 
 with test_tabs
@@ -17,14 +17,8 @@ fn tip(tab: BrowserTab, house: Int) -> Text {
   tab.attribute(css(column(house)), "data-tip") else panic("each house has a tooltip")
 }
 
-// The numbers of the houses whose tooltips say that they were matched.
-fn matched(tab: BrowserTab) -> List<Int> {
-  said = "[data-tip$=' You matched the rival.']"
-  List.filled_by(tab.count(css(".lot{said}")), i => {
-    number = tab.attribute(css(".lot:nth-child({i + 1} of {said})"), "data-house")
-    number?.to_int() else panic("a house has a number")
-  })
-}
+// This picks the houses whose tooltips say that they were matched.
+const matched = "[data-tip$=' You matched the rival.']"
 
 fn open_with_two_flat_years() -> BrowserTab {
   tab = open_at("review")
@@ -35,10 +29,10 @@ fn open_with_two_flat_years() -> BrowserTab {
 test "three are matched in year 2, and the plan counts them at what they pay" {
   tab = open_with_two_flat_years()
   tab.click("Year 2")
-  expect not tab.is_checked(switch) and sentence(tab) == "" and matched(tab) == []
+  expect not tab.is_checked(switch) and sentence(tab) == "" and houses(tab, matched) == []
   tab.click(switch)
   expect sentence(tab) == "You matched the rival for 3 households in year 2."
-  expect matched(tab) == [12, 13, 14] and tab.texts(css(".price"))[0] == "$381"
+  expect houses(tab, matched) == [12, 13, 14] and tab.texts(css(".price"))[0] == "$381"
   for (house, price) in [(12, "$362.37"), (13, "$370.30"), (14, "$374.27")] {
     expect tip(tab, house).ends_with(
       "Offered your $381, your discounted $266.70 and the rival's {price}. Pays you {price}. "
@@ -46,7 +40,7 @@ test "three are matched in year 2, and the plan counts them at what they pay" {
     )
   }
 
-  expect houses_on(tab, "insured")[..3] == [12, 13, 14]
+  expect houses(tab, ".on-insured")[..3] == [12, 13, 14]
   expect drawn_dollars(tab, "{column(12)} .margin", "height") == "47.27"
   expect tab.count(css(".lot.left")) == 2
   for house in [39, 46] { expect tip(tab, house).ends_with("Has just left you.") }
@@ -66,9 +60,9 @@ test "the switch alters neither year 1 nor an earlier chapter" {
   before = tab.texts(earlier)
   tab.click(switch)
   expect tab.texts(earlier) == before and sums(tab)[2] == "−$719.05"
-  expect sentence(tab) == "" and matched(tab) == []
+  expect sentence(tab) == "" and houses(tab, matched) == []
   read(tab, "deductible")
-  expect sums(tab)[2] == "−$719.05" and matched(tab) == []
+  expect sums(tab)[2] == "−$719.05" and houses(tab, matched) == []
 }
 
 test "the table, the challenge and the ending go by the matched prices, even after a reload" {
@@ -78,7 +72,7 @@ test "the table, the challenge and the ending go by the matched prices, even aft
   for _ in 0..2 {
     for year in 3..=5 {
       tab.click("Year {year}")
-      expect matched(tab) == [12, 13, 14, 15, 31]
+      expect houses(tab, matched) == [12, 13, 14, 15, 31]
       expect sentence(tab) == "You matched the rival for 5 households in year {year}."
     }
 
@@ -103,7 +97,7 @@ test "a matched household goes back to its band's price once that's lower" {
   tab = open_with_two_flat_years()
   set_changes(tab, 3, [-10])
   tab.click(switch)
-  expect tip(tab, 12).ends_with("Pays you $343.") and matched(tab) == [31]
+  expect tip(tab, 12).ends_with("Pays you $343.") and houses(tab, matched) == [31]
   expect sentence(tab) == "You matched the rival for 1 household in year 3."
   expect steps(tab) == [
     "Plan (24) $75.24",

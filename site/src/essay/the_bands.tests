@@ -1,6 +1,6 @@
 import test_tabs { BrowserTab, css, open_tab, wait }
 import ../helpers {
-  cuts, drag_across, drawn_dollars, drawn_place, houses_on, open_at, open_phone, plot_point,
+  cuts, drag_across, drawn_dollars, drawn_place, houses, open_at, open_phone, plot_point,
   point_in_plot, point_on, read_in_window, saved, scroll_to, sums, tap_at,
 }
 
@@ -12,7 +12,7 @@ test "each band is drawn at its own price, and the books add up" {
   expect tab.texts(css(".price")) == ["$362", "$777", "$1,512", "$2,429"]
   expect drawn_dollars(tab, ".price:nth-child(3 of .price)", "bottom") == "1512.00"
   expect drawn_place(tab, ".price:nth-child(3 of .price)") == 36
-  expect houses_on(tab, "uninsured") == [37, 38, 39, 41, 43, 44, 45]
+  expect houses(tab, ".on-uninsured") == [37, 38, 39, 41, 43, 44, 45]
   expect sums(tab) == ["$28,323.00", "$26,874.35", "$1,448.65"]
 
   tab.click(css("#step-bands button", text: "One band"))
@@ -203,7 +203,7 @@ test "insuring enough households at a loss doesn't meet the challenge" {
   tab = open_at("bands")
   tab.click(css("#step-bands button", text: "Sixths"))
   tab.type(css("#step-bands [aria-label='Your margin']"), "0")
-  expect houses_on(tab, "insured").size >= 45 and sums(tab)[2].starts_with("−")
+  expect houses(tab, ".on-insured").size >= 45 and sums(tab)[2].starts_with("−")
   expect tab.count(css("#step-bands .met")) == 0
 }
 

@@ -1,12 +1,12 @@
 import test_tabs { css }
-import ../helpers { column, drag_across, drawn_dollars, houses_on, open_at, sums }
+import ../helpers { column, drag_across, drawn_dollars, houses, open_at, sums }
 
 with test_tabs
 
 test "a higher deductible brings some of the uninsured back, with smaller claims" {
   tab = open_at("deductible")
-  expect houses_on(tab, "lean") == [39, 41, 46]
-  expect houses_on(tab, "uninsured") == [37, 45]
+  expect houses(tab, ".on-lean") == [39, 41, 46]
+  expect houses(tab, ".on-uninsured") == [37, 45]
   expect sums(tab) == ["$21,067.10", "$21,786.15", "−$719.05"]
   expect tab.texts(css(".uptake")) == [
     "3 households take it, including 2 who had no insurance. 2 of the 3 can't afford the standard "
@@ -23,8 +23,8 @@ test "with one band and no rival, it's the good risks who take it, as the text s
   tab = open_at("deductible")
   tab.click(css("#step-deductible button", text: "One band"))
   tab.click("The rival is in town")
-  expect houses_on(tab, "lean").size == 29 and houses_on(tab, "lean").max() == 30
-  expect houses_on(tab, "insured").min() == 31
+  expect houses(tab, ".on-lean").size == 29 and houses(tab, ".on-lean").max() == 30
+  expect houses(tab, ".on-insured").min() == 31
   expect sums(tab) == ["$33,244.40", "$34,248.35", "−$1,003.95"]
 }
 
@@ -40,7 +40,7 @@ test "the challenge can be met with the rival in town" {
   for (from, to) in [(24.0, 25.0), (20.0, 20.0), (31.0, 31.0)] { drag_across(tab, from, to) }
   expect tab.count(css("#step-deductible .met")) == 0
   tab.type("Discount", "35")
-  expect sums(tab)[2] == "$5.70" and houses_on(tab, "uninsured") == []
+  expect sums(tab)[2] == "$5.70" and houses(tab, ".on-uninsured") == []
   expect tab.count(css("#step-deductible .met")) == 1
   tab.click(css("button", text: "$6,000"))
   expect tab.count(css("#step-deductible .met")) == 0
@@ -49,7 +49,7 @@ test "the challenge can be met with the rival in town" {
 test "insuring everyone at a loss doesn't meet the challenge" {
   tab = open_at("deductible")
   tab.type("Discount", "60")
-  expect houses_on(tab, "uninsured") == [] and sums(tab)[2].starts_with("−")
+  expect houses(tab, ".on-uninsured") == [] and sums(tab)[2].starts_with("−")
   expect tab.has_text(css(".uptake"), "worse off.")
   expect tab.count(css("#step-deductible .met")) == 0
 }
@@ -70,7 +70,7 @@ test "the chart shows why an uninsured household turns down the discounted price
 test "it says how many takers can't afford the standard policy, only when there are any" {
   tab = open_at("deductible")
   tab.type("Discount", "22")
-  expect houses_on(tab, "lean") == [41]
+  expect houses(tab, ".on-lean") == [41]
   expect tab.has_text(css(".uptake"), ". That household can't afford the standard policy. ")
 
   // No. 37 is short of money too, but it isn't a taker.
@@ -79,7 +79,7 @@ test "it says how many takers can't afford the standard policy, only when there 
 
   tab.click(css("#step-deductible button", text: "One band"))
   tab.click("The rival is in town")
-  expect houses_on(tab, "lean") != [] and not tab.has_text(css(".uptake"), "afford")
+  expect houses(tab, ".on-lean") != [] and not tab.has_text(css(".uptake"), "afford")
 }
 
 test "a taker whose budget is just the standard price can afford it" {
@@ -91,6 +91,6 @@ test "a taker whose budget is just the standard price can afford it" {
 
   // These three have $1,000, $1,100 and $1,500.
   expect tab.texts(css(".price"))[1] == "$1,500"
-  expect [37, 39, 41].all(house => houses_on(tab, "lean").has(house))
+  expect [37, 39, 41].all(house => houses(tab, ".on-lean").has(house))
   expect tab.has_text(css(".uptake"), ". 2 of the 12 can't afford the standard policy. ")
 }

@@ -1,5 +1,5 @@
 import test_tabs { BrowserTab, css, open_tab }
-import ../helpers { column, drawn_dollars, houses_on, read, sums }
+import ../helpers { column, drawn_dollars, houses, read, sums }
 import ../model { Year, brief, exact }
 
 with test_tabs
@@ -7,7 +7,7 @@ with test_tabs
 test "scrolling through the renewals shows who has left, and the books to the cent" {
   tab = open_tab("/")
   read(tab, "renewal-1")
-  expect houses_on(tab, "uninsured") == [1, 2, 3, 5, 9, 16]
+  expect houses(tab, ".on-uninsured") == [1, 2, 3, 5, 9, 16]
   expect tab.texts(css(".street")) == ["Insured with you 42", "Uninsured 6"]
   expect sums(tab) == ["$33,600.00", "$36,196.25", "−$2,596.25"]
   expect drawn_dollars(tab, "{column(1)} .margin", "height") == "0.00"
@@ -19,7 +19,7 @@ test "scrolling through the renewals shows who has left, and the books to the ce
 
   read(tab, "renewal-6")
   expect tab.count(css(".earlier-price")) == 5
-  expect houses_on(tab, "insured") == [43, 44, 45, 46, 47, 48]
+  expect houses(tab, ".on-insured") == [43, 44, 45, 46, 47, 48]
   expect sums(tab) == ["$13,248.00", "$13,248.00", "$0.00"]
 }
 

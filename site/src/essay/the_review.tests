@@ -1,7 +1,7 @@
 // The figures here are the owner's, unless a comment works one out.
 import test_tabs { BrowserTab, css, wait }
 import ../helpers {
-  column, cuts, drag_across, drawn_dollars, houses_on, open_at, open_phone, pick_bands, read,
+  column, cuts, drag_across, drawn_dollars, houses, open_at, open_phone, pick_bands, read,
   read_in_window, set_all, set_changes, sums,
 }
 
@@ -9,24 +9,13 @@ with test_tabs
 
 fn prices(tab: BrowserTab) -> List<Text> { tab.texts(css(".price")) }
 
-// The numbers of the houses that have this mark.
-fn marked(tab: BrowserTab, mark: Str) -> List<Int> {
-  var houses = List<Int>()
-  for i in 1..=tab.count(css(".lot.{mark}")) {
-    number = tab.attribute(css(".lot:nth-child({i} of .{mark})"), "data-house")
-    houses.push(number?.to_int() else panic("a house has a number"))
-  }
-
-  houses
-}
-
 test "the chart starts at year 2, and marks who has just left" {
   tab = open_at("review")
   expect tab.texts(css("figcaption")) == ["Your book in year 2"]
   expect prices(tab) == ["$381", "$816", "$1,588", "$2,551"]
   expect sums(tab)[2] == "−$261.70"
-  expect (marked(tab, "left"), marked(tab, "joined")) == ([12, 13, 14, 39, 46], [])
-  expect houses_on(tab, "lean") == [41, 47]
+  expect (houses(tab, ".left"), houses(tab, ".joined")) == ([12, 13, 14, 39, 46], [])
+  expect houses(tab, ".on-lean") == [41, 47]
 
   // No. 47 pays 70% of $2,551, and is expected to claim 21.04% of $8,000.
   expect drawn_dollars(tab, ".lean-price:nth-child(4 of .lean-price)", "bottom") == "1785.70"
@@ -76,7 +65,7 @@ test "each band has its own change, which alters no earlier year or chapter" {
   tab.click("Year 2")
   expect settings(tab) == ["Mixed", "−10% · $326", "+15% · $894", "0% · $1,512", "0% · $2,429"]
   expect prices(tab) == ["$326", "$894", "$1,512", "$2,429"] and sums(tab)[2] == "−$638.45"
-  expect (marked(tab, "left"), marked(tab, "joined")) == ([31, 32], [7, 8, 9, 10, 11])
+  expect (houses(tab, ".left"), houses(tab, ".joined")) == ([31, 32], [7, 8, 9, 10, 11])
   expect (tab.attribute(css(column(7)), "data-tip") else "").ends_with("$326. Has just joined you.")
 
   tab.click("Year 1")

@@ -1,5 +1,5 @@
 import test_tabs { css, open_tab }
-import ../helpers { column, drag_across, drawn_dollars, houses_on, read, sums }
+import ../helpers { column, drag_across, drawn_dollars, houses, read, sums }
 
 with test_tabs
 
@@ -7,7 +7,7 @@ test "the rival takes the best risks in each band, and the profit with them" {
   tab = open_tab("/")
   read(tab, "rival")
   expect tab.texts(css(".street")) == ["Insured with you 24", "With the rival 20", "Uninsured 4"]
-  expect houses_on(tab, "rival")[10..] == [11, 25, 26, 27, 28, 29, 30, 38, 43, 44]
+  expect houses(tab, ".on-rival")[10..] == [11, 25, 26, 27, 28, 29, 30, 38, 43, 44]
   expect sums(tab) == ["$19,679.00", "$20,516.00", "−$837.00"]
   expect tab.texts(css(".takings"))
     == ["It signs up 20 households and makes $1,694.53. Your profit goes from $1,448.65 to −$837."]

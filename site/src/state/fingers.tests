@@ -1,7 +1,7 @@
 // Touches that are only meant to stop, scroll or zoom the page.
 import test_tabs { BrowserTab, css, role, wait }
 import ../helpers {
-  cuts, houses_on, open_phone, plot_point, point_on, reach_slider, read_in_window, saved, sliders,
+  cuts, houses, open_phone, plot_point, point_on, reach_slider, read_in_window, saved, sliders,
   tap_at, touch,
 }
 
@@ -63,7 +63,7 @@ test "stopping a glide leaves the premium, the discount and the guess alone" {
   for house in ["#house-10", "#guess-9"] {
     flick(tab)
     tap_at(tab, point_on(tab, css(house), share: top_left, pixels: (3.0, 3.0)), pause: 1s)
-    expect houses_on(tab, "will_leave") == [] and tab.count(css(".at-guess")) == 1
+    expect houses(tab, ".on-will_leave") == [] and tab.count(css(".at-guess")) == 1
   }
 }
 
