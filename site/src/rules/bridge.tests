@@ -1,22 +1,6 @@
-import ./choice { Offer, choose }
-import ./household { Household }
+import ./ames { facing, on_lean, on_standard, uninsured }
 
-// Its expected claims are $1,150, or $800 on the higher deductible, and those policies are worth
-// $1,650 and $1,245 to it.
-const ames = Household { id: 1, name: "Ames", chance: 1_000, peace_of_mind: 500 }
-
-fn facing(standard: Usd, lean: Usd, rivals: Usd = 9_000) -> Choice {
-  choose(ames, [
-    Offer { insurer: :you, premium: standard },
-    Offer { insurer: :you, premium: lean, deductible: :high },
-    Offer { insurer: :rival, premium: rivals },
-  ])
-}
-
-const on_standard = facing(1_200, 1_000)
-const on_lean = facing(1_500, 900)
 const with_rival = facing(1_400, 1_100, rivals: 1_160)
-const uninsured = facing(1_700, 1_300)
 
 test "each kind of move, worked by hand" {
   (before, after, move, plan, amount) = each(

@@ -1,21 +1,6 @@
-import ./household { Household }
-import ./money { Usd }
+import ./ames { facing, on_lean, on_standard, uninsured }
 
-// A standard policy is worth $1,650 to it, and one with the higher deductible $1,245.
-const ames = Household { id: 1, name: "Ames", chance: 1_000, peace_of_mind: 500 }
-
-fn facing(standard: Usd, lean: Usd, rivals: Usd = 9_000) -> Choice {
-  choose(ames, [
-    Offer { insurer: :you, premium: standard },
-    Offer { insurer: :you, premium: lean, deductible: :high },
-    Offer { insurer: :rival, premium: rivals },
-  ])
-}
-
-const on_standard = facing(1_200, 1_000)
-const on_lean = facing(1_500, 900)
 const with_rival = facing(1_400, 1_100, rivals: 1_300.01)
-const uninsured = facing(1_700, 1_300)
 
 test "a customer who would go to the rival keeps its policy, at the rival's price" {
   matched = renewed(on_standard, with_rival)
