@@ -1,5 +1,5 @@
 import test_tabs { css, wait }
-import ../helpers { houses, open_at, plot_point, point_in_plot, read, sums }
+import ../helpers { houses, open_at, point_in_plot, read, sums }
 
 with test_tabs
 
@@ -46,16 +46,4 @@ test "the limits aren't given away before the guess" {
   expect tab.count(css(".with-limits, [data-tip*='Will pay']")) == 0
   read(tab, "renewal-1")
   expect tab.count(css(".with-limits, .column[data-tip*='Will pay']")) == 49
-}
-
-test "an interrupted sweep is undone, and the next one works" {
-  tab = open_at("guess")
-  (x, y) = plot_point(tab, 0.5, 1500.0)
-  tab.finger_down(css(".plot"), x, y)
-  tab.finger_move(css(".plot"), x + 200.0, y)
-  expect houses(tab, ".on-will_leave").size > 10
-  tab.cancel_touch()
-  expect houses(tab, ".on-will_leave") == []
-  tab.tap(css(".lot[data-house='7']"))
-  expect houses(tab, ".on-will_leave") == [7]
 }

@@ -89,6 +89,38 @@ test "a tap sets a slider, and so do the keys and the mouse after a scroll" {
   expect tab.texts(premium) == ["$1,400"]
 }
 
+test "in the rate review a finger can slide a rate, but a scroll or an interruption changes none" {
+  set_time_limit(120s)
+  (width, height) = each((320, 568), (640, 360))
+  tab = open_phone(width, height)
+  read_in_window(tab, "review", height)
+  tab.tap("Year 3")
+  track = tab.bounding_box("Band 1").width
+  tab.finger_down("Band 1", track / 2.0, 10.0)
+  tab.finger_move("Band 1", track, 10.0)
+  tab.finger_up()
+  wait(1s)
+  expect tab.texts(css(".price")) == ["$496", "$857", "$1,668", "$2,679"]  // That's 30% on $381.
+
+  for slider in ["All bands", "Band 1"] {
+    tab.finger_down(slider, 20.0, 10.0)
+    top = tab.bounding_box(slider).y
+    tab.finger_move(slider, 20.0, -40.0)
+    tab.finger_up()
+    wait(1s)
+    expect tab.bounding_box(slider).y < top
+    expect tab.texts(css(".price")) == ["$496", "$857", "$1,668", "$2,679"]
+      and tab.value("Band 1") == "30"
+  }
+
+  // A slide that's interrupted is put back.
+  tab.finger_down("Band 1", track / 2.0, 10.0)
+  tab.finger_move("Band 1", 0.0, 10.0)
+  expect tab.value("Band 1") == "-20"
+  tab.cancel_touch()
+  expect tab.value("Band 1") == "30"
+}
+
 // This is one of README.md's known limits.
 test "outside the rate review, an interrupted slide stays where it had got to" {
   tab = open_phone(390, 844)

@@ -1,8 +1,8 @@
 // The figures here are the owner's, unless a comment works one out.
 import test_tabs { BrowserTab, css, wait }
 import ../helpers {
-  column, cuts, drag_across, drawn_dollars, houses, open_at, open_phone, pick_bands, read,
-  read_in_window, set_all, set_changes, sums,
+  column, cuts, drag_across, drawn_dollars, houses, open_at, open_phone, pick_bands, read, set_all,
+  set_changes, sums,
 }
 
 with test_tabs
@@ -132,37 +132,6 @@ test "the keys alone work every control, and the chart stays with them" {
   }
 
   expect tab.is_checked("Match the rival at renewal") and sums(tab)[2] == "$656.43"
-}
-
-test "a finger can pick a year and slide a rate, and scrolling over the sliders changes none" {
-  set_time_limit(120s)
-  (width, height) = each((320, 568), (640, 360))
-  tab = open_phone(width, height)
-  read_in_window(tab, "review", height)
-  tab.tap("Year 3")
-  track = tab.bounding_box("Band 1").width
-  tab.finger_down("Band 1", track / 2.0, 10.0)
-  tab.finger_move("Band 1", track, 10.0)
-  tab.finger_up()
-  wait(1s)
-  expect prices(tab) == ["$496", "$857", "$1,668", "$2,679"]  // That's 30% on $381.
-
-  for slider in ["All bands", "Band 1"] {
-    tab.finger_down(slider, 20.0, 10.0)
-    top = tab.bounding_box(slider).y
-    tab.finger_move(slider, 20.0, -40.0)
-    tab.finger_up()
-    wait(1s)
-    expect tab.bounding_box(slider).y < top
-    expect prices(tab) == ["$496", "$857", "$1,668", "$2,679"] and tab.value("Band 1") == "30"
-  }
-
-  // A slide that's interrupted is put back.
-  tab.finger_down("Band 1", track / 2.0, 10.0)
-  tab.finger_move("Band 1", 0.0, 10.0)
-  expect tab.value("Band 1") == "-20"
-  tab.cancel_touch()
-  expect tab.value("Band 1") == "30"
 }
 
 test "while a year's changes differ, the slider for all bands rests at their average" {
