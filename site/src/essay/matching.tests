@@ -1,4 +1,5 @@
-// The switch that matches the rival. The figures are the owner's, unless a comment says otherwise.
+// The switch that matches the rival. The figures are requirements, unless a comment says otherwise.
+// README.md has the rules that they follow from, under "Matching the rival".
 import test_tabs { BrowserTab, css, wait }
 import ../helpers {
   column, drawn_dollars, figures, houses, is_met, open_at, pick_bands, read, set_all, set_changes,
@@ -152,7 +153,7 @@ test "with no rival in town, nobody is matched and the spiral is still declared"
   expect tab.has_text(css(".spiral"), "A spiral is declared at year 3.")
 }
 
-// The owner gave no figures for this, which is where matching would break rule 1.
+// Matching No. 40 would break rule 1. rules/review.tests has the figures that show why.
 test "the page says why a customer on the higher deductible still goes to the rival" {
   tab = open_at("review")
   tab.click(switch)

@@ -5,7 +5,7 @@ import ../model { Year, brief, exact }
 
 with test_tabs
 
-// The renewal at which a spiral is declared. These are the owner's figures.
+// The renewal at which a spiral is declared. The test checks these against the plain model too.
 table declared_from(premium: Int) -> Int? {
   600..=680 => 5
   690..=770 => 3

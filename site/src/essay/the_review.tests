@@ -1,4 +1,5 @@
-// The figures here are the owner's, unless a comment works one out.
+// Chapter 7's chart and controls. The figures are requirements, unless a comment works one out.
+// README.md has the rules that they follow from, under "The rate review".
 import test_tabs { BrowserTab, css, wait }
 import ../helpers {
   column, cuts, drag_across, drawn_dollars, houses, open_at, open_phone, pick_bands, read, set_all,

@@ -12,7 +12,7 @@ const first_market = Market {
   lean_policy: LeanPolicy { deductible: :high, discount: 30 },
 }
 
-// These are the owner's figures.
+// These figures are requirements, and weren't copied from the code's answers.
 test "5% on every band turns a profit by year 3, on a book that keeps shrinking" {
   history = years(first_market, Rates())
   expect history.map(it => it.departures()) == [22, 5, 2, 5, 5]

@@ -1,9 +1,10 @@
-// Rules 1 and 2 as the reader sees them: she sets up a market with the page's controls, and the
-// chart, the text, the comparison and the ledger all have to agree with the plain model.
+// Compares the page, from chapter 4 to the end, with the plain model in model.tests. Each test sets
+// up markets or a rate review with the page's controls. The chart, its tooltips, the text, the
+// five-year table, the comparison and the ledger then all have to agree with the model.
 import random
 import test_tabs { BrowserTab, css, open_tab }
-import ../helpers { column, drag_across, drawn_dollars, read, set_changes, sums }
-import ../model { Design, Family, Policy, Reviewed, brief, exact }
+import ./helpers { column, drag_across, drawn_dollars, read, set_changes, sums }
+import ./model { Design, Family, Policy, Reviewed, brief, exact }
 
 with test_tabs
 
