@@ -23,8 +23,25 @@ const profile = mkdtempSync(join(tmpdir(), "essay-"))
 const chromium = spawn(
   process.env.CHROME_PATH ?? "chromium",
   ["--headless", "--remote-debugging-pipe", `--user-data-dir=${profile}`, ...process.argv.slice(2)],
-  { stdio: ["ignore", "ignore", "ignore", "pipe", "pipe"], timeout: 600_000 },
+  { stdio: ["ignore", "ignore", "pipe", "pipe", "pipe"], timeout: 600_000 },
 )
+
+let complaints = ""
+chromium.stderr.setEncoding("utf8").on("data", text => complaints += text)
+
+// Without Chromium no request is ever answered, so the tests would wait for good.
+function giveUp(reason) {
+  console.error(`${complaints}Chromium didn't start, or stopped early: ${reason}.`)
+  console.error("Set CHROME_PATH if it isn't on the PATH as chromium. As root, pass --no-sandbox.")
+  rmSync(profile, { recursive: true, maxRetries: 5 })
+  process.exit(1)
+}
+
+const giveUpOnClose = (code, signal) => giveUp(`it ended with ${signal ?? `code ${code}`}`)
+chromium.on("error", error => giveUp(error.message)).on("close", giveUpOnClose)
+
+// A pipe breaks when Chromium goes, which is reported above with its reason.
+for (const pipe of chromium.stdio.slice(3)) pipe.on("error", () => {})
 
 const waiting = []
 let unread = ""
@@ -42,6 +59,7 @@ function send(method, params, sessionId) {
 }
 
 after(async () => {
+  chromium.off("close", giveUpOnClose)
   send("Browser.close")
   await once(chromium, "exit")
   server.close()
