@@ -37,9 +37,9 @@ fn planned(before: Choice, after: Choice) -> Usd {
 
   held = before.policy else return 0
   if held.insurer != :you { return 0 }
-  renewed = after.offers.first_where(it => it.insurer == :you and it.deductible == held.deductible)
+  kept = after.offers.first_where(it => it.insurer == :you and it.deductible == held.deductible)
     else panic("each of your policies is offered every year")
-  renewed.premium - after.household.expected_claims(held.deductible)
+  kept.premium - after.household.expected_claims(held.deductible)
 }
 
 fn earned(choice: Choice) -> Usd { premium_to(choice, :you) - claims_on(choice, :you) }

@@ -3,7 +3,6 @@ import ./bands { Band, Bands }
 import ./book { Book }
 import ./choice { Choice, Offer, choose, has_distinct_policies }
 import ./household { Deductible, Household }
-import ./matching { is_usual }
 import ./money { Usd }
 import ./town
 
@@ -134,6 +133,17 @@ pub spec fn quotes_its_house(choice: Choice, market: Market) -> Bool {
       or (market.rival_margin is some(margin)
         and offer.premium == rival_price(choice.household, margin))
   }
+}
+
+// Your standard policy is the first offer, the rival offers only standard cover, and nothing has
+// been matched yet.
+pub spec fn is_usual(choice: Choice) -> Bool {
+  choice.offers.size > 0
+    and choice.offers[0].insurer == :you
+    and choice.offers[0].deductible == :standard
+    and every offer in choice.offers {
+      offer.matched_from is none and (offer.insurer == :you or offer.deductible == :standard)
+    }
 }
 
 pub fn Market.choices(self) -> List<Choice> {

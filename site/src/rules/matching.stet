@@ -1,20 +1,10 @@
 // Matching the rival's price at renewal, to keep a customer who would otherwise go to it.
 import ./choice { Choice, Offer, choose, has_distinct_policies }
-
-// Your standard policy is the first offer, the rival offers only standard cover, and nothing has
-// been matched yet.
-pub spec fn is_usual(choice: Choice) -> Bool {
-  choice.offers.size > 0
-    and choice.offers[0].insurer == :you
-    and choice.offers[0].deductible == :standard
-    and every offer in choice.offers {
-      offer.matched_from is none and (offer.insurer == :you or offer.deductible == :standard)
-    }
-}
+import ./market { is_usual }
 
 // A customer on your standard policy who would go to the rival keeps that policy, and pays what it
 // would have paid the rival. Nothing changes for anyone else.
-pub spec fn is_renewal(before: Offer?, usual: Choice, now: Choice) -> Bool {
+pub spec fn follows_matching(before: Offer?, usual: Choice, now: Choice) -> Bool {
   opaque
   if before?.insurer == :you
       and before?.deductible == :standard
@@ -44,8 +34,8 @@ pub spec fn is_renewal(before: Offer?, usual: Choice, now: Choice) -> Bool {
 //
 // The rival's price buys standard cover. A customer on the higher deductible would get less for the
 // same money by keeping its policy, so it still goes to the rival.
-fn renewed(before: Choice, usual: Choice) -> Choice {
-  claim if is_usual(usual) { is_renewal(before.policy, usual, result) }
+fn match_one(before: Choice, usual: Choice) -> Choice {
+  claim if is_usual(usual) { follows_matching(before.policy, usual, result) }
   claim if has_distinct_policies(usual) { has_distinct_policies(result) }
 
   // A match is always a cut, and never the band's price under another name.
@@ -66,16 +56,16 @@ fn renewed(before: Choice, usual: Choice) -> Choice {
 }
 
 // Takes the same households' choices, last year and this year.
-pub fn renew_all(before: [Choice], usual: [Choice]) -> List<Choice> {
+pub fn match_all(before: [Choice], usual: [Choice]) -> List<Choice> {
   require before.size == usual.size
   claim result.size == usual.size
   claim every i, now in result {
-    not is_usual(usual[i]) or is_renewal(before[i].policy, usual[i], now)
+    not is_usual(usual[i]) or follows_matching(before[i].policy, usual[i], now)
   }
 
   claim every i, now in result {
     not has_distinct_policies(usual[i]) or has_distinct_policies(now)
   }
 
-  List.filled_by(usual.size, i => renewed(before[i], usual[i]))
+  List.filled_by(usual.size, i => match_one(before[i], usual[i]))
 }

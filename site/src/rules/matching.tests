@@ -3,24 +3,24 @@ import ./ames { facing, on_lean, on_standard, uninsured }
 const with_rival = facing(1_400, 1_100, rivals: 1_300.01)
 
 test "a customer who would go to the rival keeps its policy, at the rival's price" {
-  matched = renewed(on_standard, with_rival)
+  matched = match_one(on_standard, with_rival)
   expect matched.policy == Offer { insurer: :you, premium: 1_300.01, matched_from: 1_400 }
   expect matched.offers[1..] == with_rival.offers[1..]
   expect matched.is_matched() and not with_rival.is_matched() and not on_standard.is_matched()
 }
 
 test "it's decided afresh each year" {
-  matched = renewed(on_standard, with_rival)
-  expect renewed(matched, with_rival) == matched
-  for usual in [on_standard, on_lean, uninsured] { expect renewed(matched, usual) == usual }
+  matched = match_one(on_standard, with_rival)
+  expect match_one(matched, with_rival) == matched
+  for usual in [on_standard, on_lean, uninsured] { expect match_one(matched, usual) == usual }
 }
 
 test "nobody is matched who wasn't your customer, or who would pay the same for less cover" {
   before = each(with_rival, uninsured, on_lean)
-  expect renewed(before, with_rival) == with_rival
+  expect match_one(before, with_rival) == with_rival
 }
 
 test "a customer who stays in a tie hasn't been matched" {
   tied = facing(1_400, 1_100, rivals: 1_400)
-  expect renewed(on_standard, tied) == tied and tied.is_with(:you) and not tied.is_matched()
+  expect match_one(on_standard, tied) == tied and tied.is_with(:you) and not tied.is_matched()
 }

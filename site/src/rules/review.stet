@@ -3,8 +3,8 @@ import ./bands { most_bands }
 import ./book { Book, claims_on, premium_to }
 import ./bridge { Bridge, lost }
 import ./choice { Choice, has_distinct_policies }
-import ./market { Market, is_town_at, quotes_its_house, rival_price }
-import ./matching { is_renewal, is_usual, renew_all }
+import ./market { Market, is_town_at, is_usual, quotes_its_house, rival_price }
+import ./matching { follows_matching, match_all }
 import ./money { Usd }
 import ./rates { Rates, YearNumber, last_year }
 import ./spiral { Reading }
@@ -30,7 +30,7 @@ fn choices_in(market: Market, rates: Rates, number: YearNumber, is_matching: Boo
     identical(result, usual_in(market, rates, number))
   } else {
     every place in 0..town.size {
-      is_renewal(
+      follows_matching(
         choices_in(market, rates, number - 1, is_matching)[place].policy,
         usual_in(market, rates, number)[place],
         result[place],
@@ -46,7 +46,7 @@ fn choices_in(market: Market, rates: Rates, number: YearNumber, is_matching: Boo
 
   usual = usual_in(market, rates, number)
   if number == 1 or not is_matching { return usual }
-  renew_all(choices_in(market, rates, number - 1, is_matching), usual)
+  match_all(choices_in(market, rates, number - 1, is_matching), usual)
 }
 
 pub fn Year.of(market: Market, rates: Rates, number: YearNumber, is_matching: Bool) -> Year {
@@ -58,7 +58,7 @@ pub fn Year.of(market: Market, rates: Rates, number: YearNumber, is_matching: Bo
   claim is_town_at(usual, market, result.prices) and result.choices.size == town.size
   claim if is_matching and number > 1 {
     every place, choice in result.choices {
-      is_renewal(
+      follows_matching(
         choices_in(market, rates, number - 1, is_matching)[place].policy,
         usual[place],
         choice,
