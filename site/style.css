@@ -18,7 +18,7 @@
 
   --claims: light-dark(#bdb29b, #5d6b7e);
   --you: light-dark(#1f4e8c, #7db2f5);
-  --deductible: light-dark(#0a7f96, #4fd0e0);
+  --higher-deductible: light-dark(#0a7f96, #4fd0e0);
   --rival: light-dark(#93389b, #df92e6);
   --gain: light-dark(#5fb08c, #3f9c76);
   --gain-ink: light-dark(#1c6f4b, #74d6aa);

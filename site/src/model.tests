@@ -53,12 +53,12 @@ pub fn years(first_premium: Int) -> List<Year> {
   }
 }
 
-// The margins and the discount are percentages, and `lean` is a deductible with its discount.
+// The margins and the discount are percentages. `higher_deductible` is an amount and a discount.
 pub data Design {
   cuts: List<Int>,
   margin: Int,
   rival_margin: Int? = none,
-  lean: (Int, Int)? = none,
+  higher_deductible: (Int, Int)? = none,
   // The rate changes so far: a list for each year from year 2, with a percentage for each band.
   changes: List<List<Int>> = [],
   is_matching: Bool = false,
@@ -86,7 +86,7 @@ pub fn Design.band_price(self, house: Int) -> Int {
 pub fn Design.offers(self, family: Family) -> List<Policy> {
   price = @band_price(family.house)
   var offers: List<Policy> = [Policy { premium: price }]
-  if @lean is some((deductible, discount)) {
+  if @higher_deductible is some((deductible, discount)) {
     offers.push(Policy { premium: price - price * discount / 100, deductible })
   }
 

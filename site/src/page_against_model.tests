@@ -29,7 +29,7 @@ fn Line.street(self) -> (Text, Text) {
   held = @policy else return ("uninsured", "Uninsured")
   if held.is_rivals { return ("rival", "With the rival") }
   if held.deductible == 500 { return ("insured", "Insured with you") }
-  ("lean", "With you, on the higher deductible")
+  ("higher_deductible", "With you, on the higher deductible")
 }
 
 fn Line.is_yours(self) -> Bool { @policy?.is_rivals == false }
@@ -49,22 +49,23 @@ fn Line.in_ledger(self) -> Text {
 
 // It has the household's limit and price for each policy, so that a reader can check its choice.
 fn Line.tooltip(self, design: Design) -> Text {
-  lean = if design.lean is some((deductible, _)) {
+  higher_deductible = if design.higher_deductible is some((deductible, _)) {
     ", or {brief(@family.limit(deductible))} with the higher deductible"
   } else {
     ""
   }
 
   "No. {@family.house}, {@family.name}. Expected claims {brief(@family.claims())}. "
-    + "Will pay up to {brief(@family.limit())}{lean}. Offered {@offered(design)}. {@outcome()}"
+    + "Will pay up to {brief(@family.limit())}{higher_deductible}. Offered {@offered(design)}. {@outcome()}"
 }
 
 fn Line.offered(self, design: Design) -> Text {
   match design.offers(@family).map(it => brief(it.premium)) {
     [yours] => "your {yours}"
-    [yours, rivals] if design.lean is none => "your {yours} and the rival's {rivals}"
-    [yours, lean] => "your {yours} and your discounted {lean}"
-    [yours, lean, rivals] => "your {yours}, your discounted {lean} and the rival's {rivals}"
+    [yours, rivals] if design.higher_deductible is none => "your {yours} and the rival's {rivals}"
+    [yours, higher_deductible] => "your {yours} and your discounted {higher_deductible}"
+    [yours, higher_deductible, rivals] =>
+      "your {yours}, your discounted {higher_deductible} and the rival's {rivals}"
     else => panic("there are one to three offers")
   }
 }
@@ -123,10 +124,11 @@ fn expect_chart(tab: BrowserTab, design: Design, lines: [Line], news: Map<Int, T
   uninsured = lines.filter(it => it.policy is none).map(it => it.family)
   for family in uninsured[..min(uninsured.size, 2)] {
     dot = "{column(family.house)} .dot"
-    expect drawn_cents(tab, "{dot}:not(.lean)") == family.limit()
-    expect tab.count(css("{dot}.lean")) == if design.lean is none { 0 } else { 1 }
-    if design.lean is some((deductible, _)) {
-      expect drawn_cents(tab, "{dot}.lean") == family.limit(deductible)
+    expect drawn_cents(tab, "{dot}:not(.higher-deductible)") == family.limit()
+    expect tab.count(css("{dot}.higher-deductible"))
+      == if design.higher_deductible is none { 0 } else { 1 }
+    if design.higher_deductible is some((deductible, _)) {
+      expect drawn_cents(tab, "{dot}.higher-deductible") == family.limit(deductible)
     }
   }
 }
@@ -196,8 +198,16 @@ fn expect_markets(all_settings: [Settings]) {
     alone = Design { cuts: settings.cuts, margin: settings.margin }
     with_rival = Design { ..alone, rival_margin: settings.rival_margin }
     before = if settings.keeps_rival { with_rival } else { alone }
-    lean = Design { ..before, lean: (settings.deductible, settings.discount) }
-    for (label, design) in [("Bands", alone), ("Rival", with_rival), ("Deductible", lean)] {
+    higher_deductible = Design {
+      ..before,
+      higher_deductible: (settings.deductible, settings.discount),
+    }
+
+    for (label, design) in [
+      ("Bands", alone),
+      ("Rival", with_rival),
+      ("Deductible", higher_deductible),
+    ] {
       lines = lines_of(design)
       read(tab, label.lower_ascii())
       expect_chart(tab, design, lines)
@@ -205,7 +215,7 @@ fn expect_markets(all_settings: [Settings]) {
     }
 
     expect_takings(tab, lines_of(alone), lines_of(with_rival))
-    expect_effect_of_deductible(tab, lines_of(before), lines_of(lean))
+    expect_effect_of_deductible(tab, lines_of(before), lines_of(higher_deductible))
   }
 }
 
@@ -323,7 +333,7 @@ test "the rate review agrees with the plain model on changes drawn at random" {
     cuts: settings.cuts,
     margin: settings.margin,
     rival_margin: if settings.keeps_rival { settings.rival_margin } else { none },
-    lean: (settings.deductible, settings.discount),
+    higher_deductible: (settings.deductible, settings.discount),
     changes: List.filled_by(
       4,
       _ => List.filled_by(settings.cuts.size + 1, _ => Int(rng.below(51)) - 20),

@@ -23,7 +23,7 @@
 /* Each street has a color, which its houses and their bars share. */
 .on-town { --tone: var(--ink) }
 .on-supposed, .on-will_stay, .on-insured { --tone: var(--you) }
-.on-lean { --tone: var(--deductible) }
+.on-higher_deductible { --tone: var(--higher-deductible) }
 .on-rival { --tone: var(--rival) }
 .on-will_leave, .on-uninsured { --tone: var(--faint-ink) }
 
@@ -33,14 +33,14 @@
 [class^="key-"]::before { content: ""; display: inline-block; width: 0.6em; height: 0.75em; margin-right: 0.35em }
 .key-claims::before { background: var(--claims) }
 .key-limit::before { height: 0.6em; border-radius: 50%; background: var(--ink) }
-.key-lean-limit::before { height: 0.6em; rotate: 45deg; background: var(--deductible) }
+.key-higher-deductible-limit::before { height: 0.6em; rotate: 45deg; background: var(--higher-deductible) }
 .key-gain::before { background: var(--gain) }
 .key-loss::before { background: var(--loss) }
 .key-surprise::before { background: var(--surprise) }
 .key-left::before, .lot.left::before { background: var(--loss-ink); clip-path: polygon(0 0, 100% 0, 50% 100%) }
 .key-joined::before, .lot.joined::before { background: var(--gain-ink); clip-path: polygon(50% 0, 100% 100%, 0 100%) }
 .key-uninsured::before { content: "✕"; width: auto; color: var(--loss-ink) }
-.key-lean::before { width: 1em; height: 0; border-top: 2px dashed var(--deductible); vertical-align: middle }
+.key-higher-deductible::before { width: 1em; height: 0; border-top: 2px dashed var(--higher-deductible); vertical-align: middle }
 .key-quote::before { width: 0.8em; height: 3px; vertical-align: middle; background: var(--rival) }
 
 .sums { display: flex; gap: 2.6em; margin: 0.6em 0 0.3em }
@@ -82,8 +82,8 @@
   opacity: 0;
 }
 
-.column .dot.lean { --tone: var(--deductible); rotate: 45deg; border-radius: 0 }
-.column:not(.on-lean, .on-uninsured) .dot.lean { display: none }
+.column .dot.higher-deductible { --tone: var(--higher-deductible); rotate: 45deg; border-radius: 0 }
+.column:not(.on-higher_deductible, .on-uninsured) .dot.higher-deductible { display: none }
 
 .column .quote { left: 6%; width: 88%; height: 3px; translate: 0 50%; background: var(--rival) }
 
@@ -119,8 +119,8 @@
   font-weight: 700;
 }
 
-.lean-price { position: absolute; border-top: 2px dashed var(--deductible); translate: 0 50%; pointer-events: none; transition: bottom var(--glide) }
-.lean-price span { display: none }
+.higher-deductible-price { position: absolute; border-top: 2px dashed var(--higher-deductible); translate: 0 50%; pointer-events: none; transition: bottom var(--glide) }
+.higher-deductible-price span { display: none }
 
 /* The line keeps up with the hand that's moving it, and a finger can hold it without scrolling. */
 .at-premium, .at-guess, .at-any_price, .with-bands { --glide: 0.12s ease-out }

@@ -53,8 +53,8 @@ view Column(figure: Figure, shows_limit: Bool) {
       style.height="{scale.height((@pays - figure.claims).abs())}%"
     ></i>
     <i class="dot" style.bottom="{scale.height(@limit)}%"></i>
-    if figure.lean_limit is some(lean_limit) {
-      <i class="dot lean" style.bottom="{scale.height(lean_limit)}%"></i>
+    if figure.higher_deductible_limit is some(higher_deductible_limit) {
+      <i class="dot higher-deductible" style.bottom="{scale.height(higher_deductible_limit)}%"></i>
     }
     if figure.rival_quote is some(quote) {
       <i class="quote" style.bottom="{scale.height(quote)}%"></i>
@@ -66,7 +66,9 @@ pub view Prices(scene: Scene, shifts: List<Int>) {
   for i, premium in scene.earlier_prices key i {
     <div class="earlier-price" style.bottom="{scale.height(premium)}%"></div>
   }
-  for i, line in scene.lean_prices key i { <Line line={line} class="lean-price"/> }
+  for i, line in scene.higher_deductible_prices key i {
+    <Line line={line} class="higher-deductible-price"/>
+  }
   for i, line in scene.prices key i {
     // A new tag is drawn once before it can be measured.
     <Line line={line} class="price" style.--shift="{shifts.get(i) else 0}px"/>

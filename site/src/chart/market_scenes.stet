@@ -41,8 +41,8 @@ fn priced(caption: Str, market: Market, premiums: [Usd], choices: [Choice]) -> S
     figures: choices.map(choice => Figure.after(choice, shows_offers: true)),
     streets: streets(market),
     prices,
-    lean_prices: prices.filter_map(line => {
-      PriceLine { ..line, premium: (try market.lean_policy).price(line.premium) }
+    higher_deductible_prices: prices.filter_map(line => {
+      PriceLine { ..line, premium: (try market.higher_deductible).price(line.premium) }
     }),
     book: Book.of(choices, :you),
   }
@@ -54,21 +54,21 @@ pub fn who_pays(phrase: Str, choices: [Choice]) -> Scene {
   Scene {
     title: "What each household pays {phrase}",
     figures: choices.map(Figure.after),
-    streets: [:insured, :lean, :rival, :uninsured],
+    streets: [:insured, :higher_deductible, :rival, :uninsured],
     prices: [PriceLine { premium: town.old_premium }],
   }
 }
 
 fn title(market: Market) -> Text {
   var text = "Your book: {(market.bands.cuts.size + 1).with_noun("band", "bands")}"
-  if market.lean_policy is not none { text.add(", 2 deductibles") }
+  if market.higher_deductible is not none { text.add(", 2 deductibles") }
   if market.rival_margin is not none { text.add(" and a rival") }
   text
 }
 
 fn streets(market: Market) -> List<Street> {
   var open: List<Street> = [:insured]
-  if market.lean_policy is not none { open.push(:lean) }
+  if market.higher_deductible is not none { open.push(:higher_deductible) }
   if market.rival_margin is not none { open.push(:rival) }
   open + [:uninsured]
 }

@@ -8,15 +8,15 @@ import ../rules/money { Usd, dollars }
 import ../rules/town
 
 // The rows of houses under the chart. A household is on exactly one of them.
-pub table Street | label: Str {
-  town           | "Alder Bank"
-  supposed       | "If everyone stayed"
-  will_stay      | "You think they'll stay"
-  will_leave     | "You think they'll leave"
-  insured        | "Insured with you"
-  lean           | "With you, on the higher deductible"
-  rival          | "With the rival"
-  uninsured      | "Uninsured"
+pub table Street    | label: Str {
+  town              | "Alder Bank"
+  supposed          | "If everyone stayed"
+  will_stay         | "You think they'll stay"
+  will_leave        | "You think they'll leave"
+  insured           | "Insured with you"
+  higher_deductible | "With you, on the higher deductible"
+  rival             | "With the rival"
+  uninsured         | "Uninsured"
 }
 
 pub data Figure {
@@ -27,7 +27,7 @@ pub data Figure {
   claims: Usd,
   limit: Usd,
   // The most that it will pay for the higher deductible, if that's on offer.
-  lean_limit: Usd? = none,
+  higher_deductible_limit: Usd? = none,
   // What it pays you, if it's your customer.
   pays: Usd? = none,
   rival_quote: Usd? = none,
@@ -49,7 +49,7 @@ pub data Scene {
   ends: (Text, Text) = ("Good risks, up the hill", "Bad risks, by the river"),
   prices: List<PriceLine> = [],
   earlier_prices: List<Usd> = [],
-  lean_prices: List<PriceLine> = [],
+  higher_deductible_prices: List<PriceLine> = [],
   book: Book? = none,
 }
 
@@ -57,14 +57,15 @@ pub fn Figure.of(
   household: Household,
   street: Street,
   shows_limit: Bool = true,
-  lean_limit: Usd? = none,
+  higher_deductible_limit: Usd? = none,
 ) -> Figure {
   claims = household.expected_claims()
   limit = household.limit()
   var description = "No. {household.id}, {household.name}. Expected claims {dollars(claims)}."
-  or_lean = lean_limit.map(it => ", or {dollars(it)} with the higher deductible") else ""
+  other_limit =
+    higher_deductible_limit.map(it => ", or {dollars(it)} with the higher deductible") else ""
   if shows_limit {
-    description.add(" Will pay up to {dollars(limit)}{or_lean}.")
+    description.add(" Will pay up to {dollars(limit)}{other_limit}.")
   }
 
   Figure {
@@ -73,15 +74,20 @@ pub fn Figure.of(
     street,
     claims,
     limit,
-    lean_limit,
+    higher_deductible_limit,
     description,
   }
 }
 
 pub fn Figure.after(choice: Choice, shows_offers: Bool = false) -> Figure {
-  lean_offer = choice.offers.first_where(offer => offer.deductible != :standard)
-  lean_limit = lean_offer.map(offer => choice.household.limit(offer.deductible))
-  var figure = Figure.of(choice.household, Street.of(choice.policy), lean_limit: lean_limit)
+  higher_deductible_offer = choice.offers.first_where(offer => offer.deductible != :standard)
+  higher_deductible_limit =
+    higher_deductible_offer.map(offer => choice.household.limit(offer.deductible))
+  var figure = Figure.of(
+    choice.household,
+    Street.of(choice.policy),
+    higher_deductible_limit: higher_deductible_limit,
+  )
   figure.rival_quote = choice.offers.first_where(offer => offer.insurer == :rival)?.premium
   if shows_offers {
     figure.description.add(" Offered {listed(choice.offers.map(quoted))}.")
@@ -103,7 +109,7 @@ pub fn Street.of(policy: Offer?) -> Street {
   } else if held.deductible == :standard {
     :insured
   } else {
-    :lean
+    :higher_deductible
   }
 }
 

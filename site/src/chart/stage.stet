@@ -88,14 +88,16 @@ view Legend(scene: Scene) {
   <ul class="legend">
     <li class="key-claims">"Expected claims"</li>
     if scene.shows_limits { <li class="key-limit">"Most it will pay"</li> }
-    if scene.figures.any(it => it.lean_limit is not none) {
-      <li class="key-lean-limit">"…at the higher deductible"</li>
+    if scene.figures.any(it => it.higher_deductible_limit is not none) {
+      <li class="key-higher-deductible-limit">"…at the higher deductible"</li>
     }
     if scene.book is not none {
       <li class="key-gain">"Your gain"</li>
       <li class="key-loss">"Your loss"</li>
     }
-    if scene.streets.has(:lean) { <li class="key-lean">"Discounted price"</li> }
+    if scene.streets.has(:higher_deductible) {
+      <li class="key-higher-deductible">"Discounted price"</li>
+    }
     if scene.streets.has(:rival) { <li class="key-quote">"Rival's price"</li> }
     if scene.figures.any(it => it.is_surprise) { <li class="key-surprise">"You guessed wrong"</li> }
     if scene.figures.any(it => it.move is not none) {

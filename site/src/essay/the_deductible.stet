@@ -16,17 +16,18 @@ pub view TheDeductible() {
 
   <Passage step={:deductible} chapter="6 · The deductible" title="Let them sort themselves">
     <p>
-      "Offer a second policy, with a higher deductible and a " <b class="key-lean">"discount"</b>
+      "Offer a second policy, with a higher deductible and a "
+      <b class="key-higher-deductible">"discount"</b>
       ". The less often you flood, the less a deductible costs you, so the choice reveals the risk. "
       "That's plainest with one band and no rival."
     </p>
     <div class="controls">
       <DeductibleChoice/>
-      <div class="on-lean">
+      <div class="on-higher_deductible">
         <Slider
           label="Discount"
-          shown="{design.lean_policy.discount}%"
-          setting={design.lean_policy.discount}
+          shown="{design.higher_deductible.discount}%"
+          setting={design.higher_deductible.discount}
           low={0}
           high={design.highest_discount}
           on.slide={design.set_discount(value)}
@@ -60,7 +61,7 @@ view DeductibleChoice() {
     <div class="segmented" role="group" aria-label="Higher deductible">
       for deductible in Deductible.all if deductible != :standard {
         <button
-          aria-pressed={design.lean_policy.deductible == deductible}
+          aria-pressed={design.higher_deductible.deductible == deductible}
           on.click={design.set_deductible(deductible)}
         >
           {dollars(Usd(deductible.amount))}

@@ -16,10 +16,14 @@ test "the chart starts at year 2, and marks who has just left" {
   expect prices(tab) == ["$381", "$816", "$1,588", "$2,551"]
   expect sums(tab)[2] == "−$261.70"
   expect (houses(tab, ".left"), houses(tab, ".joined")) == ([12, 13, 14, 39, 46], [])
-  expect houses(tab, ".on-lean") == [41, 47]
+  expect houses(tab, ".on-higher_deductible") == [41, 47]
 
   // No. 47 pays 70% of $2,551, and is expected to claim 21.04% of $8,000.
-  expect drawn_dollars(tab, ".lean-price:nth-child(4 of .lean-price)", "bottom") == "1785.70"
+  expect drawn_dollars(
+    tab,
+    ".higher-deductible-price:nth-child(4 of .higher-deductible-price)",
+    "bottom",
+  ) == "1785.70"
   expect tab.attribute(css(column(47)), "data-tip")
     == "No. 47, Weir. Expected claims $2,419.60. Will pay up to $2,664.60, or $1,901.25 with the "
       + "higher deductible. Offered your $2,551, your discounted $1,785.70 and the rival's $2,782.54. "

@@ -9,7 +9,7 @@ import ./town
 pub type Percent = Int where 0 <= it <= 100
 
 // A second policy of yours, which is sold for `discount` off the band's price.
-pub data LeanPolicy { deductible: Deductible, discount: Percent }
+pub data HigherDeductible { deductible: Deductible, discount: Percent }
 
 pub data Market {
   bands: Bands,
@@ -17,7 +17,7 @@ pub data Market {
   margin: Percent,
   // What the rival adds to each household's own expected claims, if there's a rival.
   rival_margin: Percent? = none,
-  lean_policy: LeanPolicy? = none,
+  higher_deductible: HigherDeductible? = none,
 }
 
 spec fn claims_in(band: Band) -> Usd {
@@ -59,7 +59,7 @@ pub fn rival_price(household: Household, margin: Percent) -> Usd {
   Usd.units((household.expected_claims().units * (100 + margin)).ceil_div(100))
 }
 
-pub fn LeanPolicy.price(self, band_price: Usd) -> Usd {
+pub fn HigherDeductible.price(self, band_price: Usd) -> Usd {
   // The discount comes off exactly, since a band's price is a whole number of dollars.
   claim if band_price.units % 100 == 0 { result * 100 == band_price * (100 - @discount) }
 
@@ -69,11 +69,11 @@ pub fn LeanPolicy.price(self, band_price: Usd) -> Usd {
 // Your standard policy comes first, so a household that's indifferent keeps it.
 fn Market.offers(self, household: Household, band_price: Usd) -> List<Offer> {
   var offers: List<Offer> = [Offer { insurer: :you, premium: band_price }]
-  if @lean_policy is some(lean) {
+  if @higher_deductible is some(policy) {
     offers.push(Offer {
       insurer: :you,
-      premium: lean.price(band_price),
-      deductible: lean.deductible,
+      premium: policy.price(band_price),
+      deductible: policy.deductible,
     })
   }
 
@@ -87,7 +87,7 @@ fn Market.offers(self, household: Household, band_price: Usd) -> List<Offer> {
 // What a household has to choose from if its band has this price, in the order that settles a tie.
 spec fn menu(market: Market, household: Household, price: Usd) -> [Offer] {
   standard = [Offer { insurer: :you, premium: price, deductible: :standard }]
-  lean = if market.lean_policy is some(policy) {
+  higher_deductible = if market.higher_deductible is some(policy) {
     [Offer { insurer: :you, premium: policy.price(price), deductible: policy.deductible }]
   } else {
     []
@@ -99,7 +99,7 @@ spec fn menu(market: Market, household: Household, price: Usd) -> [Offer] {
     []
   }
 
-  standard + lean + rivals
+  standard + higher_deductible + rivals
 }
 
 spec fn is_menu(offers: [Offer], market: Market, household: Household, price: Usd) -> Bool {
@@ -148,7 +148,7 @@ pub spec fn is_usual(choice: Choice) -> Bool {
 
 pub fn Market.choices(self) -> List<Choice> {
   // Those two overflow only on a price of trillions, but the proof can't see that from there.
-  claim never panics except [LeanPolicy.price, choice.gain]
+  claim never panics except [HigherDeductible.price, choice.gain]
   claim is_town_at(result, self, @prices())
   claim every choice in result { covers_rivals_claims(choice) }
 
@@ -158,13 +158,13 @@ pub fn Market.choices(self) -> List<Choice> {
 // The same market, with these prices for its bands in place of those that the margin gives.
 pub fn Market.choices_at(self, prices: [Usd]) -> List<Choice> {
   require prices.size == @bands.list().size
-  claim never panics except [LeanPolicy.price, choice.gain]
+  claim never panics except [HigherDeductible.price, choice.gain]
   claim is_town_at(result, self, prices)
   claim every choice in result { covers_rivals_claims(choice) }
   claim every choice in result { is_usual(choice) }
   claim every choice in result { quotes_its_house(choice, self) }
   claim every choice in result {
-    @lean_policy?.deductible == :standard or has_distinct_policies(choice)
+    @higher_deductible?.deductible == :standard or has_distinct_policies(choice)
   }
 
   var choices = List<Choice>()
@@ -203,7 +203,7 @@ pub proof fn more_offers_uninsure_nobody(before: Market, after: Market, place: I
   require 0 <= place < town.size
   require identical(before.bands, after.bands) and before.margin == after.margin
   require before.rival_margin is none or before.rival_margin == after.rival_margin
-  require before.lean_policy is none or before.lean_policy == after.lean_policy
+  require before.higher_deductible is none or before.higher_deductible == after.higher_deductible
   claim before.choices()[place].policy is none or after.choices()[place].policy is not none
 
   spec band = band_of(before.bands, place, 0)
@@ -219,7 +219,7 @@ pub proof fn more_offers_uninsure_nobody(before: Market, after: Market, place: I
 
 proof fn menus_only_grow(before: Market, after: Market, household: Household, price: Usd) {
   require before.rival_margin is none or before.rival_margin == after.rival_margin
-  require before.lean_policy is none or before.lean_policy == after.lean_policy
+  require before.higher_deductible is none or before.higher_deductible == after.higher_deductible
   claim every offer in menu(before, household, price) { menu(after, household, price).has(offer) }
 }
 

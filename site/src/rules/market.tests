@@ -23,9 +23,13 @@ test "bands make a profit, a rival takes it away, and a deductible wins some bac
   expect Book.of(contested.choices(), :you).profit == -837
   expect Book.of(contested.choices(), :rival).profit == 1694.53
 
-  lean = Market { ..contested, lean_policy: LeanPolicy { deductible: :high, discount: 30 } }
-  expect picture(lean) == "rrrrrrrrrrrYYYYYYYYYYYYYrrrrrrYYYYYY.rDYDYrr.DYY"
-  expect Book.of(lean.choices(), :you).profit == -719.05
+  higher_deductible = Market {
+    ..contested,
+    higher_deductible: HigherDeductible { deductible: :high, discount: 30 },
+  }
+
+  expect picture(higher_deductible) == "rrrrrrrrrrrYYYYYYYYYYYYYrrrrrrYYYYYY.rDYDYrr.DYY"
+  expect Book.of(higher_deductible.choices(), :you).profit == -719.05
 }
 
 type Cut = Int where 0 <= it <= 48
@@ -34,11 +38,11 @@ test "a new offer never costs anyone their insurance" (
   cuts: List<Cut>,
   margin: Percent,
   rival_margin: Percent?,
-  lean_policy: LeanPolicy?,
+  higher_deductible: HigherDeductible?,
 ) {
   bands = Bands.at(cuts.map(cut => Int(cut)))
   before = Market { bands, margin }.choices()
-  after = Market { bands, margin, rival_margin, lean_policy }.choices()
+  after = Market { bands, margin, rival_margin, higher_deductible }.choices()
   for place in 0..town.size {
     expect before[place].policy is none or after[place].policy is not none
   }
@@ -57,14 +61,20 @@ test "every household holds the policy that the plain model gives it" (
   cuts: List<Cut>,
   margin: Percent,
   rival_margin: Percent?,
-  lean_policy: LeanPolicy?,
+  higher_deductible: HigherDeductible?,
 ) {
-  market = Market { bands: Bands.at(cuts.map(cut => Int(cut))), margin, rival_margin, lean_policy }
+  market = Market {
+    bands: Bands.at(cuts.map(cut => Int(cut))),
+    margin,
+    rival_margin,
+    higher_deductible,
+  }
+
   design = Design {
     cuts: market.bands.cuts,
     margin,
     rival_margin: rival_margin.map(it => Int(it)),
-    lean: lean_policy.map(it => (it.deductible.amount, Int(it.discount))),
+    higher_deductible: higher_deductible.map(it => (it.deductible.amount, Int(it.discount))),
   }
 
   held = market.choices().map(choice => choice.policy.map(it => Policy {
@@ -80,7 +90,7 @@ test "at other prices the discount comes off those, and the rival's stay as they
   market = Market {
     ..banded,
     rival_margin: 15,
-    lean_policy: LeanPolicy { deductible: :high, discount: 30 },
+    higher_deductible: HigherDeductible { deductible: :high, discount: 30 },
   }
 
   expect market.prices() == [362, 777, 1512, 2429]

@@ -1,4 +1,4 @@
-import ./ames { facing, on_lean, on_standard, uninsured }
+import ./ames { facing, on_higher_deductible, on_standard, uninsured }
 
 const with_rival = facing(1_400, 1_100, rivals: 1_300.01)
 
@@ -12,11 +12,13 @@ test "a customer who would go to the rival keeps its policy, at the rival's pric
 test "it's decided afresh each year" {
   matched = match_one(on_standard, with_rival)
   expect match_one(matched, with_rival) == matched
-  for usual in [on_standard, on_lean, uninsured] { expect match_one(matched, usual) == usual }
+  for usual in [on_standard, on_higher_deductible, uninsured] {
+    expect match_one(matched, usual) == usual
+  }
 }
 
 test "nobody is matched who wasn't your customer, or who would pay the same for less cover" {
-  before = each(with_rival, uninsured, on_lean)
+  before = each(with_rival, uninsured, on_higher_deductible)
   expect match_one(before, with_rival) == with_rival
 }
 

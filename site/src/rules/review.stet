@@ -39,7 +39,7 @@ fn choices_in(market: Market, rates: Rates, number: YearNumber, is_matching: Boo
   }
 
   claim every choice in result {
-    market.lean_policy?.deductible == :standard or has_distinct_policies(choice)
+    market.higher_deductible?.deductible == :standard or has_distinct_policies(choice)
   }
 
   decreases number
@@ -84,7 +84,7 @@ pub fn Year.of(market: Market, rates: Rates, number: YearNumber, is_matching: Bo
   claim identical(result.choices, choices_in(market, rates, number, is_matching))
 
   // The plan and its three steps add up to the year's expected profit.
-  claim if result.bridge is some(it) and market.lean_policy?.deductible != :standard {
+  claim if result.bridge is some(it) and market.higher_deductible?.deductible != :standard {
     it.plan + it.leavers.amount + it.joiners.amount + it.switchers.amount == result.book.profit
   }
 

@@ -2,14 +2,14 @@ import ../model { Design }
 import ./bands { Bands }
 import ./bridge { Move, Step }
 import ./household { Deductible }
-import ./market { LeanPolicy, Percent }
+import ./market { HigherDeductible, Percent }
 import ./rates { Change }
 
 const first_market = Market {
   bands: Bands.at([24, 36, 42]),
   margin: 10,
   rival_margin: 15,
-  lean_policy: LeanPolicy { deductible: :high, discount: 30 },
+  higher_deductible: HigherDeductible { deductible: :high, discount: 30 },
 }
 
 // These figures are requirements, and weren't copied from the code's answers.
@@ -73,14 +73,17 @@ test "every year agrees with the plain model" (
   }
 
   bands = Bands.at(cuts.map(cut => Int(cut)))
-  lean_policy = LeanPolicy { deductible, discount }
-  history =
-    years(Market { bands, margin, rival_margin, lean_policy }, rates, is_matching: is_matching)
+  higher_deductible = HigherDeductible { deductible, discount }
+  history = years(
+    Market { bands, margin, rival_margin, higher_deductible },
+    rates,
+    is_matching: is_matching,
+  )
   design = Design {
     cuts: bands.cuts,
     margin,
     rival_margin: rival_margin.map(it => Int(it)),
-    lean: (deductible.amount, Int(discount)),
+    higher_deductible: (deductible.amount, Int(discount)),
     changes: changes.map(row => row.map(it => Int(it))),
     is_matching,
   }

@@ -3,7 +3,7 @@ import json { Json }
 import storage
 import ../rules/bands { Bands }
 import ../rules/household { Deductible }
-import ../rules/market { LeanPolicy, Market }
+import ../rules/market { HigherDeductible, Market }
 
 // With any more, a price could go off the top of the chart.
 pub const highest_margin = 30
@@ -11,7 +11,7 @@ pub const highest_discount = 60
 
 pub type Margin = Int where 0 <= it <= highest_margin
 pub type Discount = Int where 0 <= it <= highest_discount
-pub type HigherDeductible = Deductible where it != :standard
+pub type AboveStandard = Deductible where it != :standard
 
 const first_bands = Bands.at([24, 36, 42])
 
@@ -21,7 +21,7 @@ pub data Chosen {
   own_bands: Bands = first_bands,
   margin: Margin = 10,
   rival_margin: Margin = 15,
-  deductible: HigherDeductible = :high,
+  deductible: AboveStandard = :high,
   discount: Discount = 30,
   keeps_rival: Bool = true,
 }
@@ -36,7 +36,7 @@ pub live own_bands = @chosen.value.own_bands
 pub live margin = @chosen.value.margin
 pub live rival_margin = @chosen.value.rival_margin
 
-pub live lean_policy = LeanPolicy {
+pub live higher_deductible = HigherDeductible {
   deductible: @chosen.value.deductible,
   discount: @chosen.value.discount,
 }
@@ -48,7 +48,7 @@ pub live contested = Market { ..@banded, rival_margin: @rival_margin }
 
 // Chapter 6's market, before and after the higher deductible is offered.
 pub live before_deductible = if @keeps_rival { @contested } else { @banded }
-pub live with_deductible = Market { ..@before_deductible, lean_policy: @lean_policy }
+pub live with_deductible = Market { ..@before_deductible, higher_deductible: @higher_deductible }
 
 pub fn try_bands(next: Bands) { @chosen.change(it => it.bands = next) }
 
@@ -63,7 +63,7 @@ pub fn set_margin(percent: Margin) { @chosen.change(it => it.margin = percent) }
 
 pub fn set_rival_margin(percent: Margin) { @chosen.change(it => it.rival_margin = percent) }
 
-pub fn set_deductible(next: HigherDeductible) { @chosen.change(it => it.deductible = next) }
+pub fn set_deductible(next: AboveStandard) { @chosen.change(it => it.deductible = next) }
 
 pub fn set_discount(percent: Discount) { @chosen.change(it => it.discount = percent) }
 
