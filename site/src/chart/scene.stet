@@ -80,15 +80,14 @@ pub fn Figure.of(
 }
 
 pub fn Figure.after(choice: Choice, shows_offers: Bool = false) -> Figure {
-  higher_deductible_offer = choice.offers.first_where(offer => offer.deductible != :standard)
   higher_deductible_limit =
-    higher_deductible_offer.map(offer => choice.household.limit(offer.deductible))
+    choice.offer(:higher_deductible).map(offer => choice.household.limit(offer.deductible))
   var figure = Figure.of(
     choice.household,
     Street.of(choice.policy),
     higher_deductible_limit: higher_deductible_limit,
   )
-  figure.rival_quote = choice.offers.first_where(offer => offer.insurer == :rival)?.premium
+  figure.rival_quote = choice.offer(:rival)?.premium
   if shows_offers {
     figure.description.add(" Offered {listed(choice.offers.map(quoted))}.")
   }
@@ -104,19 +103,20 @@ pub fn Figure.after(choice: Choice, shows_offers: Bool = false) -> Figure {
 
 pub fn Street.of(policy: Offer?) -> Street {
   held = policy else return :uninsured
-  if held.insurer == :rival {
-    :rival
-  } else if held.deductible == :standard {
-    :insured
-  } else {
-    :higher_deductible
+  match held.kind() {
+    :standard => :insured
+    :higher_deductible => :higher_deductible
+    :rival => :rival
   }
 }
 
 fn quoted(offer: Offer) -> Text {
   price = dollars(offer.matched_from else offer.premium)
-  if offer.insurer == :rival { return "the rival's {price}" }
-  if offer.deductible == :standard { "your {price}" } else { "your discounted {price}" }
+  match offer.kind() {
+    :standard => "your {price}"
+    :higher_deductible => "your discounted {price}"
+    :rival => "the rival's {price}"
+  }
 }
 
 // Writes "a, b and c".
@@ -127,12 +127,14 @@ fn listed(items: [Text]) -> Text {
 
 fn outcome(choice: Choice) -> Text {
   held = choice.policy else return "Uninsured."
-  if held.insurer == :rival { return "Pays the rival {dollars(held.premium)}." }
-  if choice.is_matched() {
-    return "Pays you {dollars(held.premium)}. You matched the rival."
+  price = dollars(held.premium)
+  match held.kind() {
+    :standard if choice.is_matched() => "Pays you {price}. You matched the rival."
+    :standard => "Pays you {price}."
+    :higher_deductible => {
+      claims = dollars(choice.household.expected_claims(held.deductible))
+      "Pays you {price} with the higher deductible, which cuts those claims to {claims}."
+    }
+    :rival => "Pays the rival {price}."
   }
-
-  if held.deductible == :standard { return "Pays you {dollars(held.premium)}." }
-  "Pays you {dollars(held.premium)} with the higher deductible, which cuts those claims to "
-    + "{dollars(choice.household.expected_claims(held.deductible))}."
 }

@@ -72,7 +72,7 @@ view DeductibleChoice() {
 }
 
 fn uptake(before: [Choice], after: [Choice]) -> Text {
-  takers = after.filter(choice => choice.policy is some(held) and held.deductible != :standard)
+  takers = after.filter(choice => choice.policy?.kind() == :higher_deductible)
   if takers.is_empty() { return "Nobody takes it at this discount." }
 
   newcomers = takers.count(choice => before[choice.household.id - 1].policy is none)
@@ -89,7 +89,7 @@ fn priced_out(takers: [Choice]) -> Text {
 
 fn is_priced_out(choice: Choice) -> Bool {
   budget = choice.household.budget else return false
-  choice.offers.any(it => it.insurer == :you and it.deductible == :standard and budget < it.premium)
+  choice.offers.any(it => it.kind() == :standard and budget < it.premium)
 }
 
 fn effect(change: Usd) -> Text {

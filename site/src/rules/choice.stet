@@ -12,6 +12,14 @@ pub data Offer {
   matched_from: Usd? = none,
 }
 
+// Which of the three policies an offer is: one of your two, or the rival's.
+pub type Kind = standard | higher_deductible | rival
+
+pub fn Offer.kind(self) -> Kind {
+  if @insurer == :rival { return :rival }
+  if @deductible == :standard { :standard } else { :higher_deductible }
+}
+
 spec fn is_acceptable(household: Household, offer: Offer) -> Bool {
   offer.premium <= household.worth(offer.deductible)
     and (if household.budget is some(budget) { offer.premium <= budget } else { true })
@@ -81,6 +89,8 @@ pub fn Choice.is_with(self, insurer: Insurer) -> Bool {
 
   @policy is some(held) and held.insurer == insurer
 }
+
+pub fn Choice.offer(self, kind: Kind) -> Offer? { @offers.first_where(it => it.kind() == kind) }
 
 pub fn Choice.is_matched(self) -> Bool { @policy?.matched_from is not none }
 

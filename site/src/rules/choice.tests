@@ -26,3 +26,12 @@ test "a household that can't afford the better policy takes the one that it can"
   short_of_money = Household { ..ames, budget: 750 }
   expect choose(short_of_money, [yours(800), yours(700, :high)]).policy == yours(700, :high)
 }
+
+test "an offer is your standard policy, your higher deductible or the rival's" {
+  offers = [yours(800), yours(700, :raised), Offer { insurer: :rival, premium: 750 }]
+  for i, kind in [Kind.standard, Kind.higher_deductible, Kind.rival] {
+    expect offers[i].kind() == kind and choose(ames, offers).offer(kind) == offers[i]
+  }
+
+  expect choose(ames, [yours(800)]).offer(:rival) is none
+}
