@@ -23,7 +23,7 @@ pub fn as_guessed(premium: Usd, guess: Guess) -> Scene {
   var scene = on_paper(premium)
   scene.title = "Your book if you've guessed right"
   scene.streets = [:will_stay, :will_leave]
-  scene.book = Book.supposing(town.households.filter(it => guess.stays(it.id - 1)), premium)
+  scene.book = Book.supposing(town.households.filter(it => guess.stays(it.place())), premium)
   for edit figure in scene.figures {
     figure.street = if guess.stays(figure.place) { :will_stay } else { :will_leave }
     if figure.street == :will_leave { figure.pays = none }

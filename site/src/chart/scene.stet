@@ -70,7 +70,7 @@ pub fn Figure.of(
 
   Figure {
     id: household.id,
-    place: household.id - 1,
+    place: household.place(),
     street,
     claims,
     limit,

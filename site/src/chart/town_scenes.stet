@@ -24,7 +24,7 @@ pub fn by_limit() -> Scene {
   scene.title = "The same households, in the order that they'd walk away"
   scene.ends = ("First to leave", "Last to leave")
   for place, household in town.households.sorted_by(it => it.limit()) {
-    scene.figures[household.id - 1].place = place
+    scene.figures[household.place()].place = place
   }
 
   scene

@@ -75,7 +75,7 @@ fn uptake(before: [Choice], after: [Choice]) -> Text {
   takers = after.filter(choice => choice.policy?.kind() == :higher_deductible)
   if takers.is_empty() { return "Nobody takes it at this discount." }
 
-  newcomers = takers.count(choice => before[choice.household.id - 1].policy is none)
+  newcomers = takers.count(choice => before[choice.household.place()].policy is none)
   including = if newcomers == 0 { "" } else { ", including {newcomers} who had no insurance" }
   "{takers.size.with_noun("household takes", "households take")} it{including}.{priced_out(takers)}"
 }

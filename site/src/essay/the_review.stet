@@ -116,7 +116,7 @@ fn matches(year: Year) -> Text {
 // While you're matching, only a customer on the higher deductible can leave for the rival.
 fn lost_anyway(year: Year, bridge: Bridge) -> Text {
   count =
-    year.choices.count(it => it.is_with(:rival) and bridge.moves[it.household.id - 1] == :left)
+    year.choices.count(it => it.is_with(:rival) and bridge.moves[it.household.place()] == :left)
   if count == 0 { return "" }
   " The rival still took {count} from your higher deductible, since its price buys more cover."
 }

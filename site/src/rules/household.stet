@@ -29,6 +29,9 @@ pub data Household {
   budget: Usd? = none,
 }
 
+// Its index in the town's households, and in any list that has an item for each of them.
+pub fn Household.place(self) -> Int { @id - 1 }
+
 // What an insurer can expect to pay this household in a year.
 pub fn Household.expected_claims(self, deductible: Deductible = :standard) -> Usd {
   // It's the chance of a flood times the payout, and nothing is lost to rounding.

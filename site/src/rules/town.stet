@@ -72,7 +72,10 @@ fn resident(
 
 test "the houses are numbered in order of risk" {
   expect households.size == size
-  for place, household in households { expect household.id == place + 1 }
+  for place, household in households {
+    expect (household.id, household.place()) == (place + 1, place)
+  }
+
   for place in 1..size {
     expect households[place - 1].chance < households[place].chance
   }
