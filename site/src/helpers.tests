@@ -123,7 +123,7 @@ pub fn pick_bands(tab: BrowserTab, preset: Str) {
 }
 
 // The lines from the picked year's plan to its outcome.
-pub fn steps(tab: BrowserTab) -> List<Text> { tab.texts(css(".waterfall li")) }
+pub fn waterfall(tab: BrowserTab) -> List<Text> { tab.texts(css(".waterfall li")) }
 
 // A column of the five-year table.
 pub fn figures(tab: BrowserTab, heading: Str) -> List<Text> {

@@ -117,7 +117,7 @@ fn Family.pick(self, offers: [Policy]) -> Policy? {
     .first()
 }
 
-// A year of the rate review. Each step has its houses' numbers, and its amount.
+// A year of the rate review. Each kind of mover has its houses' numbers, and its amount.
 pub data Reviewed {
   design: Design,
   customers: Int = 0,
@@ -166,7 +166,7 @@ pub fn Design.in_year(self, number: Int) -> Reviewed {
     year.plan += planned
     year.profit += profit
     if was?.deductible == now?.deductible { continue }
-    edit step = if now is none {
+    edit movers = if now is none {
       year.leavers
     } else if was is none {
       year.joiners
@@ -174,8 +174,8 @@ pub fn Design.in_year(self, number: Int) -> Reviewed {
       year.switchers
     }
 
-    step.0.push(family.house)
-    step.1 += profit - planned
+    movers.0.push(family.house)
+    movers.1 += profit - planned
   }
 
   year

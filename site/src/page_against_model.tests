@@ -264,14 +264,15 @@ test "the page agrees with the plain model on markets drawn at random" {
 }
 
 fn expect_year(tab: BrowserTab, last: Reviewed, year: Reviewed) {
-  var news = Map<Int, Text>(), steps: List<Text> = ["Plan ({last.customers}) {exact(year.plan)}"]
+  var news = Map<Int, Text>()
+  var waterfall: List<Text> = ["Plan ({last.customers}) {exact(year.plan)}"]
   for (label, (houses, amount), deed) in [
     ("Leavers", year.leavers, "left you"),
     ("Joiners", year.joiners, "joined you"),
     ("Switchers", year.switchers, "switched policies"),
   ] {
     for house in houses { news[house] = " Has just {deed}." }
-    steps.push("{label} ({houses.size}) {exact(amount)}")
+    waterfall.push("{label} ({houses.size}) {exact(amount)}")
   }
 
   expect_chart(tab, year.design, lines_of(year.design), news: news)
@@ -290,7 +291,7 @@ fn expect_year(tab: BrowserTab, last: Reviewed, year: Reviewed) {
   }
 
   expect tab.texts(css(".waterfall li"))
-    == steps + ["Outcome ({year.customers}) {exact(year.profit)}"]
+    == waterfall + ["Outcome ({year.customers}) {exact(year.profit)}"]
 }
 
 fn in_table(year: Reviewed) -> Text {

@@ -93,7 +93,7 @@ test "the last three headings stand apart, on each touch screen" {
   }
 }
 
-test "the largest losses fit the table and the steps, on each touch screen" {
+test "the largest losses fit the table and the waterfall, on each touch screen" {
   set_time_limit(120s)
   tab = open_phone(320, 568)
   tab.click(css("#step-deductible button", text: "One band"))

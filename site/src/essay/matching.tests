@@ -3,7 +3,7 @@
 import test_tabs { BrowserTab, css, wait }
 import ../helpers {
   column, drawn_dollars, figures, houses, is_met, open_at, pick_bands, read, set_all, set_changes,
-  steps, sums,
+  sums, waterfall,
 }
 
 with test_tabs
@@ -45,7 +45,7 @@ test "three are matched in year 2, and the plan counts them at what they pay" {
   expect drawn_dollars(tab, "{column(12)} .margin", "height") == "47.27"
   expect tab.count(css(".lot.left")) == 2
   for house in [39, 46] { expect tip(tab, house).ends_with("Has just left you.") }
-  expect steps(tab) == [
+  expect waterfall(tab) == [
     "Plan (26) $313.69",
     "Leavers (2) −$402.10",
     "Joiners (0) $0.00",
@@ -100,7 +100,7 @@ test "a matched household goes back to its band's price once that's lower" {
   tab.click(switch)
   expect tip(tab, 12).ends_with("Pays you $343.") and houses(tab, matched) == [31]
   expect sentence(tab) == "You matched the rival for 1 household in year 3."
-  expect steps(tab) == [
+  expect waterfall(tab) == [
     "Plan (24) $75.24",
     "Leavers (0) $0.00",
     "Joiners (2) $70.75",
@@ -121,7 +121,7 @@ test "halves match more each year, and the reset button leaves the switch on" {
   }
 
   expect figures(tab, "Departures") == ["24", "1", "0", "1", "0"]
-  expect steps(tab)[4] == "Outcome (22) −$2,376.35"
+  expect waterfall(tab)[4] == "Outcome (22) −$2,376.35"
   expect tip(tab, 40).ends_with("Pays you $1,651.81. You matched the rival.")
 }
 
@@ -132,13 +132,14 @@ test "with 30% on every band, the whole book ends up matched" {
   for year in 3..=5 {
     tab.click("Year {year}")
     expect sentence(tab) == "You matched the rival for 20 households in year {year}."
-    expect (steps(tab)[0], steps(tab)[4]) == ("Plan (20) $1,714.22", "Outcome (20) $1,714.22")
+    expect (waterfall(tab)[0], waterfall(tab)[4])
+      == ("Plan (20) $1,714.22", "Outcome (20) $1,714.22")
   }
 
   tab.click("Year 2")
   expect sentence(tab) == "You matched the rival for 16 households in year 2."
-  expect steps(tab)[..2] == ["Plan (26) $4,271.58", "Leavers (6) −$2,886.40"]
-  expect steps(tab)[4] == "Outcome (20) $1,385.18"
+  expect waterfall(tab)[..2] == ["Plan (26) $4,271.58", "Leavers (6) −$2,886.40"]
+  expect waterfall(tab)[4] == "Outcome (20) $1,385.18"
 }
 
 test "with no rival in town, nobody is matched and the spiral is still declared" {

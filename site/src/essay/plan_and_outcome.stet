@@ -1,9 +1,9 @@
-// The steps from a year's plan to its outcome, as a waterfall and a sentence.
+// The way from a year's plan to its outcome, as a waterfall and a sentence.
 import ../rules/book { Book }
 import ../rules/bridge { Bridge }
 import ../rules/money { Usd, dollars, to_the_cent }
 
-// A total's bar starts at zero, and a step's starts where the bar above it ended.
+// A total's bar starts at zero, and any other starts where the bar above it ended.
 data Bar { label: Text, households: Int, from: Usd = 0, amount: Usd, is_total: Bool = false }
 
 fn Bar.total(label: Str, book: Book, amount: Usd) -> Bar {
@@ -14,13 +14,13 @@ fn Bar.to(self) -> Usd { @from + @amount }
 
 fn bars_of(bridge: Bridge, before: Book, after: Book) -> List<Bar> {
   var bars: List<Bar> = [Bar.total("Plan", before, bridge.plan)]
-  for (label, step) in [
+  for (label, movers) in [
     ("Leavers", bridge.leavers),
     ("Joiners", bridge.joiners),
     ("Switchers", bridge.switchers),
   ] {
     from = bars[bars.size - 1].to()
-    bars.push(Bar { label, households: step.households, from, amount: step.amount })
+    bars.push(Bar { label, households: movers.households, from, amount: movers.amount })
   }
 
   bars + [Bar.total("Outcome", after, after.profit)]

@@ -1,5 +1,5 @@
 import test_tabs { BrowserTab, css }
-import ../helpers { open_at, pick_bands, set_all, set_changes, steps, style_number }
+import ../helpers { open_at, pick_bands, set_all, set_changes, style_number, waterfall }
 import ../rules/town
 
 with test_tabs
@@ -8,7 +8,7 @@ fn sentence(tab: BrowserTab) -> Text { tab.texts(css(".against-plan")).join("") 
 
 test "the first plan is a profit, and its leavers and switcher make it a loss" {
   tab = open_at("review")
-  expect steps(tab) == [
+  expect waterfall(tab) == [
     "Plan (26) $349.75",
     "Leavers (5) −$582.55",
     "Joiners (0) $0.00",
@@ -26,13 +26,13 @@ test "the first plan is a profit, and its leavers and switcher make it a loss" {
   }
 
   tab.click("Year 1")
-  expect steps(tab) == [] and sentence(tab) == "" and tab.has_text(css(".rates"), "no plan")
+  expect waterfall(tab) == [] and sentence(tab) == "" and tab.has_text(css(".rates"), "no plan")
 }
 
 test "mixed changes bring joiners as well as leavers" {
   tab = open_at("review")
   set_changes(tab, 2, [-10, 15, 0, 0])
-  expect steps(tab) == [
+  expect waterfall(tab) == [
     "Plan (26) −$485.05",
     "Leavers (2) −$297.60",
     "Joiners (5) $144.20",
@@ -58,7 +58,7 @@ test "with no change nobody moves, and the outcome is the plan" {
   set_changes(tab, 2, [0, 14, 3, 3])
   for year in 3..=5 {
     set_all(tab, year, 0)
-    expect steps(tab)[1..4] == ["Leavers (0) $0.00", "Joiners (0) $0.00", "Switchers (0) $0.00"]
+    expect waterfall(tab)[1..4] == ["Leavers (0) $0.00", "Joiners (0) $0.00", "Switchers (0) $0.00"]
     expect sentence(tab)
       == "You make $122.35, which is the same as the plan and the same as last year."
   }
@@ -69,13 +69,14 @@ test "a large planned profit can come out as a larger loss" {
   tab.click("The rival is in town")
   pick_bands(tab, "One band")
   tab.click("Year 4")
-  expect (steps(tab)[0], steps(tab)[4]) == ("Plan (42) $1,648.15", "Outcome (35) −$1,761.85")
+  expect (waterfall(tab)[0], waterfall(tab)[4])
+    == ("Plan (42) $1,648.15", "Outcome (35) −$1,761.85")
 }
 
 test "a book can empty, stay empty and fill again" {
   tab = open_at("review")
   for year in 2..=3 { set_all(tab, year, 30) }
-  expect steps(tab) == [
+  expect waterfall(tab) == [
     "Plan (4) $992.50",
     "Leavers (4) −$992.50",
     "Joiners (0) $0.00",
@@ -88,7 +89,7 @@ test "a book can empty, stay empty and fill again" {
       + "than last year."
 
   set_all(tab, 4, 30)
-  expect steps(tab).all(it => it.ends_with(" $0.00"))
+  expect waterfall(tab).all(it => it.ends_with(" $0.00"))
   expect style_number(tab, ".waterfall li:first-child i", "left") == 50.0
   expect sentence(tab)
     == "With no customers you make nothing, which is the same as the plan and the same as last year."

@@ -1,10 +1,10 @@
-// The steps from a year's planned profit to its outcome.
+// How leavers, joiners and switchers take a year's planned profit to its outcome.
 import ./book { claims_on, premium_to }
 import ./choice { Choice, has_distinct_policies }
 import ./money { Usd }
 
 // What a household did about your policies, from one year to the next. It has just one of these, so
-// it can't be in two steps. Going between the rival and no policy is nothing to you.
+// it can't be counted twice. Going between the rival and no policy is nothing to you.
 pub type Move = unmoved | left | joined | switched
 
 pub fn Move.of(before: Choice, after: Choice) -> Move {
@@ -44,9 +44,10 @@ fn planned(before: Choice, after: Choice) -> Usd {
 
 fn earned(choice: Choice) -> Usd { premium_to(choice, :you) - claims_on(choice, :you) }
 
-pub data Step { households: Int = 0, amount: Usd = 0 }
+// Those who made one kind of move, and what they add to the planned profit.
+pub data Movers { households: Int = 0, amount: Usd = 0 }
 
-fn Step.add(edit self, amount: Usd) {
+fn Movers.add(edit self, amount: Usd) {
   @households += 1
   @amount += amount
 }
@@ -55,11 +56,11 @@ pub type Bridge {
   // There's one for each household.
   pub readonly moves: List<Move>,
   pub readonly plan: Usd,
-  pub readonly leavers: Step,
-  pub readonly joiners: Step,
-  pub readonly switchers: Step,
+  pub readonly leavers: Movers,
+  pub readonly joiners: Movers,
+  pub readonly switchers: Movers,
 }
-  // A step counts those who made its move, and nobody else.
+  // Each group counts those who made its move, and nobody else.
   claim @leavers.households == @moves.count(it => it == :left)
   claim @joiners.households == @moves.count(it => it == :joined)
   claim @switchers.households == @moves.count(it => it == :switched)
@@ -71,7 +72,7 @@ pub spec fn lost(before: [Choice], after: [Choice], count: Int) -> Int {
   range_list(0, count).count(i => before[i].is_with(:you) and not after[i].is_with(:you))
 }
 
-// What the first `count` households add to this move's step.
+// What the first `count` households add to this move's amount.
 spec fn total(before: [Choice], after: [Choice], move: Move, count: Int) -> Usd {
   require 0 <= count <= before.size and count <= after.size
 
@@ -96,14 +97,14 @@ pub fn Bridge.between(before: [Choice], after: [Choice]) -> Bridge {
   claim result.joiners.amount == total(before, after, :joined, after.size)
   claim result.switchers.amount == total(before, after, :switched, after.size)
 
-  // The steps lead from the plan to the premiums minus the claims, with nothing left over.
+  // The three amounts lead from the plan to the premiums minus the claims, with nothing left over.
   claim if every choice in after { has_distinct_policies(choice) } {
     result.plan + result.leavers.amount + result.joiners.amount + result.switchers.amount
       == after.sum(it => premium_to(it, :you)) - after.sum(it => claims_on(it, :you))
   }
 
   var moves = List<Move>(), plan: Usd = 0
-  var leavers = Step {}, joiners = Step {}, switchers = Step {}
+  var leavers = Movers {}, joiners = Movers {}, switchers = Movers {}
   for i, now in after {
     invariant leavers.households == lost(before, after, i)
     invariant leavers.amount == total(before, after, :left, i)

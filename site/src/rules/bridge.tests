@@ -17,16 +17,17 @@ test "each kind of move, worked by hand" {
 
   bridge = Bridge.between([before], [after])
   expect (bridge.moves, bridge.plan) == ([move], Usd(plan))
-  for (kind, step) in [
+  for (kind, movers) in [
     (Move.left, bridge.leavers),
     (Move.joined, bridge.joiners),
     (Move.switched, bridge.switchers),
   ] {
-    expect step == if kind == move { Step { households: 1, amount: Usd(amount) } } else { Step {} }
+    expect movers
+      == if kind == move { Movers { households: 1, amount: Usd(amount) } } else { Movers {} }
   }
 }
 
-test "losing a customer who was planned at a loss is a step up" {
+test "losing a customer who was planned at a loss adds to the plan" {
   bridge = Bridge.between([on_standard], [facing(1_100, 1_000, rivals: 1_050)])
   expect (bridge.plan, bridge.leavers.amount) == (-50, 50)
 }

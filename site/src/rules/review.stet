@@ -83,7 +83,7 @@ pub fn Year.of(market: Market, rates: Rates, number: YearNumber, is_matching: Bo
 
   claim identical(result.choices, choices_in(market, rates, number, is_matching))
 
-  // The plan and its three steps add up to the year's expected profit.
+  // The plan and its movers' amounts add up to the year's expected profit.
   claim if result.bridge is some(it) and market.higher_deductible?.deductible != :standard {
     it.plan + it.leavers.amount + it.joiners.amount + it.switchers.amount == result.book.profit
   }
@@ -133,7 +133,7 @@ pub fn readings(history: [Year]) -> List<Reading> {
 }
 
 // A matched household pays you exactly the rival's price for its house, so you never keep it at a
-// loss. It isn't in any step.
+// loss. It isn't a leaver, a joiner or a switcher.
 pub proof fn matched_pay_the_rivals_price(
   market: Market,
   rates: Rates,

@@ -1,6 +1,6 @@
 import ../model { Design }
 import ./bands { Bands }
-import ./bridge { Move, Step }
+import ./bridge { Move, Movers }
 import ./household { Deductible }
 import ./market { HigherDeductible, Percent }
 import ./rates { Change }
@@ -51,10 +51,10 @@ test "a customer on the higher deductible isn't kept on it at the rival's price 
 type Cut = Int where 0 <= it <= 48
 type Higher = Deductible where it != :standard
 
-fn as_modeled(bridge: Bridge, move: Move, step: Step) -> (List<Int>, Int) {
+fn as_modeled(bridge: Bridge, move: Move, movers: Movers) -> (List<Int>, Int) {
   houses = town.households.map(it => it.id).filter(id => bridge.moves[id - 1] == move)
-  expect step.households == houses.size
-  (houses, step.amount.units)
+  expect movers.households == houses.size
+  (houses, movers.amount.units)
 }
 
 test "every year agrees with the plain model" (
