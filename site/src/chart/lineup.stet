@@ -1,6 +1,6 @@
 // The households in a line: a bar for expected claims, a dot for the most that each will pay, and
 // below them a house on the street where it has ended up.
-import widgets/list_keys
+import ../controls/houses { House, place_after }
 import ../rules/money { Usd, dollars }
 import ../rules/town
 import ./scale
@@ -86,15 +86,6 @@ view Line(line: PriceLine, ...div) {
   </div>
 }
 
-// The place in the line of houses that this key goes to, if it's one that moves along a row.
-pub fn place_after(key: KeyEvent, current: Size) -> Size? {
-  // With Alt or Command, an arrow is the browser's Back or Forward.
-  if key.alt or key.meta { return none }
-  move = try list_keys.move_for(key.key, :row)
-  key.prevent_default()
-  list_keys.item_after(move, current, town.size, :stop, _ => true)
-}
-
 // Tab stops at one of the houses, and the arrow keys move among them to show their tooltips.
 pub view Streets(scene: Scene, looked_up: Int?) {
   var current_id = 1
@@ -136,11 +127,4 @@ pub view Streets(scene: Scene, looked_up: Int?) {
     }
   </div>
   <p class="ends"><span>"← {scene.ends.0}"</span> <span>"{scene.ends.1} →"</span></p>
-}
-
-pub view House() {
-  <svg class="house" viewBox="0 0 14 17" aria-hidden="true">
-    <path d="M1 16.5V7l6-6 6 6v9.5z"/>
-    <rect x="4.75" y="8" width="4.5" height="4.5"/>
-  </svg>
 }

@@ -3,7 +3,7 @@ import fields
 import extra/data_table { column }
 import ../chart/scene { Street }
 import ../chart/sums { Sums }
-import ../essay/who_pays { OutcomePicker }
+import ../controls/outcome_picker { OutcomePicker }
 import ../rules/book { Book }
 import ../rules/choice { Choice }
 import ../rules/money { Usd, to_the_cent }

@@ -1,10 +1,10 @@
 // The expected profit at every single price, as a curve with a slider under it.
+import ../controls/slider { Slider }
 import ../rules/money { Usd, dollars }
 import ../rules/renewals
 import ../rules/town
 import ../state/one_price
 import ./passage { Passage }
-import ./slider { Slider }
 
 // The prices along the curve, and the profits at its top and bottom, all in dollars.
 const lowest = one_price.lowest

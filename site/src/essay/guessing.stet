@@ -1,5 +1,5 @@
 // Asking the reader who will stay, and telling her how she did.
-import ../chart/lineup { House, place_after }
+import ../controls/houses { House, place_after }
 import ../rules/guess { Guess }
 import ../rules/money { dollars }
 import ../rules/town

@@ -1,4 +1,6 @@
 // The sixth chapter, in which the reader offers a second, cheaper policy.
+import ../controls/band_controls { BandPresets, BoundarySliders }
+import ../controls/slider { Slider }
 import ../rules/book { Book }
 import ../rules/choice { Choice }
 import ../rules/household { Deductible }
@@ -6,8 +8,6 @@ import ../rules/money { Usd, dollars }
 import ../state/design
 import ./challenge { Challenge }
 import ./passage { Passage }
-import ./slider { Slider }
-import ./the_bands { BandPresets, BoundarySliders }
 
 pub view TheDeductible() {
   live before = design.before_deductible.choices()

@@ -1,4 +1,5 @@
 // The seventh chapter, in which the reader changes her rates over five years.
+import ../controls/slider { Slider }
 import ../rules/bridge { Bridge }
 import ../rules/money { dollars }
 import ../rules/rates { first_change, highest_change, highest_price, lowest_change }
@@ -10,7 +11,6 @@ import ./challenge { Challenge }
 import ./five_years { FiveYears }
 import ./passage { Passage }
 import ./plan_and_outcome { PlanAndOutcome }
-import ./slider { Slider }
 
 pub view TheReview() {
   live year = rate_review.picked

@@ -1,12 +1,12 @@
 // The fifth chapter, in which a competitor arrives.
+import ../controls/band_controls { BoundarySliders, MarginSlider }
+import ../controls/slider { Slider }
 import ../rules/book { Book }
 import ../rules/money { Usd, dollars }
 import ../rules/town
 import ../state/design
 import ./challenge { Challenge }
 import ./passage { Passage }
-import ./slider { Slider }
-import ./the_bands { BoundarySliders, MarginSlider }
 
 pub view TheRival() {
   live alone = Book.of(design.banded.choices(), :you)

@@ -1,8 +1,9 @@
 // The last chapter, which looks at the same markets from the households' side.
+import ../controls/outcome_picker { OutcomePicker }
 import ../rules/choice { Choice }
 import ../rules/money { dollars }
 import ../rules/town
-import ../state/outcomes { Outcome }
+import ../state/outcomes
 import ./passage { Passage }
 
 // A longer list of names than this is cut short.
@@ -25,16 +26,6 @@ pub view WhoPays() {
       </p>
     }
   </Passage>
-}
-
-pub view OutcomePicker() {
-  <div class="segmented markets" role="group" aria-label="Market">
-    for outcome in Outcome.all {
-      <button aria-pressed={outcomes.selected == outcome} on.click={outcomes.select(outcome)}>
-        {outcome.label}
-      </button>
-    }
-  </div>
 }
 
 fn biggest_rise(choices: [Choice]) -> Text {

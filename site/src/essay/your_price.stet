@@ -1,10 +1,10 @@
 // The second chapter, in which the reader picks a premium.
+import ../controls/slider { Slider }
 import ../rules/money { dollars }
 import ../rules/renewals
 import ../rules/town
 import ../state/one_price
 import ./passage { Passage }
-import ./slider { Slider }
 
 const average_claims = renewals.break_even_for_all(town.households) else panic("the town is empty")
 
