@@ -3,6 +3,7 @@ import ../rules/bands { Bands }
 import ../rules/town
 import ../state/design
 import ../state/reading { Step }
+import ../state/steadying
 import ./slider { Slider }
 
 const presets: List<(Text, Bands)> = [
@@ -42,7 +43,7 @@ pub view MarginSlider() {
 pub view BoundarySliders(step: Step) {
   // A slider comes or goes above the buttons, and so may a line or a slider of an earlier chapter.
   fn redraw(next: Bands) {
-    reading.keep_still("#{step.id()} details .row")
+    steadying.keep_still("#{step.id()} details .row")
     design.draw_bands(next)
   }
 

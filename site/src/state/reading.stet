@@ -1,7 +1,7 @@
 // Which passage the reader has reached. The chart beside the text follows it.
-import browser
 import page
 import ./one_price
+import ./steadying
 
 pub type Step =
   | claims
@@ -44,29 +44,15 @@ pub fn go_to(next: Step) {
   Window.scroll_to(next.id())
 }
 
-// Where the page has just scrolled itself to. The reader hasn't moved on, so the chart stays.
-var steadied_at: F64? = none
-
-// Scrolls as far as the next change moves this element, so that it stays under the reader's finger.
-pub action keep_still(selector: Text) {
-  restart if running
-
-  (top, scrolled) = (top_on_screen(selector), window.scroll_y)
-  await next_draw()
-  window.scroll_by(top: top_on_screen(selector) - top)
-  if window.scroll_y != scrolled { @steadied_at = window.scroll_y }
-}
-
-// The page scrolls by whole pixels, and the fractions would add up from one press to the next.
-fn top_on_screen(selector: Str) -> F64 { (page.rect(selector) else panic("it's drawn")).y.round() }
-
 // The stylesheet puts the chart above the text in a window like this.
 const stacked = "(max-width: 56rem) and (min-height: 32rem), (width < 40rem)"
 
 task follow_scrolling {
   loop {
     await Window.wait_for(["scroll", "resize"])
-    if @steadied_at.take() == window.scroll_y { continue }
+
+    // The reader hasn't moved on if the page scrolled itself, so the chart stays.
+    if steadying.take_own_scroll() { continue }
     share_of_window = if Window.matches_media(stacked) { 0.85 } else { 0.6 }
     eye_level = F64(Window.size().1) * share_of_window
     @step = @steps.last_where(it => top_of(it) is some(top) and top < eye_level) else :claims
