@@ -2,6 +2,7 @@
 @import "./styles/cover.css";
 @import "./styles/essay.css";
 @import "./styles/chart.css";
+@import "./styles/stacked.css";
 @import "./styles/ending.css";
 
 @palette { color: #1f4e8c; gray: warm }

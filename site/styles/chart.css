@@ -1,6 +1,3 @@
-/* Above the text, the chart takes half the window, and more of a short one. */
-:root { --stacked-stage: max(52svh, clamp(15rem, 60svh, 20rem)) }
-
 .stage {
   --axis: 3.25rem;
   --street: 2.9rem;
@@ -218,14 +215,4 @@ body:has(#house-tip) .floating-panel:not(#house-tip) { visibility: hidden }
   .price span { padding: 0 0.3em; font-size: 0.92em }
   .cut .grip { top: 0.3em; height: 1.6em }
   .street { padding-top: 0.1em }
-}
-
-@media (max-width: 56rem) and (min-height: 32rem), (width < 40rem) {
-  .stage {
-    z-index: 2;
-    height: var(--stacked-stage);
-    padding-inline: 0.75rem;
-    background: var(--background);
-    box-shadow: 0 1px var(--rule), 0 6px 12px -6px #0003;
-  }
 }

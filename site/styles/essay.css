@@ -1,3 +1,6 @@
+/* A passage takes over the chart once it's above this share of the window. state/reading.stet reads it. */
+:root { --eye-level: 0.6 }
+
 /* The text scrolls on the left while the chart stays put on the right. */
 .story {
   display: grid;
@@ -117,16 +120,4 @@ p.chapter, .passage > .chapter {
   letter-spacing: 0.12em;
   text-transform: uppercase;
   color: var(--loss-ink);
-}
-
-/* On a narrow screen the chart takes the top half, and the text slides under it. */
-@media (max-width: 56rem) and (min-height: 32rem), (width < 40rem) {
-  :root { scroll-padding-top: var(--stacked-stage) }
-  /* The chart is in that padding, so the browser would otherwise scroll to show its focus. */
-  :root:has(.stage :focus) { scroll-padding-top: 0 }
-  .story { display: block; padding: 0 }
-  .text { max-width: 36rem; margin: 0 auto; padding: 0 1rem }
-  .step { min-height: 52svh; padding: 1rem 0 5rem }
-  .passage > p { font-size: 1.0625rem }
-  .passage h2 { font-size: 1.45rem }
 }

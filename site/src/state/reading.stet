@@ -1,4 +1,5 @@
 // Which passage the reader has reached. The chart beside the text follows it.
+import browser
 import page
 import ./one_price
 import ./steadying
@@ -44,19 +45,21 @@ pub fn go_to(next: Step) {
   Window.scroll_to(next.id())
 }
 
-// The stylesheet puts the chart above the text in a window like this.
-const stacked = "(max-width: 56rem) and (min-height: 32rem), (width < 40rem)"
-
 task follow_scrolling {
   loop {
     await Window.wait_for(["scroll", "resize"])
 
     // The reader hasn't moved on if the page scrolled itself, so the chart stays.
     if steadying.take_own_scroll() { continue }
-    share_of_window = if Window.matches_media(stacked) { 0.85 } else { 0.6 }
-    eye_level = F64(Window.size().1) * share_of_window
+    eye_level = F64(Window.size().1) * eye_level_share()
     @step = @steps.last_where(it => top_of(it) is some(top) and top < eye_level) else :claims
   }
+}
+
+// Only the styles know whether the chart is above the text, which puts the reader's eye lower.
+fn eye_level_share() -> F64 {
+  window.get_computed_style(document.document_element).get_property_value("--eye-level").to_float()
+    else panic("essay.css sets the eye level")
 }
 
 fn top_of(passage: Step) -> F64? { page.rect("#{passage.id()} > .passage")?.y }
