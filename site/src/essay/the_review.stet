@@ -6,7 +6,6 @@ import ../rules/rates { first_change, highest_change, highest_price, lowest_chan
 import ../rules/review { Year }
 import ../rules/town
 import ../state/rate_review
-import ../state/settings
 import ./challenge { Challenge }
 import ./five_years { FiveYears }
 import ./passage { Passage }
@@ -21,8 +20,7 @@ pub view TheReview() {
       "“Then we're back in profit,” says the plan. Try it for five years. Any rival's prices stay "
       "put, and every household chooses afresh each year."
     </p>
-    // The browser may cancel a slide partway, as it does when a call comes in.
-    <div class="controls rates" on.pointercancel={settings.put_back()}>
+    <div class="controls rates" data-take-back-if-interrupted="">
       <YearPicker/>
       if @year.number == 1 {
         <p class="hint">

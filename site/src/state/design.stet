@@ -28,9 +28,9 @@ pub data Chosen {
 
 Chosen is Json
 
-live chosen = storage.slot("design", Chosen {}, area: :session)
+// Only snapshot.stet should use this from outside.
+pub live chosen = storage.slot("design", Chosen {}, area: :session)
 
-pub live all = @chosen.value
 pub live bands = @chosen.value.bands
 pub live own_bands = @chosen.value.own_bands
 pub live margin = @chosen.value.margin
@@ -68,5 +68,3 @@ pub fn set_deductible(next: AboveStandard) { @chosen.change(it => it.deductible 
 pub fn set_discount(percent: Discount) { @chosen.change(it => it.discount = percent) }
 
 pub fn set_keeps_rival(is_kept: Bool) { @chosen.change(it => it.keeps_rival = is_kept) }
-
-pub fn set_all(next: Chosen) { @chosen.set(next) }

@@ -1,6 +1,6 @@
 // Tells a finger that means to change something from one that only moves the page.
 import browser
-import ./settings
+import ./snapshot { Snapshot }
 
 // The page is at rest once it hasn't scrolled for this long.
 const settling_time = 200ms
@@ -11,6 +11,8 @@ pub var is_ignored = false
 
 pub var is_any_on_a_slider = false
 
+var before_press: Snapshot? = none
+
 var is_gliding = false
 
 task watch {
@@ -19,6 +21,7 @@ task watch {
   window.on_scroll(_ => note_scroll())
 
   window.on_pointerdown(event => begin_press(event), capture: true)
+  window.on_pointercancel(event => interrupt(event))
 
   // On the window these are passive. On a slider, they would stop some slanting scrolls.
   window.on_touchstart(event => count_fingers(event))
@@ -45,7 +48,7 @@ action settle() {
 
 fn begin_press(event: browser.PointerEvent) {
   @is_ignored = event.pointer_type == "touch" and (@is_gliding or not event.is_primary)
-  if event.is_primary { settings.remember() }
+  if event.is_primary { @before_press = Snapshot.now() }
 
   // This press ends the glide. Quick taps that each make the page jump don't add up to another.
   settle.stop()
@@ -60,7 +63,16 @@ fn count_fingers(event: TouchEvent) {
 
 // The first finger may have begun to slide before the second landed.
 fn take_back_slide() {
-  if @is_ignored { settings.put_back() }
+  if @is_ignored { take_back() }
+}
+
+// The browser may cancel a slide partway, as it does when a call comes in.
+fn interrupt(event: browser.PointerEvent) {
+  if is_within(event.target, "[data-take-back-if-interrupted]") { take_back() }
+}
+
+fn take_back() {
+  if @before_press is some(settings) { settings.restore(:everything) }
 }
 
 fn end_touch(event: TouchEvent) {

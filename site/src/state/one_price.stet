@@ -27,9 +27,9 @@ pub data Chosen {
 
 Chosen is Json
 
-live chosen = storage.slot("one_price", Chosen {}, area: :session)
+// Only snapshot.stet should use this from outside.
+pub live chosen = storage.slot("one_price", Chosen {}, area: :session)
 
-pub live all = @chosen.value
 pub live premium = Usd(@chosen.value.premium)
 pub live guess = @chosen.value.guess
 pub live trial_premium = Usd(@chosen.value.trial_premium)
@@ -50,5 +50,3 @@ pub fn pick(wanted: Int) {
 pub fn set_guess(next: Guess) { @chosen.change(it => it.guess = next) }
 
 pub fn try_premium(dollars: TrialPremium) { @chosen.change(it => it.trial_premium = dollars) }
-
-pub fn set_all(next: Chosen) { @chosen.set(next) }

@@ -9,9 +9,9 @@ pub data Chosen { year: YearNumber = 2, rates: Rates = Rates(), is_matching: Boo
 
 Chosen is Json
 
-live chosen = storage.slot("rate_review", Chosen {}, area: :session)
+// Only snapshot.stet should use this from outside.
+pub live chosen = storage.slot("rate_review", Chosen {}, area: :session)
 
-pub live all = @chosen.value
 pub live is_matching = @chosen.value.is_matching
 
 pub live years =
@@ -41,5 +41,3 @@ pub fn set_present_bands(year: Int, change: Change) {
 }
 
 pub fn restore_changes() { @chosen.change(it => it.rates = Rates()) }
-
-pub fn set_all(next: Chosen) { @chosen.set(next) }
