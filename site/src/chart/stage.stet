@@ -54,6 +54,7 @@ pub view Stage() {
     class="stage at-{reading.step.name}"
     class.with-bands={reading.step.has_bands()}
     class.editing-bands={reading.step.edits_bands()}
+    data-guarded=""
   >
     <figcaption>{@shown.title}</figcaption>
     if @shown.book is some(book) { <Sums book={book}/> }

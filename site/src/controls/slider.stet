@@ -1,4 +1,4 @@
-import ../state/fingers
+import ../state/presses
 
 // A finger has to go this many pixels along a slider before it's taken to be sliding.
 const wobble = 16.0
@@ -22,7 +22,7 @@ pub view Slider(
   var landing: Landing? = none
 
   fn release() {
-    if fingers.is_ignored { return }
+    if presses.locks_sliders { return }
     held = @landing.take() else return
     if held.setting is some(wanted) { on.slide(wanted) }
   }
@@ -33,7 +33,7 @@ pub view Slider(
     if to.id == from.id and along > max(wobble, across) { release() }
   }
 
-  <label class="slider" on.pointermove={release_if_sliding(event)}>
+  <label class="slider" data-guarded="slider" on.pointermove={release_if_sliding(event)}>
     <span>{label}</span>
     <b>{shown}</b>
     <input
@@ -49,7 +49,7 @@ pub view Slider(
       on.touchend={@landing = none}
       on.touchcancel={@landing = none}
       on.input={
-        if fingers.is_ignored and fingers.is_any_on_a_slider {
+        if presses.locks_sliders {
           event.stop_propagation()
         } else if edit @landing is some(held) {
           held.setting = value

@@ -32,7 +32,13 @@ view HousePicker() {
     Window.focus("guess-{@current}")
   }
 
-  <div class="house-picker" role="toolbar" aria-label="Who stays" on.keydown={move_by(event)}>
+  <div
+    class="house-picker"
+    data-guarded=""
+    role="toolbar"
+    aria-label="Who stays"
+    on.keydown={move_by(event)}
+  >
     for place, household in town.households {
       stays = one_price.guess.stays(place)
       <button

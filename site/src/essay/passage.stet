@@ -1,4 +1,4 @@
-import ../state/fingers
+import ../state/presses
 import ../state/reading { Step }
 
 // One step of the essay. Using any of its controls brings up its picture, even if the reader
@@ -7,7 +7,7 @@ pub view Passage(step: Step, title: Str, chapter: Str = "", children: view()) {
   <section class="step" class.current={reading.step == step} id={step.id()} tabindex="-1">
     <div
       class="passage"
-      on.pointerup={if not fingers.is_ignored { reading.show(step) }}
+      on.pointerup={if not presses.is_ignored { reading.show(step) }}
       on.focusin={reading.show(step)}
       on.keydown.enter={reading.show(step)}
       on.keydown.space={reading.show(step)}

@@ -3,9 +3,9 @@
 import ../rules/bands { Bands }
 import ../rules/town
 import ./design
-import ./fingers
 import ./lookup
 import ./one_price
+import ./presses
 import ./reading
 import ./snapshot { Snapshot }
 
@@ -33,7 +33,7 @@ var drag: Drag? = none
 pub live is_dragging = @drag is not none
 
 pub fn begin(pointer: Int, area: Area, start: Point) {
-  if @is_dragging or fingers.is_ignored { return }
+  if @is_dragging or presses.is_ignored { return }
   purpose = purpose_at(area, start) else return
   @drag = Drag { pointer, purpose, before: Snapshot.now() }
 }
@@ -60,12 +60,12 @@ fn take_cut(bands: Bands, start: Point) -> Purpose {
 }
 
 pub fn move(pointer: Int, to: Point) {
-  if fingers.is_ignored { return cancel(pointer) }
+  if presses.is_ignored { return cancel(pointer) }
   if held_by(pointer) is some(held) { follow(held, to) }
 }
 
 pub fn finish(pointer: Int, at: Point) {
-  if fingers.is_ignored { return cancel(pointer) }
+  if presses.is_ignored { return cancel(pointer) }
   held = held_by(pointer) else return
 
   // A tap has had no move, so this is when it takes effect.
