@@ -56,7 +56,8 @@ fn Line.tooltip(self, design: Design) -> Text {
   }
 
   "No. {@family.house}, {@family.name}. Expected claims {brief(@family.claims())}. "
-    + "Will pay up to {brief(@family.limit())}{higher_deductible}. Offered {@offered(design)}. {@outcome()}"
+    + "Will pay up to {brief(@family.limit())}{higher_deductible}. "
+    + "Offered {@offered(design)}. {@outcome()}"
 }
 
 fn Line.offered(self, design: Design) -> Text {
